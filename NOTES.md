@@ -1,0 +1,21 @@
+# Notes
+
+## Open questions about the spec
+- **How much must a split reduce a tile's load?** The spec only says "reduces". Here the load is the
+  number of boxes in the tile, and a split counts if each half has at most two thirds of them. If
+  one box fewer were enough, a tile of large shapes would be copied over and over for no gain.
+- **Is a building its walls, or the ground that it covers?** Here it's the ground. A road that lies
+  wholly inside a building is at distance 0, and one in a courtyard is measured to the courtyard's
+  walls.
+- **May two rows of a table share an id?** Here they may not, since their pairs would look like
+  repeats. A shape in several pieces is one MULTI row.
+
+## Rules that must always hold
+1. Every building within the distance of a road is listed with that road, and no other is. One
+   that's exactly at the distance is near.
+2. No pair is listed twice, however many tiles its shapes share.
+3. Every building is either in a pair or listed once as unaffected, and never both.
+4. A crowded tile is split only if that reduces its load. Otherwise it's joined in blocks.
+5. A crash never loses or repeats a committed tile, and never leaves half a table.
+6. I'm never given a report that's unfinished, damaged or about older tables as if it were good.
+7. Large files don't need large memory, and the amount of memory never changes the answer.
