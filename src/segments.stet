@@ -1,0 +1,66 @@
+// Exact tests on straight segments. Nothing here divides or rounds.
+import big
+import ./plane { Bounds, Distance, Point }
+
+// A segment includes its ends, which may be the same point.
+pub data Segment { from: Point, to: Point }
+
+pub fn Segment.bounds(self) -> Bounds { Bounds.around(@from, @to) }
+
+// This is positive if the point is to the left of the segment, and 0 if it's in line with it.
+pub fn Segment.cross(self, point: Point) -> i128 {
+  i128(@to.x - @from.x) * (point.y - @from.y) - i128(@to.y - @from.y) * (point.x - @from.x)
+}
+
+// How far along the segment the point lies: 0 at its start, and its squared length at its end.
+fn Segment.dot(self, point: Point) -> i128 {
+  i128(@to.x - @from.x) * (point.x - @from.x) + i128(@to.y - @from.y) * (point.y - @from.y)
+}
+
+fn squared_distance(a: Point, b: Point) -> i128 {
+  i128(b.x - a.x) * (b.x - a.x) + i128(b.y - a.y) * (b.y - a.y)
+}
+
+// Only very long segments and distances need the big integers.
+fn is_square_at_most(root: i128, a: i128, b: i128) -> Bool {
+  claim result == (root * root <= a * b)
+
+  if root.checked_mul(root) is some(square) and a.checked_mul(b) is some(product) {
+    return square <= product
+  }
+
+  big_root = big.Integer.from_i128(root)
+  big_root.mul(big_root).compare(big.Integer.from_i128(a).mul(big.Integer.from_i128(b))) <= 0
+}
+
+pub fn Segment.is_near_point(self, point: Point, distance: Distance) -> Bool {
+  limit = i128(distance) * distance
+  along = @dot(point)
+  if along <= 0 { return squared_distance(@from, point) <= limit }
+
+  squared_length = squared_distance(@from, @to)
+  if along >= squared_length { return squared_distance(@to, point) <= limit }
+
+  is_square_at_most(@cross(point), limit, squared_length)
+}
+
+// Whether the other segment's ends are strictly on opposite sides of this one's line.
+fn Segment.separates(self, other: Segment) -> Bool {
+  @cross(other.from).sign() * @cross(other.to).sign() < 0
+}
+
+// Segments that don't cross are closest at an end of one of them.
+pub fn Segment.is_near(self, other: Segment, distance: Distance) -> Bool {
+  @is_near_point(other.from, distance)
+    or @is_near_point(other.to, distance)
+    or other.is_near_point(@from, distance)
+    or other.is_near_point(@to, distance)
+    or (@separates(other) and other.separates(self))
+}
+
+// Whether a ray from the point toward +x crosses the segment. An end that's level with the ray
+// counts as below it, so a ray through a corner crosses an outline once or not at all.
+pub fn Segment.crosses_ray(self, start: Point) -> Bool {
+  if @from.y <= start.y < @to.y { return @cross(start) > 0 }
+  @to.y <= start.y < @from.y and @cross(start) < 0
+}
