@@ -1,5 +1,8 @@
 // A slow, plain model of the geometry, for small coordinates. It works out the nearest points as
 // fractions, and calls none of the program's code.
+import random
+import ./plane { Point }
+import ./shapes { Part, Points, Shape }
 
 pub type Spot = (Int, Int)
 
@@ -26,4 +29,68 @@ pub fn are_lines_near(a: Spot, b: Spot, c: Spot, d: Spot, distance: Int) -> Bool
   do_lines_cross(a, b, c, d)
     or [a, b].any(spot => is_spot_near_line(spot, c, d, distance))
     or [c, d].any(spot => is_spot_near_line(spot, a, b, distance))
+}
+
+fn spots(points: [Point]) -> List<Spot> { points.map(point => (Int(point.x), Int(point.y))) }
+
+fn ring_lines(ring: [Spot]) -> List<(Spot, Spot)> {
+  List.filled_by(ring.size, i => (ring[i], ring[(i + 1) % ring.size]))
+}
+
+fn lines(part: Part) -> List<(Spot, Spot)> {
+  match part {
+    :line(points) => {
+      path = spots(points)
+      List.filled_by(path.size, i => (path[max(i - 1, 0)], path[i]))
+    }
+    :area(rings) => rings.flat_map(ring => ring_lines(spots(ring)))
+  }
+}
+
+// Counts crossings on the way to a far spot, at a slope that passes through no other small spot.
+fn is_inside(spot: Spot, part: Part) -> Bool {
+  far = (spot.0 + 1, spot.1 + 100_003)
+  part is :area(_) and lines(part).count(((a, b)) => do_lines_cross(spot, far, a, b)) % 2 == 1
+}
+
+fn are_parts_near(one: Part, other: Part, distance: Int) -> Bool {
+  (ours, theirs) = (lines(one), lines(other))
+  ours.any(((a, b)) => theirs.any(((c, d)) => are_lines_near(a, b, c, d, distance)))
+    or ours.any(((a, _)) => is_inside(a, other))
+    or theirs.any(((c, _)) => is_inside(c, one))
+}
+
+pub fn are_shapes_near(one: Shape, other: Shape, distance: Int) -> Bool {
+  one.parts.any(ours => other.parts.any(theirs => are_parts_near(ours, theirs, distance)))
+}
+
+// The points are all within `size` of the center, each way.
+fn random_points(edit rng: random.Rng, center: Spot, size: Int, count: Int) -> Points {
+  var points = List<Point>()
+  for _ in 0..count {
+    x = center.0 + rng.between(-size, size)
+    y = center.1 + rng.between(-size, size)
+    points.push(Point { x, y })
+  }
+
+  points
+}
+
+// Makes a shape of any kind, which may well cross itself, within `spread` of the origin. Most are
+// small, and a few are as large as the spread.
+pub fn random_shape(edit rng: random.Rng, spread: Int, max_points: Int = 5) -> Shape {
+  var parts = List<Part>()
+  for _ in 0..if rng.chance(0.2) { 3 } else { 1 } {
+    center = (rng.between(-spread, spread), rng.between(-spread, spread))
+    size = if rng.chance(0.15) { spread } else { rng.below(5) }
+    count = rng.between(1, max_points)
+    points = random_points(edit rng, center, size, count)
+    parts.push(match rng.below(3) {
+      0 => :line(points)
+      1 => :area([points])
+      else => :area([points, random_points(edit rng, center, size, 3)])
+    })
+  }
+
+  Shape { parts }
 }

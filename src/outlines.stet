@@ -1,0 +1,134 @@
+// Decides whether two shapes are truly near each other.
+import ./plane { Bounds, Distance, Point, world }
+import ./segments { Segment }
+import ./shapes { Points, Shape }
+
+const fanout = 8
+
+data Edge {
+  segment: Segment,
+  area: Int?,      // If the edge borders an area, that area's position among the shape's parts.
+  is_first: Bool,  // Whether it begins a line or a ring.
+}
+
+// A shape's edges, with a tree of boxes over them, so that a building is only compared with the
+// stretch of a long road that passes it.
+pub type Outline {
+  bounds: Bounds,
+  edges: List<Edge>,
+  has_area: Bool,
+
+  // Each box in the first level holds `fanout` edges, and in a later one as many boxes of the level
+  // before. A small shape has no levels.
+  levels: List<List<Bounds>>,
+}
+
+pub fn Outline.new(shape: Shape) -> Outline {
+  var edges = List<Edge>()
+  for index, part in shape.parts {
+    match part {
+      :line(points) => add_edges(edit edges, points, points[0], none)
+      :area(rings) => for ring in rings { add_edges(edit edges, ring, ring[ring.size - 1], index) }
+    }
+  }
+
+  levels = box_levels(edges)
+  has_area = shape.parts.any(part => part is :area(_))
+  Outline { bounds: shape.bounds(), edges, has_area, levels }
+}
+
+// Joins `start` to each of the points in turn.
+fn add_edges(edit edges: List<Edge>, points: Points, start: Point, area: Int?) {
+  // A first edge of no length adds nothing, unless it's all that there is.
+  skipped = Int(start == points[0] and points.size > 1)
+  var from = start
+  for index, to in points[skipped..] {
+    edges.push(Edge { segment: Segment { from, to }, area, is_first: index == 0 })
+    from = to
+  }
+}
+
+fn box_levels(edges: [Edge]) -> List<List<Bounds>> {
+  if edges.size <= fanout { return [] }
+
+  var levels: List<List<Bounds>> = [group_boxes(edges.map(edge => edge.segment.bounds()))]
+  while levels[levels.size - 1].size > fanout { levels.push(group_boxes(levels[levels.size - 1])) }
+  levels
+}
+
+fn group_boxes(boxes: [Bounds]) -> List<Bounds> {
+  boxes.chunks(fanout).map(group => {
+    var bounds = group[0]
+    for box in group { bounds = bounds.union(box) }
+    bounds
+  })
+}
+
+// Tests, in order, the edges whose boxes meet the window, until one passes.
+fn Outline.any_edge(self, window: Bounds, passes: fn(Edge) -> Bool) -> Bool {
+  @any_edge_under(@levels.size, 0, window, passes)
+}
+
+// The same, for one group of edges (at height 0) or of boxes.
+fn Outline.any_edge_under(
+  self,
+  height: Int,
+  group: Int,
+  window: Bounds,
+  passes: fn(Edge) -> Bool,
+) -> Bool {
+  first = group * fanout
+  if height == 0 {
+    return @edges[first..].first_items(fanout)
+      .any(edge => edge.segment.bounds().meets(window) and passes(edge))
+  }
+
+  for index, box in @levels[height - 1][first..].first_items(fanout) {
+    if box.meets(window) and @any_edge_under(height - 1, first + index, window, passes) {
+      return true
+    }
+  }
+
+  false
+}
+
+// Whether one of the areas holds the point. For a point on an edge, it may give either answer.
+fn Outline.covers(self, point: Point) -> Bool {
+  if not @bounds.has(point) { return false }
+
+  // An area's edges come together, so its count of crossings is complete when another's begin.
+  var area: Int? = none, is_inside = false
+  ray = Bounds.around(point, Point { x: world.right, y: point.y })
+  was_inside = @any_edge(ray, edge => {
+    if edge.area != area and is_inside { return true }
+    area = edge.area
+    if area is not none and edge.segment.crosses_ray(point) { is_inside = not is_inside }
+    false
+  })
+
+  was_inside or is_inside
+}
+
+fn Outline.has_edge_near(self, other: Outline, distance: Distance) -> Bool {
+  if not @any_edge(other.bounds.grown(distance), _ => true) { return false }
+
+  other.edges.any(theirs => {
+    window = theirs.segment.bounds().grown(distance)
+    @any_edge(window, ours => ours.segment.is_near(theirs.segment, distance))
+  })
+}
+
+// Shapes whose edges keep apart can only be near if a line or ring of one is inside the other.
+pub fn Outline.is_near(self, other: Outline, distance: Distance) -> Bool {
+  are_edges_near = if @edges.size >= other.edges.size {
+    @has_edge_near(other, distance)
+  } else {
+    other.has_edge_near(self, distance)
+  }
+
+  are_edges_near or @covers_part_of(other) or other.covers_part_of(self)
+}
+
+fn Outline.covers_part_of(self, other: Outline) -> Bool {
+  @has_area and other.any_edge(@bounds, edge => edge.is_first and @covers(edge.segment.from))
+}

@@ -1,0 +1,61 @@
+// The shapes that a table holds.
+import ./plane { Bounds, Point }
+
+pub type Points = List<Point> where it.size > 0
+pub type Rings = List<Points> where it.size > 0
+pub type Parts = List<Part> where it.size > 0
+
+// A line may be a single point. An area is its rings and whatever lies inside an odd number of
+// them, and each ring runs from its last point back to its first.
+pub type Part = line(Points) | area(Rings)
+
+// A shape is all that any of its parts covers.
+pub data Shape { parts: Parts }
+
+pub fn Shape.bounds(self) -> Bounds {
+  claim every part in @parts {
+    every point: Point {
+      if part.has_corner(point) { result.has(point) }
+    }
+  }
+
+  var bounds = @parts[0].bounds()
+  for part in @parts[1..] { bounds = bounds.union(part.bounds()) }
+  bounds
+}
+
+spec fn Part.has_corner(self, point: Point) -> Bool {
+  match self {
+    :line(points) => points.has(point)
+    :area(rings) => rings.any(ring => ring.has(point))
+  }
+}
+
+fn Part.bounds(self) -> Bounds {
+  claim every point: Point {
+    if @has_corner(point) { result.has(point) }
+  }
+
+  match self {
+    :line(points) => bounds_of(points)
+    :area(rings) => {
+      var bounds = bounds_of(rings[0])
+      for ring in rings[1..] { bounds = bounds.union(bounds_of(ring)) }
+      bounds
+    }
+  }
+}
+
+fn bounds_of(points: Points) -> Bounds {
+  claim every point in points { result.has(point) }
+
+  var bounds = Bounds.around(points[0], points[0])
+  for point in points { bounds = bounds.union(Bounds.around(point, point)) }
+  bounds
+}
+
+test "a shape's box is the smallest that holds all of its parts" {
+  line = Part.line([Point { x: 1, y: 2 }, Point { x: -4, y: 3 }])
+  area = Part.area([[Point { x: 0, y: 0 }], [Point { x: 7, y: 1 }]])
+  expect Shape { parts: [line, area] }.bounds() == Bounds { left: -4, bottom: 0, right: 7, top: 3 }
+}
