@@ -12,6 +12,8 @@ pub type Part = line(Points) | area(Rings)
 // A shape is all that any of its parts covers.
 pub data Shape { parts: Parts }
 
+pub data Row { id: Int, shape: Shape }
+
 pub fn Shape.bounds(self) -> Bounds {
   claim every part in @parts {
     every point: Point {
