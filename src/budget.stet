@@ -1,0 +1,46 @@
+// How much the engine may hold in memory at once.
+import settings
+
+// A box, with its share of the candidates and outlines that are held beside it, takes about this.
+const bytes_per_item = 256
+
+const max_page_items = 1024
+
+pub data Budget { memory: Int where it >= 1024 }
+
+pub const default_budget = Budget { memory: 64 << 20 }
+
+pub Budget is Shown, FromText {
+  misfit = "must be a size of at least 1K, such as 64M"
+
+  fn text(self) -> Text { "{@memory}" }
+
+  fn read(text: Str) -> Budget? {
+    memory = try settings.SizeBase.binary.parse_size(text)
+    if memory >= 1024 { Budget { memory } } else { none }
+  }
+}
+
+// How many boxes, pairs or corners fit in memory.
+pub fn Budget.capacity(self) -> Int {
+  claim result >= 4
+
+  @memory / bytes_per_item
+}
+
+// How many items are written or read together.
+pub fn Budget.page_items(self) -> Int {
+  claim result >= 1
+
+  (@capacity() / 1024).clamp(1, max_page_items)
+}
+
+// How many tiles can be filled, or sorted runs merged, at once, with a page in memory for each.
+pub fn Budget.fanout(self) -> Int {
+  claim result >= 2
+
+  @capacity() / @page_items()
+}
+
+expect Budget.read("2K") == Budget { memory: 2048 }
+expect Budget.read("1023") is none

@@ -1,0 +1,41 @@
+import random
+import system { FakeDisk }
+
+with Fs, Disk, FileInfo, FileControl = FakeDisk.new()
+
+fn sort(links: [Link], memory: Int) -> List<Link> {
+  var sorter = Sorter.new(".", Budget { memory }), sorted = List<Link>()
+  for link in links { sorter.add(link) }
+  sorter.finish(link => sorted.push(link))
+  sorted
+}
+
+fn is_in_order(a: Link, b: Link) -> Bool {
+  if a.key != b.key { return a.key < b.key }
+  first = a.value else return true
+  b.value is some(second) and first <= second
+}
+
+fn check(links: [Link], memory: Int) {
+  sorted = sort(links, memory)
+  for i in 1..sorted.size { expect is_in_order(sorted[i - 1], sorted[i]) }
+
+  var surplus = Map<Link, Int>()
+  for link in links { surplus.get_or_insert(link, 0) += 1 }
+  for link in sorted { surplus.get_or_insert(link, 0) -= 1 }
+  expect surplus.all((_, count) => count == 0)
+}
+
+test "any links come back in order" (links: List<Link>) { check(links, 1024) }
+
+test "runs are merged in one pass or several, with pages of one link or more" {
+  (count, memory) = each((0, 1024), (4, 1024), (5, 1024), (17, 1024), (300, 1024), (7000, 800_000))
+  var rng = random.new(count), links = List<Link>()
+  for _ in 0..count {
+    value: Int? = if rng.chance(0.2) { none } else { rng.between(-3, 3) }
+    links.push(Link { key: rng.between(-20, 20), value })
+  }
+
+  check(links, memory)
+  expect io.list_names(".").is_empty()
+}
