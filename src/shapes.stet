@@ -1,4 +1,5 @@
 // The shapes that a table holds.
+import bytes { Bytes }
 import ./plane { Bounds, Point }
 
 pub type Points = List<Point> where it.size > 0
@@ -10,7 +11,7 @@ pub type Parts = List<Part> where it.size > 0
 pub type Part = line(Points) | area(Rings)
 
 // A shape is all that any of its parts covers.
-pub data Shape { parts: Parts }
+pub data Shape is Bytes { parts: Parts }
 
 pub data Row { id: Int, shape: Shape }
 

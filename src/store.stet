@@ -1,0 +1,65 @@
+// A store is a folder that holds a table of roads and a table of buildings.
+//
+// One load or join runs at a time. Readers take no lock, since each file that they read is only
+// ever replaced whole.
+import file_changes
+import io
+import ./budget { Budget }
+import ./tables { Stamp, Table }
+
+const marker_text = "shapejoin store, format 1"
+
+pub type Side = roads | buildings
+
+pub type Refusal = not_a_store | busy
+
+pub Refusal is Shown {
+  fn text(self) -> LogLine {
+    match self {
+      :not_a_store => "that folder isn't a store, and only load makes one, in a new or empty folder"
+      :busy => "the store is busy with another load or join"
+    }
+  }
+}
+
+pub type Store { pub readonly folder: Path }
+
+pub fn open(folder: Path) -> Store {
+  marker = io.read("{folder}/format") catch io.Error { reason: :missing, .. } {
+    fail Refusal.not_a_store
+  }
+
+  if marker != marker_text.bytes { fail Refusal.not_a_store }
+  Store { folder }
+}
+
+pub fn open_or_create(folder: Path) -> Store {
+  file_changes.claim_folder(
+    folder,
+    "format",
+    marker_text,
+  ) catch io.Error { reason: :not_empty, .. } {
+    fail Refusal.not_a_store
+  }
+
+  Store { folder }
+}
+
+// Keeps other writers out until the lock is dropped, and tidies up after one that was killed.
+pub fn Store.lock(self) -> io.Lock {
+  lock = io.lock("{@folder}/", wait: 0s) catch io.Error { reason: :busy, .. } { fail Refusal.busy }
+  _ = file_changes.remove_temps(@folder)
+
+  // It may have saved a file and not yet made the name durable, and this run may build on that.
+  io.sync(@folder)
+  lock
+}
+
+fn Store.table_path(self, side: Side) -> Path { "{@folder}/{side.name}.table" }
+
+pub fn Store.load(self, side: Side, take input: io.Reader, budget: Budget) -> Stamp {
+  _lock = @lock()
+  tables.save(@table_path(side), input, @folder, budget)
+}
+
+pub fn Store.open_table(self, side: Side) -> Table? { tables.open(@table_path(side)) }

@@ -1,0 +1,94 @@
+// A table is a file with a record for each row, in the order that they were loaded. It has no
+// index.
+import bytes { Bytes }
+import crc
+import file_changes { Writer }
+import io
+import scan
+import ./budget { Budget }
+import ./plane { Bounds }
+import ./records
+import ./shapes { Row, Shape }
+import ./sorter { Link, Sorter }
+import ./wkt
+
+// Tables with the same stamp have the same rows.
+pub data Stamp is Bytes { rows: Size, checksum: u64 }
+
+// A row's record begins with this, so that a scan doesn't have to decode its shape.
+pub data Heading is Bytes { id: Int, bounds: Bounds }
+
+pub type Table { file: io.File, end: Size, pub readonly stamp: Stamp }
+
+pub data BadLine { line: Int, column: Int?, problem: Text }
+
+// Replaces the table at `path` with the input's rows, or leaves it alone if any of them is bad.
+pub fn save(path: Path, take input: io.Reader, scratch_folder: Path, budget: Budget) -> Stamp {
+  var stamp = Stamp { rows: 0, checksum: 0 }
+  file_changes.save_by_writer(path, (edit writer) => {
+    var ids = Sorter.new(scratch_folder, budget), line_number = 0
+    while input.read_line() is some(line) {
+      line_number += 1
+      row = parse_line(line, line_number) else continue
+      add_row(edit writer, edit stamp, row)
+      ids.add(Link { key: row.id, value: line_number })
+    }
+
+    check_unique(ids)
+    records.seal(edit writer, stamp)
+  })
+
+  stamp
+}
+
+// Returns none for a blank line or a comment.
+fn parse_line(line: [u8], number: Int) -> Row? {
+  if line.trim().is_empty() or line.trim().starts_with("#") { return none }
+  text = line.utf8() else fail BadLine { line: number, column: none, problem: "this isn't UTF-8" }
+  wkt.parse_row(text) catch scan.ParseError { column, message, .. } {
+    fail BadLine { line: number, column, problem: message }
+  }
+}
+
+fn add_row(edit writer: Writer, edit stamp: Stamp, row: Row) {
+  var contents = bytes.encode(Heading { id: row.id, bounds: row.shape.bounds() })
+  bytes.encode_to(row.shape, edit contents)
+  _ = records.add(edit writer, contents)
+  stamp = Stamp { rows: stamp.rows + 1, checksum: crc.crc64(stamp.checksum, contents) }
+}
+
+// Each link is an id and the number of its line.
+fn check_unique(take ids: Sorter) {
+  var previous: (Int, Int)? = none
+  ids.finish(link => {
+    line = link.value else panic("every id is added with its line")
+    if previous is some((id, first_line)) and id == link.key {
+      fail BadLine { line, column: none, problem: "id {id} is already used on line {first_line}" }
+    }
+
+    previous = (link.key, line)
+  })
+}
+
+// Returns none if there's no such table.
+pub fn open(path: Path) -> Table? {
+  file = io.open(path) catch io.Error { reason: :missing, .. } { return none }
+  (stamp, end) = records.read_seal<Stamp>(file)
+  Table { file, end, stamp }
+}
+
+// Passes on each row's offset and heading.
+pub fn Table.scan<E>(self, visit: fn(Size, Heading) fails E | io.Error | records.Damaged) {
+  records.each_before(@file, @end, (offset, contents) => {
+    var at = 0
+    visit(offset, bytes.try_decode_at<Heading>(contents, edit at) else fail records.damaged(@file))
+  })
+}
+
+// The offset comes from `scan`.
+pub fn Table.row_at(self, offset: Size) -> Row {
+  var next = offset, at = 0
+  contents = records.read(@file, edit next)
+  heading = bytes.try_decode_at<Heading>(contents, edit at) else fail records.damaged(@file)
+  Row { id: heading.id, shape: records.decode<Shape>(@file, contents[at..]) }
+}

@@ -1,0 +1,42 @@
+import system { FakeDisk }
+
+with Fs, Disk, FileInfo, FileControl = FakeDisk.new()
+
+fn load(lines: [Str]) -> Stamp {
+  io.save("input", lines.join("\n"))
+  save("table", io.reader("input"), ".", Budget { memory: 1024 })
+}
+
+test "a table gives back its rows, in the order that they were loaded" {
+  lines: List<Str> = ["7 POINT (1 2)", "-3 POLYGON ((0 0, 9 0, 0 -1000000000000000000, 0 0))"]
+  stamp = load(lines)
+  stored = open("table") else panic("it was just saved")
+  expect stored.stamp == stamp and stamp.rows == 2
+
+  var rows = List<Row>()
+  stored.scan((offset, heading) => {
+    row = stored.row_at(offset)
+    expect heading == Heading { id: row.id, bounds: row.shape.bounds() }
+    rows.push(row)
+  })
+
+  expect rows == lines.map(line => wkt.parse_row(line))
+}
+
+test "the stamp changes with the rows, and not with how they're written" {
+  stamp = load(["1 POINT (1 2)"])
+  expect load(["# A comment", "", "1 point(1 2)"]) == stamp
+  expect load(["1 POINT (1 3)"]) != stamp
+  expect load(["2 POINT (1 2)"]) != stamp
+}
+
+test "a repeated id is found, however far apart its lines are" {
+  lines = List.filled_by(50, i => "{i % 49} POINT (0 0)")
+  expect load(lines.map(line => line[..])) fails BadLine {
+    line: 50,
+    column: none,
+    problem: "id 0 is already used on line 1",
+  }
+
+  expect open("table") is none
+}
