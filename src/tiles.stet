@@ -1,11 +1,12 @@
 // The rules for tiles: which one reports a pair, and when one is split.
-import ./plane { Axis, Bounds, Coordinate, Point }
+import ./plane { Axis, Bounds, Coordinate, Point, world }
 
 // Whether the tile is the one to report this pair, whose boxes may be in many tiles. It is if it
 // has the bottom left corner of their overlap.
 pub fn owns_pair(region: Bounds, road: Bounds, building: Bounds) -> Bool {
   // Both boxes were copied into the tile, so it can see the pair.
   claim if result { region.meets(road) and region.meets(building) }
+  claim if region == world { result == road.meets(building) }
 
   road.meets(building) and region.has(road.overlap_corner(building))
 }

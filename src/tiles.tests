@@ -1,5 +1,3 @@
-import ./plane { world }
-
 type Small = Int where 0 <= it <= 5
 
 fn box(left: Int, bottom: Int, width: Int, height: Int) -> Bounds {
