@@ -1,0 +1,68 @@
+// Many growing lists can share one file that's only appended to. Each is a chain of pages, in which
+// a page points at the one before it.
+import bytes { Anywhere, Bytes }
+import file_changes { Writer }
+import io
+import ./records
+
+// Adding to a chain never changes a page, so an older Chain still has just its own items.
+pub data Chain { last_page: Size? = none, size: Size = 0 }
+
+data Page<T> { previous: Size?, items: List<T> }
+
+Page<T: Bytes<For>> is Bytes
+
+// Adds to a chain, and holds at most one page in memory.
+pub type Builder<T> { chain: Chain, page_items: Int, pending: List<T> = [] }
+
+pub fn Builder.new<T>(chain: Chain, page_items: Int) -> Builder<T> { Builder { chain, page_items } }
+
+pub fn Builder.add<T: Bytes<Anywhere>>(edit self, edit writer: Writer, take item: T) {
+  @pending.push(item)
+  if @pending.size >= @page_items { _ = @flush(edit writer) }
+}
+
+// Returns the chain, with everything that has been added.
+pub fn Builder.flush<T: Bytes<Anywhere>>(edit self, edit writer: Writer) -> Chain {
+  if not @pending.is_empty() {
+    size = @chain.size + @pending.size
+    page = Page { previous: @chain.last_page, items: replace(edit @pending, []) }
+    @chain = Chain { last_page: records.add_value(edit writer, page), size }
+  }
+
+  @chain
+}
+
+// Passes on a chain's items, newest first.
+pub fn each_item<T: Bytes<Anywhere> + Owned, E>(
+  file: io.File,
+  chain: Chain,
+  visit: fn(T) fails E | io.Error | records.Damaged,
+) {
+  var next = chain.last_page
+  while next is some(at) {
+    page = records.read_value<Page<T>>(file, at)
+    for item in reverse page.items { visit(item) }
+    next = page.previous
+  }
+}
+
+// The same, in blocks of `block_items`, apart from a shorter last one.
+pub fn each_block<T: Bytes<Anywhere> + Owned + Copy, E>(
+  file: io.File,
+  chain: Chain,
+  block_items: Int,
+  visit: fn(edit [T]) fails E | io.Error | records.Damaged,
+) {
+  var block = List<T>()
+  block.reserve(min(block_items, chain.size))
+  each_item<T>(file, chain, item => {
+    block.push(item)
+    if block.size == block_items {
+      visit(edit block)
+      block.clear()
+    }
+  })
+
+  if not block.is_empty() { visit(edit block) }
+}
