@@ -2,7 +2,7 @@
 // fractions, and calls none of the program's code.
 import random
 import ./plane { Point }
-import ./shapes { Part, Points, Shape }
+import ./shapes { Part, Points, Row, Shape }
 
 pub type Spot = (Int, Int)
 
@@ -80,17 +80,64 @@ fn random_points(edit rng: random.Rng, center: Spot, size: Int, count: Int) -> P
 // small, and a few are as large as the spread.
 pub fn random_shape(edit rng: random.Rng, spread: Int, max_points: Int = 5) -> Shape {
   var parts = List<Part>()
+  is_line = rng.chance(0.4)
   for _ in 0..if rng.chance(0.2) { 3 } else { 1 } {
     center = (rng.between(-spread, spread), rng.between(-spread, spread))
     size = if rng.chance(0.15) { spread } else { rng.below(5) }
     count = rng.between(1, max_points)
     points = random_points(edit rng, center, size, count)
-    parts.push(match rng.below(3) {
-      0 => :line(points)
-      1 => :area([points])
-      else => :area([points, random_points(edit rng, center, size, 3)])
-    })
+    if is_line {
+      parts.push(:line(points))
+    } else if rng.chance(0.5) {
+      parts.push(:area([points]))
+    } else {
+      parts.push(:area([points, random_points(edit rng, center, size, 3)]))
+    }
   }
 
   Shape { parts }
+}
+
+// The ids are distinct, of both signs and out of order.
+pub fn random_rows(edit rng: random.Rng, count: Int, spread: Int) -> List<Row> {
+  var ids = List.filled_by(count, i => 7 * i - 20), rows = List<Row>()
+  rng.shuffle(edit ids)
+  for id in ids { rows.push(Row { id, shape: random_shape(edit rng, spread) }) }
+  rows
+}
+
+fn points_text(points: [Point]) -> Text {
+  "({points.map(point => "{point.x} {point.y}").join(", ")})"
+}
+
+// Repeats points, so that lines and rings have as many as WKT asks for.
+fn part_text(part: Part) -> Text {
+  match part {
+    :line(points) => points_text(points + [points[points.size - 1]])
+    :area(rings) => "({rings.map(ring => points_text(ring + [ring[0]; 3])).join(", ")})"
+  }
+}
+
+pub fn input_text(rows: [Row]) -> Text {
+  var text = ""
+  for row in rows {
+    kind = if row.shape.parts[0] is :line(_) { "MULTILINESTRING" } else { "MULTIPOLYGON" }
+    text.add("{row.id} {kind} ({row.shape.parts.map(part_text).join(", ")})\n")
+  }
+
+  text
+}
+
+// Compares every building with every road, and returns the ids of those that are near, in order.
+pub fn near_pairs(roads: [Row], buildings: [Row], distance: Int) -> List<(Int, Int)> {
+  var pairs = List<(Int, Int)>()
+  for building in buildings {
+    for road in roads {
+      if are_shapes_near(road.shape, building.shape, distance) {
+        pairs.push((building.id, road.id))
+      }
+    }
+  }
+
+  pairs.sorted()
 }

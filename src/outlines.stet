@@ -37,6 +37,9 @@ pub fn Outline.new(shape: Shape) -> Outline {
   Outline { bounds: shape.bounds(), edges, has_area, levels }
 }
 
+// Its size in memory, counted in edges.
+pub fn Outline.weight(self) -> Int { @edges.size + 8 }
+
 // Joins `start` to each of the points in turn.
 fn add_edges(edit edges: List<Edge>, points: Points, start: Point, area: Int?) {
   // A first edge of no length adds nothing, unless it's all that there is.

@@ -39,7 +39,12 @@ test "every stretch of a long road is found" {
 test "outlines agree with the model" (seed: u32) {
   var rng = random.new(seed)
   for max_points in [3, 3, 5, 5, 5, 12, 90] {
-    one = model.random_shape(edit rng, 12, max_points)
+    // Two shapes together may have both lines and areas.
+    parts = model.random_shape(edit rng, 12, max_points).parts
+    one = Shape {
+      parts: if rng.chance(0.3) { parts + model.random_shape(edit rng, 12).parts } else { parts },
+    }
+
     other = model.random_shape(edit rng, 12)
     for distance in [0, 1, 5] {
       expected = model.are_shapes_near(one, other, distance)

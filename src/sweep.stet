@@ -1,8 +1,9 @@
 // Finds the boxes that meet, by sweeping a line across them.
+import bytes { Bytes }
 import ./plane { Axis, Bounds }
 
 // A shape's box, and the offset of its row in its table. A road's box is grown by the distance.
-pub data Entry { bounds: Bounds, offset: Size }
+pub data Entry is Bytes { bounds: Bounds, offset: Size }
 
 // Passes on each road and building whose boxes meet, once. It leaves the lists in another order.
 pub fn sweep<E>(edit roads: [Entry], edit buildings: [Entry], visit: fn(Entry, Entry) fails E) {
