@@ -36,7 +36,7 @@ pub fn Sorter.add(edit self, link: Link) {
 }
 
 // Passes on every link that was added, in order.
-pub fn Sorter.finish<E>(take self, visit: fn(Link) fails E | io.Error | records.Damaged) {
+pub fn Sorter.each_in_order<E>(edit self, visit: fn(Link) fails E | io.Error | records.Damaged) {
   if @runs.is_empty() {
     @unsorted.sort_by(link => link.order())
     for link in @unsorted { visit(link) }

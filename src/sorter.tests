@@ -6,7 +6,7 @@ with Fs, Disk, FileInfo, FileControl = FakeDisk.new()
 fn sort(links: [Link], memory: Int) -> List<Link> {
   var sorter = Sorter.new(".", Budget { memory }), sorted = List<Link>()
   for link in links { sorter.add(link) }
-  sorter.finish(link => sorted.push(link))
+  sorter.each_in_order(link => sorted.push(link))
   sorted
 }
 

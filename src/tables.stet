@@ -34,7 +34,7 @@ pub fn save(path: Path, take input: io.Reader, scratch_folder: Path, budget: Bud
       ids.add(Link { key: row.id, value: line_number })
     }
 
-    check_unique(ids)
+    check_unique(edit ids)
     records.seal(edit writer, stamp)
   })
 
@@ -58,9 +58,9 @@ fn add_row(edit writer: Writer, edit stamp: Stamp, row: Row) {
 }
 
 // Each link is an id and the number of its line.
-fn check_unique(take ids: Sorter) {
+fn check_unique(edit ids: Sorter) {
   var previous: (Int, Int)? = none
-  ids.finish(link => {
+  ids.each_in_order(link => {
     line = link.value else panic("every id is added with its line")
     if previous is some((id, first_line)) and id == link.key {
       fail BadLine { line, column: none, problem: "id {id} is already used on line {first_line}" }

@@ -1,0 +1,83 @@
+// A finished join's file. It has pages of links from a building to a road, in order, and a link
+// with no road for each building that's unaffected.
+import bytes { Bytes }
+import file_changes
+import io
+import ./plane { Distance }
+import ./records
+import ./sorter { Link, Sorter }
+import ./tables { Stamp }
+
+const page_items = 1024
+
+// All that a join's answer depends on.
+pub data Question { distance: Distance, roads: Stamp, buildings: Stamp }
+
+// The work that has been committed. `in_blocks` counts some of the `joined` tiles.
+pub data Tally { joined: Size = 0, in_blocks: Size = 0, split: Size = 0, pairs: Size = 0 }
+
+pub data Summary is Bytes { question: Question, tally: Tally, unaffected: Size }
+
+// `links` has every pair, and also a link with no road for every building, near or not.
+pub fn save(path: Path, edit links: Sorter, question: Question, tally: Tally) -> Summary {
+  var summary = Summary { question, tally, unaffected: 0 }
+  file_changes.save_by_writer(path, (edit writer) => {
+    var page = List<Link>()
+    each_listed(edit links, link => {
+      summary.unaffected += Int(link.value is none)
+      page.push(link)
+      if page.size == page_items { _ = records.add_value(edit writer, replace(edit page, [])) }
+    })
+
+    _ = records.add_value(edit writer, page)
+    records.seal(edit writer, summary)
+  })
+
+  summary
+}
+
+// A building's link with no road sorts just before its pairs, and is left out if it has any.
+fn each_listed<E>(edit links: Sorter, visit: fn(Link) fails E | io.Error | records.Damaged) {
+  var held: Link? = none
+  links.each_in_order(link => {
+    if held is some(previous) {
+      // Dropping a repeat here would hide a fault in the tiles, which could lose pairs too.
+      if previous == link {
+        panic("each pair is found by one tile, and each id is unique")
+      }
+
+      if previous.value is not none or previous.key != link.key { visit(previous) }
+    }
+
+    held = link
+  })
+
+  if held is some(last) { visit(last) }
+}
+
+pub type Result { file: io.File, end: Size, pub readonly summary: Summary }
+
+// Returns none if there's no such file.
+pub fn open(path: Path) -> Result? {
+  file = io.open(path) catch io.Error { reason: :missing, .. } { return none }
+  (summary, end) = records.read_seal<Summary>(file)
+  Result { file, end, summary }
+}
+
+// Writes nothing if the file is damaged, since part of a report could pass for all of it.
+pub fn Result.write_csv(self, add: fn([u8]) fails io.Error) {
+  records.each_before(@file, @end, (_, _) => {})
+
+  add("status,building,road\n")
+  records.each_before(@file, @end, (_, page) => {
+    var lines = ""
+    for link in records.decode<List<Link>>(@file, page) {
+      match link.value {
+        some(road) => lines.add("near,{link.key},{road}\n")
+        none => lines.add("unaffected,{link.key},\n")
+      }
+    }
+
+    add(lines)
+  })
+}
