@@ -42,5 +42,8 @@ pub fn Budget.fanout(self) -> Int {
   @capacity() / @page_items()
 }
 
+// How many boxes are sampled to choose cuts.
+pub fn Budget.sample_size(self) -> Int { max(@capacity() / 4, 64) }
+
 expect Budget.read("2K") == Budget { memory: 2048 }
 expect Budget.read("1023") is none

@@ -33,6 +33,20 @@ pub fn Builder.flush<T: Bytes<Anywhere>>(edit self, edit writer: Writer) -> Chai
   @chain
 }
 
+// A chain whose pages have one item each is a stack.
+pub fn push<T: Bytes<Anywhere>>(edit writer: Writer, edit stack: Chain, take item: T) {
+  var builder = Builder.new<T>(stack, 1)
+  builder.add(edit writer, item)
+  stack = builder.chain
+}
+
+pub fn pop<T: Bytes<Anywhere> + Owned>(file: io.File, edit stack: Chain) -> T? {
+  var page = records.read_value<Page<T>>(file, try stack.last_page)
+  if page.items.size != 1 { panic("a stack is only added to by push") }
+  stack = Chain { last_page: page.previous, size: stack.size - 1 }
+  page.items.pop()
+}
+
 // Passes on a chain's items, newest first.
 pub fn each_item<T: Bytes<Anywhere> + Owned, E>(
   file: io.File,

@@ -3,25 +3,60 @@ import cli
 import io
 import system
 import ./budget { Budget, default_budget }
+import ./join { Progress }
+import ./plane { Distance }
 import ./records
+import ./results
 import ./store { Side }
 import ./tables
 
 // Finds every building within a given distance of a road, in tables too large for memory.
 type Command =
   | load(store: cli.File, side: Side, file: cli.FileOrDash, Load)  // replace the roads or buildings
-  | status(store: cli.File)                                        // describe the tables
+  | join(store: cli.File, Join)  // find the near pairs, or carry on finding them
+  | report(store: cli.File, Within)  // print a finished join as CSV
+  | status(store: cli.File)  // describe the tables
 
 data Load {
   memory: Budget = default_budget,  // use about this much memory
 }
 
+data Join {
+  within: Distance,                 // the greatest distance that counts as near
+  memory: Budget = default_budget,  // use about this much memory
+  max_tiles: Size?,                 // pause after joining this many tiles
+}
+
+data Within {
+  within: Distance,  // the distance that was given to join
+}
+
 Command is cli.Cli
 Load is cli.Cli { memory as "--memory SIZE" }
+Join is cli.Cli { within as "--within DISTANCE", memory as "--memory SIZE" }
+Within is cli.Cli { within as "--within DISTANCE" }
 
 fn table_line(side: Side, stamp: tables.Stamp?) -> Text {
   rows = stamp?.rows else return "{side.name}: not loaded"
   "{side.name}: {rows.with_noun("shape", "shapes")}"
+}
+
+fn tiles_text(tally: results.Tally) -> Text {
+  "{tally.joined.with_noun("tile", "tiles")} joined ({tally.in_blocks} in blocks)"
+}
+
+fn join_line(distance: Distance, progress: Progress) -> Text {
+  match progress {
+    :unfinished(checkpoint) => {
+      waiting = checkpoint.waiting.size
+      "within {distance}: unfinished, {waiting} waiting; {tiles_text(checkpoint.tally)}"
+    }
+    :finished(summary) => {
+      pairs = summary.tally.pairs.with_noun("pair", "pairs")
+      unaffected = summary.unaffected.with_noun("unaffected building", "unaffected buildings")
+      "within {distance}: {pairs}, {unaffected}; {tiles_text(summary.tally)}"
+    }
+  }
 }
 
 fn load(folder: Path, side: Side, file: Path?, options: Load) {
@@ -30,16 +65,28 @@ fn load(folder: Path, side: Side, file: Path?, options: Load) {
   Console.print(table_line(side, stamp))
 }
 
+fn run_join(folder: Path, options: Join) {
+  progress = join.run(store.open(folder), options.within, options.memory, options.max_tiles)
+  Console.print(join_line(options.within, progress))
+}
+
+fn report(folder: Path, distance: Distance) {
+  db = store.open(folder)
+  done = join.current_result(db, join.question_at(db, distance))
+    else fail store.Refusal.not_joined(distance)
+  io.with_stdout(add => done.write_csv(add))
+}
+
 fn status(folder: Path) {
-  opened = store.open(folder)
-  for side in Side.all {
-    Console.print(table_line(side, opened.open_table(side)?.stamp))
-  }
+  db = store.open(folder)
+  for side in Side.all { Console.print(table_line(side, db.open_table(side)?.stamp)) }
 }
 
 fn run(command: Command) {
   match command {
     :load(folder, side, file, options) => load(folder.path(), side, file.path(), options)
+    :join(folder, options) => run_join(folder.path(), options)
+    :report(folder, options) => report(folder.path(), options.within)
     :status(folder) => status(folder.path())
   }
 }

@@ -1,4 +1,6 @@
 // These tests run the real main on a simulated machine.
+import random
+import ./model
 import server/scenarios {
   CommandResult, check_all_or_nothing, check_concurrent, read_file, run_command, write_file,
 }
@@ -66,7 +68,13 @@ test "somebody else's folder is left alone" with scenarios {
 
 test "a wrong command line exits with 2" with scenarios {
   with_tool(() => {
-    wrong = each("", "load db rivers roads", "load db roads roads --memory 12")
+    wrong = each(
+      "",
+      "load db rivers roads",
+      "load db roads roads --memory 12",
+      "join db",
+      "join db --within -1",
+    )
     expect run_command(wrong).exit_code == 2
   })
 }
@@ -75,6 +83,73 @@ test "whatever fails, a load leaves the old table or the new one" with scenarios
   with_tool(() => {
     _ = output("load db roads roads")
     check_all_or_nothing("load db roads buildings --memory 1K", reads: ["status db"])
+  })
+}
+
+fn with_loaded_store(scene: fn()) {
+  with_tool(() => {
+    _ = output("load db roads roads")
+    _ = output("load db buildings buildings")
+    scene()
+  })
+}
+
+const report_within_5 = """
+  status,building,road
+  near,10,1
+  unaffected,11,
+  near,12,1
+  near,12,2
+  unaffected,13,
+  near,14,1
+
+  """
+
+test "a building exactly at the distance is near" with scenarios {
+  with_loaded_store(() => {
+    expect output("join db --within 5")
+      == "within 5: 4 pairs, 2 unaffected buildings; 1 tile joined (0 in blocks)\n"
+    expect output("join db --within 4").starts_with("within 4: 2 pairs, 4 unaffected buildings;")
+    expect output("report db --within 5") == report_within_5
+  })
+}
+
+test "the report matches the model, whatever the memory and wherever it pauses" (seed: u32)
+    with scenarios {
+  var rng = random.new(seed)
+  spread = [4, 20, 60][rng.below(3)]
+  (road_count, building_count, distance) = (rng.below(8), rng.below(25), rng.below(7))
+  road_rows = model.random_rows(edit rng, road_count, spread)
+  building_rows = model.random_rows(edit rng, building_count, spread)
+  with_tool(() => {
+    _ = output("load db roads -", model.input_text(road_rows))
+    _ = output("load db buildings - --memory 2K", model.input_text(building_rows))
+    for pause in ["--max-tiles {rng.below(3)}", ""] {
+      _ = output("join db --within {distance} --memory {1 << rng.below(4)}K {pause}")
+    }
+
+    expect output("report db --within {distance}")
+      == model.report(road_rows, building_rows, distance)
+  })
+}
+
+test "there's no report until these tables have been joined at this distance" with scenarios {
+  with_loaded_store(() => {
+    refusal = failure(1, "there's no finished join of these tables within 5")
+    _ = output("join db --within 6")
+    expect run_command("report db --within 5") == refusal
+    _ = output("join db --within 5 --max-tiles 0")
+    expect run_command("report db --within 5") == refusal
+    _ = output("join db --within 5")
+    _ = output("load db {each("roads", "buildings")} -", "1 POINT (0 0)")
+    expect run_command("report db --within 5") == refusal
+  })
+}
+
+test "a join needs both tables" with scenarios {
+  with_tool(() => {
+    _ = output("load db roads roads")
+    expect run_command("join db --within 5") == failure(1, "the buildings haven't been loaded")
   })
 }
 

@@ -141,3 +141,15 @@ pub fn near_pairs(roads: [Row], buildings: [Row], distance: Int) -> List<(Int, I
 
   pairs.sorted()
 }
+
+pub fn report(roads: [Row], buildings: [Row], distance: Int) -> Text {
+  pairs = near_pairs(roads, buildings, distance)
+  var text = "status,building,road\n"
+  for id in buildings.map(building => building.id).sorted() {
+    near = pairs.filter(pair => pair.0 == id)
+    for (_, road) in near { text.add("near,{id},{road}\n") }
+    if near.is_empty() { text.add("unaffected,{id},\n") }
+  }
+
+  text
+}

@@ -1,23 +1,26 @@
-// A store is a folder that holds a table of roads and a table of buildings.
+// A store is a folder that holds a table of roads, a table of buildings, and their joins.
 //
 // One load or join runs at a time. Readers take no lock, since each file that they read is only
 // ever replaced whole.
 import file_changes
 import io
 import ./budget { Budget }
+import ./plane { Distance }
 import ./tables { Stamp, Table }
 
 const marker_text = "shapejoin store, format 1"
 
 pub type Side = roads | buildings
 
-pub type Refusal = not_a_store | busy
+pub type Refusal = not_a_store | busy | not_loaded(Side) | not_joined(Distance)
 
 pub Refusal is Shown {
   fn text(self) -> LogLine {
     match self {
       :not_a_store => "that folder isn't a store, and only load makes one, in a new or empty folder"
       :busy => "the store is busy with another load or join"
+      :not_loaded(side) => "the {side.name} haven't been loaded"
+      :not_joined(distance) => "there's no finished join of these tables within {distance}"
     }
   }
 }
@@ -63,3 +66,14 @@ pub fn Store.load(self, side: Side, take input: io.Reader, budget: Budget) -> St
 }
 
 pub fn Store.open_table(self, side: Side) -> Table? { tables.open(@table_path(side)) }
+
+pub fn Store.loaded_table(self, side: Side) -> Table {
+  @open_table(side) else fail Refusal.not_loaded(side)
+}
+
+// Each distance has a join of its own.
+pub type JoinFile = checkpoint | work | result
+
+pub fn Store.join_path(self, distance: Distance, file: JoinFile) -> Path {
+  "{@folder}/within-{distance}.{file.name}"
+}

@@ -1,0 +1,145 @@
+// Runs a join, and commits it a tile at a time.
+//
+// The tiles, the stack of those that are waiting and the pairs so far are all chains in one work
+// file. A step appends to that file, syncs it, and then replaces a small checkpoint that points
+// into it. What lies past the checkpoint's end was never committed, and the next step cuts it off.
+import bytes { Bytes }
+import file_changes { Writer }
+import io
+import ./budget { Budget }
+import ./chains { Chain }
+import ./partition
+import ./plane { Distance }
+import ./records
+import ./results { Question, Summary, Tally }
+import ./sorter { Link, Sorter }
+import ./store { Store }
+import ./tile_join { Inputs, Pair, Tile }
+
+pub data Checkpoint is Bytes {
+  question: Question,
+  work_end: Size = 0,
+  waiting: Chain = Chain {},
+  pairs: Chain = Chain {},
+  tally: Tally = Tally {},
+}
+
+pub type Progress = unfinished(Checkpoint) | finished(Summary)
+
+// Carries on from the last commit, if that was for the same tables, and pauses after `max_tiles`.
+pub fn run(db: Store, distance: Distance, memory: Budget, max_tiles: Int?) -> Progress {
+  _lock = db.lock()
+  (roads, buildings) = (db.loaded_table(:roads), db.loaded_table(:buildings))
+  question = Question { distance, roads: roads.stamp, buildings: buildings.stamp }
+  inputs = Inputs { roads, buildings, distance, budget: memory }
+
+  progress = match current_result(db, question) {
+    some(done) => Progress.finished(done.summary)
+    none => work_through(db, inputs, question, max_tiles)
+  }
+
+  if progress is :finished(_) { remove_work(db, distance) }
+  progress
+}
+
+fn work_through(db: Store, inputs: Inputs, question: Question, max_tiles: Int?) -> Progress {
+  work = io.open_to_write(db.join_path(question.distance, :work))
+  var checkpoint = current_checkpoint(db, question) else start(db, work, inputs, question)
+  if work.size() < checkpoint.work_end { fail records.damaged(work) }
+
+  joined_before = checkpoint.tally.joined
+  while checkpoint.waiting.size > 0 {
+    if checkpoint.tally.joined - joined_before == max_tiles { return :unfinished(checkpoint) }
+    commit(db, work, edit checkpoint, (edit writer, edit next) => {
+      next.do_next_tile(edit writer, work, inputs)
+    })
+  }
+
+  :finished(finish(db, work, inputs, checkpoint))
+}
+
+fn start(db: Store, work: io.File, inputs: Inputs, question: Question) -> Checkpoint {
+  // A checkpoint for other tables has to go before its work does, as they may be loaded again.
+  io.remove(db.join_path(question.distance, :checkpoint))
+
+  var checkpoint = Checkpoint { question }
+  commit(db, work, edit checkpoint, (edit writer, edit next) => {
+    next.queue(edit writer, partition.first_tiles(edit writer, inputs))
+  })
+
+  checkpoint
+}
+
+// Makes all of a step durable, or none of it.
+fn commit(
+  db: Store,
+  work: io.File,
+  edit checkpoint: Checkpoint,
+  step: fn(edit Writer, edit Checkpoint) fails io.Error | records.Damaged,
+) {
+  file_changes.write_from(work, checkpoint.work_end, (edit writer) => {
+    step(edit writer, edit checkpoint)
+    writer.sync()
+    checkpoint.work_end = writer.position()
+  })
+
+  path = db.join_path(checkpoint.question.distance, :checkpoint)
+  file_changes.save_by_writer(path, (edit writer) => records.seal(edit writer, checkpoint))
+}
+
+// A tile that lacks roads or buildings has no pairs, so it's left out.
+fn Checkpoint.queue(edit self, edit writer: Writer, tiles: [Tile]) {
+  for tile in reverse tiles {
+    if tile.roads.size > 0 and tile.buildings.size > 0 {
+      chains.push(edit writer, edit @waiting, tile)
+    }
+  }
+}
+
+fn Checkpoint.do_next_tile(edit self, edit writer: Writer, work: io.File, inputs: Inputs) {
+  tile = chains.pop<Tile>(work, edit @waiting) else panic("a tile is waiting")
+
+  var pairs = chains.Builder.new<Pair>(@pairs, inputs.budget.page_items())
+  tile_join.join_tile(inputs, work, tile, pair => pairs.add(edit writer, pair))
+  @pairs = pairs.flush(edit writer)
+  @tally.pairs = @pairs.size
+  @tally.joined += 1
+  @tally.in_blocks += Int(tile.is_crowded(inputs.budget))
+}
+
+fn finish(db: Store, work: io.File, inputs: Inputs, checkpoint: Checkpoint) -> Summary {
+  var links = Sorter.new(db.folder, inputs.budget)
+  chains.each_item<Pair>(work, checkpoint.pairs, pair => {
+    links.add(Link { key: pair.building, value: pair.road })
+  })
+
+  inputs.buildings.scan((_, heading) => links.add(Link { key: heading.id, value: none }))
+  path = db.join_path(inputs.distance, :result)
+  results.save(path, edit links, checkpoint.question, checkpoint.tally)
+}
+
+fn remove_work(db: Store, distance: Distance) {
+  io.remove(db.join_path(distance, :checkpoint))
+  io.remove(db.join_path(distance, :work))
+}
+
+fn current_checkpoint(db: Store, question: Question) -> Checkpoint? {
+  path = db.join_path(question.distance, :checkpoint)
+  file = io.open(path) catch io.Error { reason: :missing, .. } { return none }
+  (checkpoint, _) = records.read_seal<Checkpoint>(file)
+  if checkpoint.question == question { checkpoint } else { none }
+}
+
+// Returns the finished join, unless it was of other tables.
+pub fn current_result(db: Store, question: Question) -> results.Result? {
+  claim if succeeds and result is some(done) { done.summary.question == question }
+
+  done = try results.open(db.join_path(question.distance, :result))
+  if done.summary.question == question { done } else { none }
+}
+
+// The question that a join at this distance would answer now.
+pub fn question_at(db: Store, distance: Distance) -> Question {
+  roads = db.loaded_table(:roads).stamp
+  Question { distance, roads, buildings: db.loaded_table(:buildings).stamp }
+}
