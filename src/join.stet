@@ -98,13 +98,19 @@ fn Checkpoint.queue(edit self, edit writer: Writer, tiles: [Tile]) {
 
 fn Checkpoint.do_next_tile(edit self, edit writer: Writer, work: io.File, inputs: Inputs) {
   tile = chains.pop<Tile>(work, edit @waiting) else panic("a tile is waiting")
+  is_crowded = tile.is_crowded(inputs.budget)
+  if is_crowded and partition.split(edit writer, work, tile, inputs.budget) is some((low, high)) {
+    @queue(edit writer, [low, high])
+    @tally.split += 1
+    return
+  }
 
   var pairs = chains.Builder.new<Pair>(@pairs, inputs.budget.page_items())
   tile_join.join_tile(inputs, work, tile, pair => pairs.add(edit writer, pair))
   @pairs = pairs.flush(edit writer)
   @tally.pairs = @pairs.size
   @tally.joined += 1
-  @tally.in_blocks += Int(tile.is_crowded(inputs.budget))
+  @tally.in_blocks += Int(is_crowded)
 }
 
 fn finish(db: Store, work: io.File, inputs: Inputs, checkpoint: Checkpoint) -> Summary {

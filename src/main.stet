@@ -42,7 +42,7 @@ fn table_line(side: Side, stamp: tables.Stamp?) -> Text {
 }
 
 fn tiles_text(tally: results.Tally) -> Text {
-  "{tally.joined.with_noun("tile", "tiles")} joined ({tally.in_blocks} in blocks)"
+  "{tally.joined.with_noun("tile", "tiles")} joined ({tally.in_blocks} in blocks), {tally.split} split"
 }
 
 fn join_line(distance: Distance, progress: Progress) -> Text {

@@ -108,7 +108,7 @@ const report_within_5 = """
 test "a building exactly at the distance is near" with scenarios {
   with_loaded_store(() => {
     expect output("join db --within 5")
-      == "within 5: 4 pairs, 2 unaffected buildings; 1 tile joined (0 in blocks)\n"
+      == "within 5: 4 pairs, 2 unaffected buildings; 1 tile joined (0 in blocks), 0 split\n"
     expect output("join db --within 4").starts_with("within 4: 2 pairs, 4 unaffected buildings;")
     expect output("report db --within 5") == report_within_5
   })
@@ -130,6 +130,49 @@ test "the report matches the model, whatever the memory and wherever it pauses" 
 
     expect output("report db --within {distance}")
       == model.report(road_rows, building_rows, distance)
+  })
+}
+
+// Loads one road along the x axis, and a small building at each of these positions beside it.
+fn load_street(positions: [Int]) {
+  var rows = ""
+  for id, x in positions { rows.add("{id} LINESTRING ({x} 3, {x + 2} 3)\n") }
+  _ = output("load db roads -", "1 LINESTRING (0 0, 100000 0)")
+  _ = output("load db buildings -", rows)
+}
+
+// With 1K of memory, a tile holds 4 boxes and the first layout has at most 4 tiles.
+test "crowded tiles are split until they fit" with scenarios {
+  with_tool(() => {
+    load_street(List.filled_by(32, i => 10 * i))
+    expect output("join db --within 3 --memory 1K")
+      == "within 3: 32 pairs, 0 unaffected buildings; 16 tiles joined (0 in blocks), 12 split\n"
+  })
+}
+
+test "a tile that no split would help is joined in blocks" with scenarios {
+  with_tool(() => {
+    load_street(List.filled(32, 10))
+    expect output("join db --within 3 --memory 1K")
+      == "within 3: 32 pairs, 0 unaffected buildings; 1 tile joined (1 in blocks), 0 split\n"
+  })
+}
+
+test "splitting goes on only while it helps" with scenarios {
+  with_tool(() => {
+    load_street(List.filled_by(80, i => 1000 * (i % 8)))
+    expect output("join db --within 3 --memory 1K")
+      == "within 3: 80 pairs, 0 unaffected buildings; 8 tiles joined (8 in blocks), 4 split\n"
+  })
+}
+
+test "a pair that shares every tile is reported once" with scenarios {
+  with_tool(() => {
+    others = List.filled_by(32, i => "{i + 1} POINT ({10 * i} 900)")
+    _ = output("load db roads -", "0 LINESTRING (0 0, 310 900)\n{others.join("\n")}")
+    _ = output("load db buildings -", "7 LINESTRING (0 0, 310 0, 310 800)")
+    expect not output("join db --within 3 --memory 2K").contains("1 tile joined")
+    expect output("report db --within 3") == "status,building,road\nnear,7,0\n"
   })
 }
 

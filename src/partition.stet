@@ -9,6 +9,7 @@ import ./records
 import ./sweep { Entry }
 import ./tables { Table }
 import ./tile_join { Inputs, Tile }
+import ./tiles
 
 // Samples both tables, lays out tiles over the whole plane, and fills them.
 pub fn first_tiles(edit writer: Writer, inputs: Inputs) -> List<Tile> {
@@ -27,6 +28,40 @@ pub fn first_tiles(edit writer: Writer, inputs: Inputs) -> List<Tile> {
   var buildings = Copier.new(planned, regions.size, inputs.budget)
   each_entry(inputs.buildings, 0, entry => buildings.add(edit writer, entry))
   tiles_of(regions, road_chains, buildings.finish(edit writer))
+}
+
+// Returns the tile's two halves, or none if no cut was found that reduces its load.
+pub fn split(edit writer: Writer, work: io.File, tile: Tile, limits: Budget) -> (Tile, Tile)? {
+  claim if succeeds and result is some((low, high)) {
+    3 * low.load() <= 2 * tile.load() and 3 * high.load() <= 2 * tile.load()
+  }
+
+  var sample = Sample.new(limits.sample_size())
+  for chain in [tile.roads, tile.buildings] {
+    chains.each_item<Entry>(work, chain, entry => sample.add(entry.bounds))
+  }
+
+  cut = try tiles.best_cut(tile.region, sample.boxes)
+  planned = Layout.fork(cut, 1, :tile, :tile)
+  roads = copy_to_halves(edit writer, work, tile.roads, planned, limits)
+  buildings = copy_to_halves(edit writer, work, tile.buildings, planned, limits)
+  halves = tiles_of(planned.regions(tile.region), roads, buildings)
+
+  // The sample only proposes, and the true loads decide. Halves that fail are never pointed at.
+  (low, high) = (halves[0], halves[1])
+  if tiles.reduces_load(tile.load(), low.load(), high.load()) { (low, high) } else { none }
+}
+
+fn copy_to_halves(
+  edit writer: Writer,
+  work: io.File,
+  chain: Chain,
+  planned: Layout,
+  limits: Budget,
+) -> List<Chain> {
+  var copier = Copier.new(planned, 2, limits)
+  chains.each_item<Entry>(work, chain, entry => copier.add(edit writer, entry))
+  copier.finish(edit writer)
 }
 
 fn each_entry<E>(

@@ -58,7 +58,7 @@ pub fn reduces_load(load: Size, low: Size, high: Size) -> Bool {
     low < load and high < load and low * low + high * high < load * load
   }
 
-  claim if load > 0 and 3 * low <= 2 * load and 3 * high <= 2 * load { result }
+  claim result == (load > 0 and 3 * low <= 2 * load and 3 * high <= 2 * load)
 
   load > 0 and 3 * max(low, high) <= 2 * load
 }
