@@ -124,9 +124,24 @@ fn finish(db: Store, work: io.File, inputs: Inputs, checkpoint: Checkpoint) -> S
   results.save(path, edit links, checkpoint.question, checkpoint.tally)
 }
 
+// Removes a join's files, without reading them, since they may be damaged.
+pub fn drop(db: Store, distance: Distance) {
+  _lock = db.lock()
+  remove_work(db, distance)
+  io.remove(db.join_path(distance, :result))
+}
+
 fn remove_work(db: Store, distance: Distance) {
   io.remove(db.join_path(distance, :checkpoint))
   io.remove(db.join_path(distance, :work))
+}
+
+// Returns none if nothing has been committed for these tables.
+pub fn progress_of(db: Store, question: Question) -> Progress? {
+  // A running join saves its result before it removes its checkpoint, so this order finds one.
+  checkpoint = current_checkpoint(db, question)
+  if current_result(db, question) is some(done) { return :finished(done.summary) }
+  :unfinished(try checkpoint)
 }
 
 fn current_checkpoint(db: Store, question: Question) -> Checkpoint? {

@@ -15,7 +15,8 @@ type Command =
   | load(store: cli.File, side: Side, file: cli.FileOrDash, Load)  // replace the roads or buildings
   | join(store: cli.File, Join)  // find the near pairs, or carry on finding them
   | report(store: cli.File, Within)  // print a finished join as CSV
-  | status(store: cli.File)  // describe the tables
+  | status(store: cli.File)  // describe the tables and joins
+  | drop(store: cli.File, Within)  // remove a join
 
 data Load {
   memory: Budget = default_budget,  // use about this much memory
@@ -80,6 +81,12 @@ fn report(folder: Path, distance: Distance) {
 fn status(folder: Path) {
   db = store.open(folder)
   for side in Side.all { Console.print(table_line(side, db.open_table(side)?.stamp)) }
+  for distance in db.join_distances() {
+    Console.print(match join.progress_of(db, join.question_at(db, distance)) {
+      some(progress) => join_line(distance, progress)
+      none => "within {distance}: nothing is joined for these tables"
+    })
+  }
 }
 
 fn run(command: Command) {
@@ -88,6 +95,7 @@ fn run(command: Command) {
     :join(folder, options) => run_join(folder.path(), options)
     :report(folder, options) => report(folder.path(), options.within)
     :status(folder) => status(folder.path())
+    :drop(folder, options) => join.drop(store.open(folder.path()), options.within)
   }
 }
 

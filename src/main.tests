@@ -189,6 +189,24 @@ test "there's no report until these tables have been joined at this distance" wi
   })
 }
 
+test "status follows each join, until it's dropped" with scenarios {
+  with_loaded_store(() => {
+    tables_text = output("status db")
+    finished = output("join db --within 10")
+    paused = output("join db --within 5 --max-tiles 0")
+    expect paused == "within 5: unfinished, 1 waiting; 0 tiles joined (0 in blocks), 0 split\n"
+    expect output("status db") == "{tables_text}{paused}{finished}"
+
+    expect output("drop db --within 5") == ""
+    expect output("status db") == "{tables_text}{finished}"
+
+    _ = output("load db roads buildings")
+    expect output("status db").ends_with("\nwithin 10: nothing is joined for these tables\n")
+    _ = output("load db roads roads")
+    expect output("status db") == "{tables_text}{finished}"
+  })
+}
+
 test "a join needs both tables" with scenarios {
   with_tool(() => {
     _ = output("load db roads roads")

@@ -77,3 +77,16 @@ pub type JoinFile = checkpoint | work | result
 pub fn Store.join_path(self, distance: Distance, file: JoinFile) -> Path {
   "{@folder}/within-{distance}.{file.name}"
 }
+
+// The distances that have any files, in order.
+pub fn Store.join_distances(self) -> List<Distance> {
+  var distances = io.list_names(@folder).filter_map(name => distance_in(name)).sorted()
+  distances.dedup()
+  distances
+}
+
+fn distance_in(file_name: Str) -> Distance? {
+  (digits, extension) = (try file_name.strip_prefix("within-")).cut('.')
+  _ = try JoinFile.from_name(try extension)
+  Distance.of(try digits.to_int())
+}
