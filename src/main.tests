@@ -2,7 +2,8 @@
 import random
 import ./model
 import server/scenarios {
-  CommandResult, check_all_or_nothing, check_concurrent, read_file, run_command, write_file,
+  CommandResult, check_all_or_nothing, check_concurrent, power_loss, read_file, read_file_bytes,
+  remove_file, run_command, write_file,
 }
 
 const roads = """
@@ -133,11 +134,13 @@ test "the report matches the model, whatever the memory and wherever it pauses" 
   })
 }
 
+const street = "1 LINESTRING (0 0, 100000 0)"
+
 // Loads one road along the x axis, and a small building at each of these positions beside it.
 fn load_street(positions: [Int]) {
   var rows = ""
   for id, x in positions { rows.add("{id} LINESTRING ({x} 3, {x + 2} 3)\n") }
-  _ = output("load db roads -", "1 LINESTRING (0 0, 100000 0)")
+  _ = output("load db roads -", street)
   _ = output("load db buildings -", rows)
 }
 
@@ -214,6 +217,104 @@ test "a join needs both tables" with scenarios {
   })
 }
 
+const small_join = "join db --within 3 --memory 1K"
+
+// Joining these takes both splits and blocks.
+fn with_busy_street(scene: fn()) {
+  with_tool(() => {
+    load_street([0, 0, 0, 0, 0] + List.filled_by(12, i => 10 * i + 10))
+    scene()
+  })
+}
+
+// Returns what an undisturbed join prints, and its report, and then forgets it.
+fn undisturbed_join() -> (Text, Text) {
+  printed = (output(small_join), output("report db --within 3"))
+  expect not printed.0.contains("(0 in blocks)") and not printed.0.contains(" 0 split")
+  _ = output("drop db --within 3")
+  printed
+}
+
+fn tiles_joined() -> Int {
+  (_, tally) = output("status db").cut_text("; ")
+  (tally?.words().first()?.to_int()) else panic("status shows a join")
+}
+
+test "whatever fails, a join has no report or the whole one, and can be finished" with scenarios {
+  with_busy_street(() => check_all_or_nothing(small_join, reads: ["report db --within 3"]))
+}
+
+test "whatever fails, no committed tile is lost or joined again" with scenarios {
+  with_busy_street(() => {
+    expected = undisturbed_join()
+    _ = output("{small_join} --max-tiles 2")
+    simulate(() => { _ = run_command(small_join) })
+    power_loss()
+
+    expect tiles_joined() >= 2
+    expect (output(small_join), output("report db --within 3")) == expected
+  })
+}
+
+test "whatever fails, work on other tables is never mixed in" with scenarios {
+  with_busy_street(() => {
+    expected = undisturbed_join()
+    _ = output("{small_join} --max-tiles 2")
+    _ = output("load db roads roads")
+    simulate(() => { _ = run_command("{small_join} --max-tiles 1") })
+
+    _ = output("load db roads -", street)
+    expect (output(small_join), output("report db --within 3")) == expected
+  })
+}
+
+test "whatever fails, a join is dropped or still whole" with scenarios {
+  with_busy_street(() => {
+    _ = output(small_join)
+    check_all_or_nothing("drop db --within 3", reads: ["report db --within 3", "status db"])
+  })
+}
+
+table StoreFile   | path: Str {
+  roads_table     | "db/roads.table"
+  buildings_table | "db/buildings.table"
+  checkpoint      | "db/within-3.checkpoint"
+  work            | "db/within-3.work"
+}
+
+test "damage is reported, or else was to bytes that are no longer needed" (
+  file: StoreFile,
+  position: u16,
+  is_cut: Bool,
+) with scenarios {
+  with_busy_street(() => {
+    expected = undisturbed_join()
+    _ = output("{small_join} --max-tiles 2")
+    var contents = read_file_bytes(file.path) else panic("the join is paused")
+    at = Int(position) * 37 % contents.size
+    if is_cut { contents.truncate(at) } else { contents[at] ^= 0x10 }
+    write_file(file.path, contents)
+
+    result = run_command(small_join)
+    if result.exit_code == 0 {
+      expect not is_cut and (result.stdout, output("report db --within 3")) == expected
+    } else {
+      expect result == failure(3, "\"{file.path}\" is damaged")
+    }
+  })
+}
+
+test "a join that has lost its work file can be dropped and run again" with scenarios {
+  with_busy_street(() => {
+    expected = undisturbed_join()
+    _ = output("{small_join} --max-tiles 2")
+    remove_file("db/within-3.work")
+    expect run_command(small_join) == failure(3, "\"db/within-3.work\" is damaged")
+    _ = output("drop db --within 3")
+    expect undisturbed_join() == expected
+  })
+}
+
 table Concurrent | arguments: Str {
   load_roads     | "load db roads buildings"
   load_buildings | "load db buildings roads"
@@ -227,5 +328,20 @@ test "two commands at once act as if one ran after the other" (
   with_tool(() => {
     _ = output("load db roads roads")
     check_concurrent(first.arguments, second.arguments, reads: ["status db"], busy: ["is busy"])
+  })
+}
+
+table BesideJoin | arguments: Str {
+  join           | "join db --within 5"
+  report         | "report db --within 5"
+  drop           | "drop db --within 5"
+  load           | "load db roads buildings"
+}
+
+test "a join and another command at once act as if one ran after the other" with scenarios {
+  with_loaded_store(() => {
+    other = each(BesideJoin.all).arguments
+    (first, second) = each((BesideJoin.join.arguments, other), (other, BesideJoin.join.arguments))
+    check_concurrent(first, second, reads: ["report db --within 5", "status db"], busy: ["is busy"])
   })
 }
