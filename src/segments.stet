@@ -1,4 +1,6 @@
 // Exact tests on straight segments. Nothing here divides or rounds.
+part segment_proofs
+
 import big
 import ./plane { Bounds, Distance, Point }
 
@@ -33,7 +35,23 @@ fn is_square_at_most(root: i128, a: i128, b: i128) -> Bool {
   big_root.mul(big_root).compare(big.Integer.from_i128(a).mul(big.Integer.from_i128(b))) <= 0
 }
 
+// The spot that's `share / whole` of the way along a segment.
+spec data Spot { share: Int, whole: Int }
+
+// Whether the spot is on the segment and within the distance of the point. This is Pythagoras, with
+// both sides multiplied by the square of `whole`.
+spec fn Segment.reaches_at(self, spot: Spot, point: Point, distance: Int) -> Bool {
+  gap_x = spot.whole * (point.x - @from.x) - spot.share * (@to.x - @from.x)
+  gap_y = spot.whole * (point.y - @from.y) - spot.share * (@to.y - @from.y)
+  0 <= spot.share <= spot.whole
+    and spot.whole > 0
+    and gap_x * gap_x + gap_y * gap_y <= distance * distance * spot.whole * spot.whole
+}
+
 pub fn Segment.is_near_point(self, point: Point, distance: Distance) -> Bool {
+  claim result == any spot: Spot { @reaches_at(spot, point, distance) }
+
+  proof nearest_spot_decides(self, point, distance)
   limit = i128(distance) * distance
   along = @dot(point)
   if along <= 0 { return squared_distance(@from, point) <= limit }
