@@ -1,4 +1,4 @@
-// Why `is_near_point` is right. In these lemmas, u runs along the segment, and w runs from its
+// The lemmas behind the claims on segments. In them, u runs along a segment, and w runs from its
 // start to the point.
 part of segments
 
@@ -149,5 +149,88 @@ proof fn nearest_spot_decides(segment: Segment, point: Point, distance: Int) {
     if segment.reaches_at(spot, point, distance) { segment.nearest_is_within(point, distance) }
   } by {
     no_spot_is_nearer(segment, spot, point, distance)
+  }
+}
+
+proof fn root_is_bounded(a: Int, b: Int) {
+  require b >= 0, a * a <= b * b
+  claim -b <= a <= b
+}
+
+// One axis of `reaches_at`, where `across` is the gap on the other.
+proof fn gap_bounds_axis(u: Int, w: Int, across: Int, spot: Spot, distance: Int) {
+  require 0 <= spot.share <= spot.whole, spot.whole > 0, distance >= 0
+  require (spot.whole * w - spot.share * u) * (spot.whole * w - spot.share * u) + across * across
+    <= distance * distance * spot.whole * spot.whole
+  claim min(u, 0) - distance <= w <= max(u, 0) + distance
+
+  square_is_nonnegative(across)
+  root_is_bounded(spot.whole * w - spot.share * u, distance * spot.whole)
+  product_of_nonnegatives(spot.share, u.abs())
+  product_of_nonnegatives(spot.whole - spot.share, u.abs())
+  scaling_keeps_order(w, max(u, 0) + distance, spot.whole)
+  scaling_keeps_order(min(u, 0) - distance, w, spot.whole)
+}
+
+proof fn reached_point_is_by_box(segment: Segment, spot: Spot, point: Point, distance: Distance) {
+  claim if segment.reaches_at(spot, point, distance) { segment.box_reaches(point, distance) }
+
+  (ux, uy) = (segment.to.x - segment.from.x, segment.to.y - segment.from.y)
+  (wx, wy) = (point.x - segment.from.x, point.y - segment.from.y)
+  if segment.reaches_at(spot, point, distance) {
+    gap_bounds_axis(ux, wx, spot.whole * wy - spot.share * uy, spot, distance)
+    gap_bounds_axis(uy, wy, spot.whole * wx - spot.share * ux, spot, distance)
+  }
+}
+
+proof fn near_point_is_by_box(segment: Segment, point: Point, distance: Distance) {
+  claim every spot: Spot {
+    if segment.reaches_at(spot, point, distance) { segment.box_reaches(point, distance) }
+  } by {
+    reached_point_is_by_box(segment, spot, point, distance)
+  }
+}
+
+// If a weighted average of a and b is also one of c and d, then their ranges overlap.
+proof fn equal_averages_overlap(a: Int, b: Int, c: Int, d: Int, weights: (Int, Int, Int, Int)) {
+  require weights.0 > 0, weights.1 > 0, weights.2 > 0, weights.3 > 0
+  require weights.0 + weights.1 == weights.2 + weights.3
+  require weights.0 * a + weights.1 * b == weights.2 * c + weights.3 * d
+  claim min(a, b) <= max(c, d)
+
+  (low, high) = (min(a, b), max(c, d))
+  product_of_nonnegatives(weights.0, a - low)
+  product_of_nonnegatives(weights.1, b - low)
+  product_of_nonnegatives(weights.2, high - c)
+  product_of_nonnegatives(weights.3, high - d)
+  scaling_keeps_order(low, high, weights.0 + weights.1)
+}
+
+// Where segments cross, each end is weighted by how far its other end is from the other segment.
+proof fn crossing_boxes_meet(one: Segment, other: Segment) {
+  claim if one.separates(other) and other.separates(one) { one.bounds().meets(other.bounds()) }
+
+  (a, b, c, d) = (one.from, one.to, other.from, other.to)
+  (off_a, off_b, off_c, off_d) = (other.cross(a), other.cross(b), one.cross(c), one.cross(d))
+  prove off_a - off_b == off_d - off_c
+  prove off_a * b.x - off_b * a.x == off_d * c.x - off_c * d.x
+  prove off_a * b.y - off_b * a.y == off_d * c.y - off_c * d.y
+  if one.separates(other) and other.separates(one) {
+    opposite_signs_overlap(a.x, b.x, c.x, d.x, (off_a, off_b, off_c, off_d))
+    opposite_signs_overlap(a.y, b.y, c.y, d.y, (off_a, off_b, off_c, off_d))
+  }
+}
+
+proof fn opposite_signs_overlap(a: Int, b: Int, c: Int, d: Int, off: (Int, Int, Int, Int)) {
+  require off.0 < 0 < off.1 or off.1 < 0 < off.0, off.2 < 0 < off.3 or off.3 < 0 < off.2
+  require off.0 - off.1 == off.3 - off.2, off.0 * b - off.1 * a == off.3 * c - off.2 * d
+  claim min(a, b) <= max(c, d) and min(c, d) <= max(a, b)
+
+  if off.0 > 0 {
+    equal_averages_overlap(a, b, c, d, (-off.1, off.0, off.3, -off.2))
+    equal_averages_overlap(c, d, a, b, (off.3, -off.2, -off.1, off.0))
+  } else {
+    equal_averages_overlap(a, b, c, d, (off.1, -off.0, -off.3, off.2))
+    equal_averages_overlap(c, d, a, b, (-off.3, off.2, off.1, -off.0))
   }
 }

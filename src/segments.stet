@@ -48,10 +48,17 @@ spec fn Segment.reaches_at(self, spot: Spot, point: Point, distance: Int) -> Boo
     and gap_x * gap_x + gap_y * gap_y <= distance * distance * spot.whole * spot.whole
 }
 
+spec fn Segment.box_reaches(self, point: Point, distance: Int) -> Bool {
+  min(@from.x, @to.x) - distance <= point.x <= max(@from.x, @to.x) + distance
+    and min(@from.y, @to.y) - distance <= point.y <= max(@from.y, @to.y) + distance
+}
+
 pub fn Segment.is_near_point(self, point: Point, distance: Distance) -> Bool {
   claim result == any spot: Spot { @reaches_at(spot, point, distance) }
+  claim if result { @box_reaches(point, distance) }
 
   proof nearest_spot_decides(self, point, distance)
+  proof near_point_is_by_box(self, point, distance)
   limit = i128(distance) * distance
   along = @dot(point)
   if along <= 0 { return squared_distance(@from, point) <= limit }
@@ -64,11 +71,16 @@ pub fn Segment.is_near_point(self, point: Point, distance: Distance) -> Bool {
 
 // Whether the other segment's ends are strictly on opposite sides of this one's line.
 fn Segment.separates(self, other: Segment) -> Bool {
-  @cross(other.from).sign() * @cross(other.to).sign() < 0
+  (first, second) = (@cross(other.from), @cross(other.to))
+  first < 0 < second or second < 0 < first
 }
 
 // Segments that don't cross are closest at an end of one of them.
 pub fn Segment.is_near(self, other: Segment, distance: Distance) -> Bool {
+  // Looking only at boxes that meet, once one is grown, loses no near segments.
+  claim if result { @bounds().grown(distance).meets(other.bounds()) }
+
+  proof crossing_boxes_meet(self, other)
   @is_near_point(other.from, distance)
     or @is_near_point(other.to, distance)
     or other.is_near_point(@from, distance)
