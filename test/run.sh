@@ -22,6 +22,12 @@ echo '1 LINESTRING (0 0, 100 0)' > roads.txt
 expect_exit 0 "$PROGRAM" load db roads roads.txt
 expect_text out 'roads: 1 shape'
 
+printf '7 POINT (50 5)\n8 POINT (50 6)\n' | expect_exit 0 "$PROGRAM" load db buildings -
+expect_exit 1 "$PROGRAM" report db --within 5
+expect_exit 0 "$PROGRAM" join db --within 5
+expect_exit 0 "$PROGRAM" report db --within 5
+printf 'status,building,road\nnear,7,1\nunaffected,8,\n' | diff - out
+
 expect_exit 3 "$PROGRAM" load db roads missing
 expect_text err 'no such file or folder'
 
