@@ -13,7 +13,9 @@ pub const default_budget = Budget { memory: 64 << 20 }
 pub Budget is Shown, FromText {
   misfit = "must be a size of at least 1K, such as 64M"
 
-  fn text(self) -> Text { "{@memory}" }
+  fn text(self) -> Text {
+    if @memory % (1 << 20) == 0 { "{@memory >> 20}M" } else { "{@memory}" }
+  }
 
   fn read(text: Str) -> Budget? {
     memory = try settings.SizeBase.binary.parse_size(text)
@@ -28,11 +30,11 @@ pub fn Budget.capacity(self) -> Int {
   @memory / bytes_per_item
 }
 
-// How many items are written or read together.
+// How many items are written or read together. Pages and the fanout share the memory about evenly.
 pub fn Budget.page_items(self) -> Int {
   claim result >= 1
 
-  (@capacity() / 1024).clamp(1, max_page_items)
+  (@capacity().isqrt() / 2).clamp(1, max_page_items)
 }
 
 // How many tiles can be filled, or sorted runs merged, at once, with a page in memory for each.
@@ -42,8 +44,9 @@ pub fn Budget.fanout(self) -> Int {
   @capacity() / @page_items()
 }
 
-// How many boxes are sampled to choose cuts.
-pub fn Budget.sample_size(self) -> Int { max(@capacity() / 4, 64) }
+// How many boxes are sampled to choose cuts. With fewer, chance could hide a cut that would help.
+pub fn Budget.sample_size(self) -> Int { max(@capacity() / 4, 1024) }
 
 expect Budget.read("2K") == Budget { memory: 2048 }
 expect Budget.read("1023") is none
+expect Budget.read(default_budget.text()) == default_budget

@@ -19,12 +19,12 @@ type Command =
   | drop(store: cli.File, Within)  // remove a join
 
 data Load {
-  memory: Budget = default_budget,  // use about this much memory
+  memory: Budget = default_budget,  // keep within about this much memory
 }
 
 data Join {
   within: Distance,                 // the greatest distance that counts as near
-  memory: Budget = default_budget,  // use about this much memory
+  memory: Budget = default_budget,  // keep within about this much memory
   max_tiles: Size?,                 // pause after joining this many tiles
 }
 
@@ -43,13 +43,14 @@ fn table_line(side: Side, stamp: tables.Stamp?) -> Text {
 }
 
 fn tiles_text(tally: results.Tally) -> Text {
-  "{tally.joined.with_noun("tile", "tiles")} joined ({tally.in_blocks} in blocks), {tally.split} split"
+  joined = tally.joined.with_noun("tile", "tiles")
+  "{joined} joined ({tally.in_blocks.with_commas()} in blocks), {tally.split.with_commas()} split"
 }
 
 fn join_line(distance: Distance, progress: Progress) -> Text {
   match progress {
     :unfinished(checkpoint) => {
-      waiting = checkpoint.waiting.size
+      waiting = checkpoint.waiting.size.with_commas()
       "within {distance}: unfinished, {waiting} waiting; {tiles_text(checkpoint.tally)}"
     }
     :finished(summary) => {
