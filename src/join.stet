@@ -77,6 +77,8 @@ fn commit(
   edit checkpoint: Checkpoint,
   step: fn(edit Writer, edit Checkpoint) fails io.Error | records.Damaged,
 ) {
+  claim before file_changes.save_by_writer(_, _, _) { file_changes.Writer.sync returned _ }
+
   file_changes.write_from(work, checkpoint.work_end, (edit writer) => {
     step(edit writer, edit checkpoint)
     writer.sync()
