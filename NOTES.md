@@ -19,3 +19,20 @@
 5. A crash never loses or repeats a committed tile, and never leaves half a table.
 6. I'm never given a report that's unfinished, damaged or about older tables as if it were good.
 7. Large files don't need large memory, and the amount of memory never changes the answer.
+
+## Other rules that a user would notice
+- One bad line refuses the whole load, and the old table stays. Blank lines and lines that begin
+  with `#` are skipped.
+- Fractions, third coordinates, `EMPTY` and rings that don't close are refused, and never rounded
+  or mended.
+- Either table may hold any kind of shape, and a table may be empty. A polygon that crosses itself
+  covers what's inside an odd number of its rings. A closed LINESTRING covers no ground.
+- `load` only makes a store in a new or empty folder, and the store is for the user who made it.
+- A second `load`, `join` or `drop` on a store is refused at once, and doesn't wait.
+- Each distance keeps its own join. Once a table changes, that join has no report, and running it
+  again starts over. Loading the same rows in the same order isn't a change.
+- A join may be resumed with a different `--memory`, which is at least 1K. One that pauses for
+  `--max-tiles` exits with 0, and prints "unfinished".
+- Laying out the tiles is one commit, and so is sorting the result, so a kill repeats that step.
+- Cuts in a large tile are chosen from a sample, so one that would only just help may be missed.
+- Tiles that lack either roads or buildings are skipped, and aren't counted as joined.
