@@ -26,7 +26,7 @@
 - Fractions, third coordinates, `EMPTY` and rings that don't close are refused, and never rounded
   or mended.
 - Either table may hold any kind of shape, and a table may be empty. A polygon that crosses itself
-  covers what's inside an odd number of its rings. A closed LINESTRING covers no ground.
+  is filled by the even-odd rule. A closed LINESTRING covers no ground.
 - `load` only makes a store in a new or empty folder, and the store is for the user who made it.
 - A second `load`, `join` or `drop` on a store is refused at once, and doesn't wait.
 - Each distance keeps its own join. Once a table changes, that join has no report, and running it

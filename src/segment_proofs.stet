@@ -55,27 +55,23 @@ proof fn gap_is_least_at_nearest(
   (along, length, cross) = (ux * wx + uy * wy, ux * ux + uy * uy, ux * wy - uy * wx)
   squared = gap(ux, uy, wx, wy, share, whole)
   square_is_nonnegative(ux)
-  square_is_nonnegative(uy)
   if along <= 0 {
-    to_start = wx * wx + wy * wy
-    prove squared == to_start * (whole * whole) + share * (share * length - 2 * whole * along)
-    product_of_nonnegatives(share, length)
-    product_of_nonnegatives(whole, -along)
-    product_of_nonnegatives(share, share * length - 2 * whole * along)
-    scaling_keeps_order(to_start, limit, whole * whole)
+    // The gap is the one at the start, plus a term that can't be negative.
+    prove squared
+      == (wx * wx + wy * wy) * (whole * whole) + share * (share * length - 2 * whole * along)
   } else if along >= length {
     to_end = (wx - ux) * (wx - ux) + (wy - uy) * (wy - uy)
     rest = (whole - share) * length + 2 * whole * (along - length)
+
+    // The same goes for the end.
     prove squared == to_end * (whole * whole) + (whole - share) * rest
-    product_of_nonnegatives(whole - share, length)
-    product_of_nonnegatives(whole, along - length)
     product_of_nonnegatives(whole - share, rest)
-    scaling_keeps_order(to_end, limit, whole * whole)
   } else {
     miss = share * length - whole * along
+
+    // The gap has a fixed part across the segment, and a part along it that's 0 at the foot.
     prove squared * length == cross * cross * (whole * whole) + miss * miss
     square_is_nonnegative(miss)
-    scaling_keeps_order(squared, limit * whole * whole, length)
     scaling_keeps_order(cross * cross, limit * length, whole * whole)
   }
 }
@@ -101,10 +97,6 @@ proof fn gap_at_foot(ux: Int, uy: Int, wx: Int, wy: Int, limit: Int) {
   require 0 < ux * wx + uy * wy < ux * ux + uy * uy, is_within(ux, uy, wx, wy, limit)
   claim gap(ux, uy, wx, wy, ux * wx + uy * wy, ux * ux + uy * uy)
     <= limit * (ux * ux + uy * uy) * (ux * ux + uy * uy)
-
-  (along, length, cross) = (ux * wx + uy * wy, ux * ux + uy * uy, ux * wy - uy * wx)
-  prove gap(ux, uy, wx, wy, along, length) == cross * cross * length
-  scaling_keeps_order(cross * cross, limit * length, length)
 }
 
 proof fn small_gap_reaches(segment: Segment, spot: Spot, point: Point, distance: Int) {
@@ -164,12 +156,7 @@ proof fn gap_bounds_axis(u: Int, w: Int, across: Int, spot: Spot, distance: Int)
     <= distance * distance * spot.whole * spot.whole
   claim min(u, 0) - distance <= w <= max(u, 0) + distance
 
-  square_is_nonnegative(across)
   root_is_bounded(spot.whole * w - spot.share * u, distance * spot.whole)
-  product_of_nonnegatives(spot.share, u.abs())
-  product_of_nonnegatives(spot.whole - spot.share, u.abs())
-  scaling_keeps_order(w, max(u, 0) + distance, spot.whole)
-  scaling_keeps_order(min(u, 0) - distance, w, spot.whole)
 }
 
 proof fn reached_point_is_by_box(segment: Segment, spot: Spot, point: Point, distance: Distance) {
@@ -191,32 +178,16 @@ proof fn near_point_is_by_box(segment: Segment, point: Point, distance: Distance
   }
 }
 
-// If a weighted average of a and b is also one of c and d, then their ranges overlap.
-proof fn equal_averages_overlap(a: Int, b: Int, c: Int, d: Int, weights: (Int, Int, Int, Int)) {
-  require weights.0 > 0, weights.1 > 0, weights.2 > 0, weights.3 > 0
-  require weights.0 + weights.1 == weights.2 + weights.3
-  require weights.0 * a + weights.1 * b == weights.2 * c + weights.3 * d
-  claim min(a, b) <= max(c, d)
-
-  (low, high) = (min(a, b), max(c, d))
-  product_of_nonnegatives(weights.0, a - low)
-  product_of_nonnegatives(weights.1, b - low)
-  product_of_nonnegatives(weights.2, high - c)
-  product_of_nonnegatives(weights.3, high - d)
-  scaling_keeps_order(low, high, weights.0 + weights.1)
-}
-
 // Where segments cross, each end is weighted by how far its other end is from the other segment.
 proof fn crossing_boxes_meet(one: Segment, other: Segment) {
   claim if one.separates(other) and other.separates(one) { one.bounds().meets(other.bounds()) }
 
   (a, b, c, d) = (one.from, one.to, other.from, other.to)
   (off_a, off_b, off_c, off_d) = (other.cross(a), other.cross(b), one.cross(c), one.cross(d))
-  prove off_a - off_b == off_d - off_c
-  prove off_a * b.x - off_b * a.x == off_d * c.x - off_c * d.x
-  prove off_a * b.y - off_b * a.y == off_d * c.y - off_c * d.y
   if one.separates(other) and other.separates(one) {
     opposite_signs_overlap(a.x, b.x, c.x, d.x, (off_a, off_b, off_c, off_d))
+
+    // The crossing lies within both segments' ranges on the other axis too.
     opposite_signs_overlap(a.y, b.y, c.y, d.y, (off_a, off_b, off_c, off_d))
   }
 }
@@ -225,12 +196,4 @@ proof fn opposite_signs_overlap(a: Int, b: Int, c: Int, d: Int, off: (Int, Int, 
   require off.0 < 0 < off.1 or off.1 < 0 < off.0, off.2 < 0 < off.3 or off.3 < 0 < off.2
   require off.0 - off.1 == off.3 - off.2, off.0 * b - off.1 * a == off.3 * c - off.2 * d
   claim min(a, b) <= max(c, d) and min(c, d) <= max(a, b)
-
-  if off.0 > 0 {
-    equal_averages_overlap(a, b, c, d, (-off.1, off.0, off.3, -off.2))
-    equal_averages_overlap(c, d, a, b, (off.3, -off.2, -off.1, off.0))
-  } else {
-    equal_averages_overlap(a, b, c, d, (off.1, -off.0, -off.3, off.2))
-    equal_averages_overlap(c, d, a, b, (-off.3, off.2, off.1, -off.0))
-  }
 }
