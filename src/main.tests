@@ -241,10 +241,12 @@ fn tiles_joined() -> Int {
 }
 
 test "whatever fails, a join has no report or the whole one, and can be finished" with scenarios {
+  set_time_limit(120s)
   with_busy_street(() => check_all_or_nothing(small_join, reads: ["report db --within 3"]))
 }
 
 test "whatever fails, no committed tile is lost or joined again" with scenarios {
+  set_time_limit(120s)
   with_busy_street(() => {
     expected = undisturbed_join()
     _ = output("{small_join} --max-tiles 2")

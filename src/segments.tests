@@ -1,4 +1,3 @@
-import arrays
 import ./model { Spot }
 import ./plane { max_coordinate }
 
@@ -40,7 +39,7 @@ test "one unit matters across the whole world" {
 }
 
 test "segments agree with the model at any scale" (ends: [(Small, Small); 4], distance: Reach) {
-  [a, b, c, d] = arrays.map(ends, end => (Int(end.0), Int(end.1)))
+  [a, b, c, d] = ends.map(end => (Int(end.0), Int(end.1))) else panic("there are four ends")
   for scale in [1, 1_000_003, max_coordinate / 9] {
     expect segment(a, b, scale).is_near(segment(c, d, scale), distance * scale)
       == model.are_lines_near(a, b, c, d, distance)
