@@ -69,7 +69,11 @@ Proved:
   finds them, are only tested.
 - A split is only used if each half has at most two thirds of the tile's boxes, which is checked on
   every split. That a helpful cut is found is only tested.
-- A commit syncs its work before it saves its checkpoint.
+- A checkpoint is only saved once all that was written before it has been synced, and it ends where
+  the synced work does. Work is only replaced after its checkpoint has gone, and a join only removes
+  it once its result is saved.
+- No result is made while a tile is waiting, and a report is only printed from a result that has the
+  distance that was asked for and the stamps of the present tables.
 
 Only tested:
 - The whole report, against a plain model that compares every building with every road, on generated

@@ -28,6 +28,9 @@ pub type Progress = unfinished(Checkpoint) | finished(Summary)
 
 // Carries on from the last commit, if that was for the same tables, and pauses after `max_tiles`.
 pub fn run(db: Store, distance: Distance, memory: Budget, max_tiles: Int?) -> Progress {
+  // Finished tiles are only thrown away once their result is on disk.
+  claim before remove_work(_, _) { results.save returned _ or current_result returned some(_) }
+
   _lock = db.lock()
   (roads, buildings) = (db.loaded_table(:roads), db.loaded_table(:buildings))
   question = Question { distance, roads: roads.stamp, buildings: buildings.stamp }
@@ -43,6 +46,21 @@ pub fn run(db: Store, distance: Distance, memory: Budget, max_tiles: Int?) -> Pr
 }
 
 fn work_through(db: Store, inputs: Inputs, question: Question, max_tiles: Int?) -> Progress {
+  // All that has been written is synced before a checkpoint can point at it.
+  claim before save_checkpoint(_, _) {
+    after file_changes.Writer.add(_, _) returned _ { file_changes.Writer.sync returned _ }
+  }
+
+  // A checkpoint ends where the synced work does, so the next step cuts none of that off.
+  claim before save_checkpoint(_, saved) {
+    last file_changes.Writer.sync(writer) returned _ and saved.work_end == writer.position()
+  }
+
+  // There's no result while a tile is waiting, or from work that was for another question.
+  claim before finish(_, _, _, last_commit) {
+    last_commit.waiting.size == 0 and last_commit.question == question
+  }
+
   work = io.open_to_write(db.join_path(question.distance, :work))
   var checkpoint = current_checkpoint(db, question) else start(db, work, inputs, question)
   if work.size() < checkpoint.work_end { fail records.damaged(work) }
@@ -60,6 +78,10 @@ fn work_through(db: Store, inputs: Inputs, question: Question, max_tiles: Int?) 
 
 fn start(db: Store, work: io.File, inputs: Inputs, question: Question) -> Checkpoint {
   // A checkpoint for other tables has to go before its work does, as they may be loaded again.
+  claim before commit(_, _, _, _) {
+    io.remove(db.join_path(question.distance, :checkpoint)) returned _
+  }
+
   io.remove(db.join_path(question.distance, :checkpoint))
 
   var checkpoint = Checkpoint { question }
@@ -77,14 +99,16 @@ fn commit(
   edit checkpoint: Checkpoint,
   step: fn(edit Writer, edit Checkpoint) fails io.Error | records.Damaged,
 ) {
-  claim before file_changes.save_by_writer(_, _, _) { file_changes.Writer.sync returned _ }
-
   file_changes.write_from(work, checkpoint.work_end, (edit writer) => {
     step(edit writer, edit checkpoint)
     writer.sync()
     checkpoint.work_end = writer.position()
   })
 
+  save_checkpoint(db, checkpoint)
+}
+
+fn save_checkpoint(db: Store, checkpoint: Checkpoint) {
   path = db.join_path(checkpoint.question.distance, :checkpoint)
   file_changes.save_by_writer(path, (edit writer) => records.seal(edit writer, checkpoint))
 }
@@ -163,6 +187,16 @@ pub fn current_result(db: Store, question: Question) -> results.Result? {
 
 // The question that a join at this distance would answer now.
 pub fn question_at(db: Store, distance: Distance) -> Question {
+  claim if succeeds {
+    result.distance == distance
+      and (any store.Store.loaded_table(_, side) returned loaded {
+        side is :roads and loaded.stamp == result.roads
+      })
+      and any store.Store.loaded_table(_, side) returned loaded {
+        side is :buildings and loaded.stamp == result.buildings
+      }
+  }
+
   roads = db.loaded_table(:roads).stamp
   Question { distance, roads, buildings: db.loaded_table(:buildings).stamp }
 }

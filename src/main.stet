@@ -73,6 +73,11 @@ fn run_join(folder: Path, options: Join) {
 }
 
 fn report(folder: Path, distance: Distance) {
+  // What's printed is a result for this distance, and for the tables as they were just read.
+  claim before results.Result.write_csv(done, _) {
+    last join.question_at(_, distance) returned question and done.summary.question == question
+  }
+
   db = store.open(folder)
   done = join.current_result(db, join.question_at(db, distance))
     else fail store.Refusal.not_joined(distance)
