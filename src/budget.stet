@@ -26,6 +26,7 @@ pub Budget is Shown, FromText {
 // How many boxes, pairs or corners fit in memory.
 pub fn Budget.capacity(self) -> Int {
   claim result >= 4
+  claim result * 256 <= @memory < (result + 1) * 256
 
   @memory / bytes_per_item
 }
@@ -40,6 +41,7 @@ pub fn Budget.page_items(self) -> Int {
 // How many tiles can be filled, or sorted runs merged, at once, with a page in memory for each.
 pub fn Budget.fanout(self) -> Int {
   claim result >= 2
+  claim result * @page_items() <= @capacity()
 
   @capacity() / @page_items()
 }

@@ -14,23 +14,29 @@ Page<T: Bytes<For>> is Bytes
 
 // Adds to a chain, and holds at most one page in memory.
 pub type Builder<T> { chain: Chain, page_items: Int, pending: List<T> = [] }
+  claim @pending.size < @page_items
 
-pub fn Builder.new<T>(chain: Chain, page_items: Int) -> Builder<T> { Builder { chain, page_items } }
+pub fn Builder.new<T>(chain: Chain, page_items: Int) -> Builder<T> {
+  require page_items >= 1
+
+  Builder { chain, page_items }
+}
 
 pub fn Builder.add<T: Bytes<Anywhere>>(edit self, edit writer: Writer, take item: T) {
   @pending.push(item)
-  if @pending.size >= @page_items { _ = @flush(edit writer) }
+  if @pending.size >= @page_items { @chain.add_page(edit writer, replace(edit @pending, [])) }
 }
 
 // Returns the chain, with everything that has been added.
 pub fn Builder.flush<T: Bytes<Anywhere>>(edit self, edit writer: Writer) -> Chain {
-  if not @pending.is_empty() {
-    size = @chain.size + @pending.size
-    page = Page { previous: @chain.last_page, items: replace(edit @pending, []) }
-    @chain = Chain { last_page: records.add_value(edit writer, page), size }
-  }
-
+  if not @pending.is_empty() { @chain.add_page(edit writer, replace(edit @pending, [])) }
   @chain
+}
+
+fn Chain.add_page<T: Bytes<Anywhere>>(edit self, edit writer: Writer, take items: List<T>) {
+  size = @size + items.size
+  page = Page { previous: @last_page, items }
+  self = Chain { last_page: records.add_value(edit writer, page), size }
 }
 
 // A chain whose pages have one item each is a stack.

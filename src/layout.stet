@@ -5,13 +5,14 @@ import ./tiles { Cut }
 
 // Each box that's added has the same chance of being kept. The seed is fixed, so runs repeat.
 pub type Sample {
-  size: Int,
+  size: Size,
   rng: random.Rng = random.new(1),
   pub readonly seen: Size = 0,
   pub readonly boxes: List<Bounds> = [],
 }
+  claim @boxes.size <= @size
 
-pub fn Sample.new(size: Int) -> Sample { Sample { size } }
+pub fn Sample.new(size: Size) -> Sample { Sample { size } }
 
 pub fn Sample.add(edit self, box: Bounds) {
   @seen += 1

@@ -25,6 +25,7 @@ pub type Sorter {
   runs: Deque<Run> = Deque(),
   unsorted: List<Link> = [],
 }
+  claim @unsorted.size <= @budget.capacity()
 
 pub fn Sorter.new(folder: Path, budget: Budget) -> Sorter {
   Sorter { budget, file: file_changes.create_unnamed(folder) }
@@ -37,6 +38,9 @@ pub fn Sorter.add(edit self, link: Link) {
 
 // Passes on every link that was added, in order.
 pub fn Sorter.each_in_order<E>(edit self, visit: fn(Link) fails E | io.Error | records.Damaged) {
+  // A merge holds a page of each of its runs.
+  claim before merge(_, runs, _) { runs.size <= (old @budget).fanout() }
+
   if @runs.is_empty() {
     @unsorted.sort_by(link => link.order())
     for link in @unsorted { visit(link) }

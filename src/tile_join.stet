@@ -32,12 +32,29 @@ pub fn join_tile<E>(
   tile: Tile,
   report: fn(Pair) fails E | io.Error | records.Damaged,
 ) {
+  // However large the tile is, only a block of each table is held, and a crowded tile's two blocks
+  // fit in memory together.
+  claim before sweep.sweep(roads, buildings, _) {
+    room = inputs.budget.capacity()
+    max(roads.size, buildings.size) <= room
+      and (tile.roads.size + tile.buildings.size <= room or roads.size + buildings.size <= room)
+  }
+
+  // Candidates are checked a batch at a time.
+  claim before check_outlines(_, batch, _) { batch.size <= inputs.budget.capacity() }
+
   capacity = inputs.budget.capacity()
   block_items = if tile.is_crowded(inputs.budget) { capacity / 2 } else { capacity }
   var candidates = List<Candidate>()
   chains.each_block<Entry>(work, tile.roads, block_items, (edit roads) => {
+    invariant candidates.size < capacity
+
     chains.each_block<Entry>(work, tile.buildings, block_items, (edit buildings) => {
+      invariant candidates.size < capacity
+
       sweep.sweep(edit roads, edit buildings, (road, building) => {
+        invariant candidates.size < capacity
+
         if not tiles.owns_pair(tile.region, road.bounds, building.bounds) { return }
 
         candidates.push(Candidate { road: road.offset, building: building.offset })
@@ -81,10 +98,29 @@ fn check_outlines<E>(
   }
 }
 
+spec fn total_weight(roads: Map<Size, Road>) -> Int {
+  roads.entry_list().sum(entry => entry.value.outline.weight())
+}
+
+spec fn is_light(roads: Map<Size, Road>, limit: Int) -> Bool {
+  roads.is_empty() or any _, road in roads { total_weight(roads) - road.outline.weight() < limit }
+}
+
 // Returns the first candidates' roads by offset, and how many candidates that covers.
 fn read_roads(inputs: Inputs, candidates: [Candidate]) -> (Map<Size, Road>, Size) {
+  // Apart from one, which may be of any size, the roads fit in half of the memory.
+  claim if succeeds { is_light(result.0, inputs.budget.capacity() / 2) }
+
+  // The first candidate is always covered, and each one that's covered has its road.
+  claim if succeeds {
+    min(1, candidates.size) <= result.1 <= candidates.size
+      and every candidate in candidates[..result.1] { result.0.has(candidate.road) }
+  }
+
   var roads = Map<Size, Road>(), weight = 0
   for index, candidate in candidates {
+    invariant weight == total_weight(roads) and is_light(roads, inputs.budget.capacity() / 2)
+
     if roads.has(candidate.road) { continue }
     if weight >= inputs.budget.capacity() / 2 { return (roads, index) }
 
@@ -92,6 +128,8 @@ fn read_roads(inputs: Inputs, candidates: [Candidate]) -> (Map<Size, Road>, Size
     outline = Outline.new(row.shape)
     weight += outline.weight()
     roads[candidate.road] = Road { id: row.id, outline }
+    prove total_weight(roads) - roads[candidate.road].outline.weight()
+      < inputs.budget.capacity() / 2
   }
 
   (roads, candidates.size)
