@@ -3,6 +3,7 @@ import bytes { Bytes }
 import file_changes { Writer }
 import io
 import ./budget { Budget }
+import ./chains { Chain }
 import ./records
 
 // Links sort by key and then by value, and one with no value comes first.
@@ -16,13 +17,13 @@ fn Link.order(self) -> (Int, Bool, Int) {
 }
 
 // A stretch of the file that holds pages of links, in order.
-data Run { start: Size, end: Size }
+data Run is Bytes { start: Size, end: Size }
 
 pub type Sorter {
   budget: Budget,
   file: io.File,
   end: Size = 0,
-  runs: Deque<Run> = Deque(),
+  runs: Chain = Chain {},  // This stack is in the file too, since it grows with the input.
   unsorted: List<Link> = [],
 }
   claim @unsorted.size <= @budget.capacity()
@@ -41,7 +42,7 @@ pub fn Sorter.each_in_order<E>(edit self, visit: fn(Link) fails E | io.Error | r
   // A merge holds a page of each of its runs.
   claim before merge(_, runs, _) { runs.size <= (old @budget).fanout() }
 
-  if @runs.is_empty() {
+  if @runs.size == 0 {
     @unsorted.sort_by(link => link.order())
     for link in @unsorted { visit(link) }
     return
@@ -49,8 +50,10 @@ pub fn Sorter.each_in_order<E>(edit self, visit: fn(Link) fails E | io.Error | r
 
   @spill()
   @unsorted = []
-  while @runs.size > @budget.fanout() { @merge_oldest_runs() }
-  merge(@file, @runs.map(run => run), visit)
+  while @runs.size > @budget.fanout() { @merge_pass() }
+
+  var last_runs = copy @runs
+  merge(@file, pop_runs(@file, edit last_runs, @budget.fanout()), visit)
 }
 
 fn Sorter.spill(edit self) {
@@ -58,29 +61,39 @@ fn Sorter.spill(edit self) {
   start = @end
   file_changes.write_from(@file, start, (edit writer) => {
     for page in @unsorted.chunks(@budget.page_items()) { add_page(edit writer, page) }
+    chains.push(edit writer, edit @runs, Run { start, end: writer.position() })
     @end = writer.position()
   })
 
-  @runs.push_back(Run { start, end: @end })
   @unsorted.clear()
 }
 
-fn Sorter.merge_oldest_runs(edit self) {
-  var oldest = List<Run>(), page = List<Link>()
-  while oldest.size < @budget.fanout() and @runs.pop_front() is some(run) { oldest.push(run) }
+// Merges the runs in groups, which leaves fewer and longer ones.
+fn Sorter.merge_pass(edit self) {
+  var merged = Chain {}
+  file_changes.write_from(@file, @end, (edit writer) => {
+    while @runs.size > 0 {
+      start = writer.position()
+      var page = List<Link>()
+      merge(@file, pop_runs(@file, edit @runs, @budget.fanout()), link => {
+        if page.size == @budget.page_items() { add_page(edit writer, replace(edit page, [])) }
+        page.push(link)
+      })
 
-  start = @end
-  file_changes.write_from(@file, start, (edit writer) => {
-    merge(@file, oldest, link => {
-      if page.size == @budget.page_items() { add_page(edit writer, replace(edit page, [])) }
-      page.push(link)
-    })
+      add_page(edit writer, page)
+      chains.push(edit writer, edit merged, Run { start, end: writer.position() })
+    }
 
-    add_page(edit writer, page)
     @end = writer.position()
   })
 
-  @runs.push_back(Run { start, end: @end })
+  @runs = merged
+}
+
+fn pop_runs(file: io.File, edit stack: Chain, most: Size) -> List<Run> {
+  var runs = List<Run>()
+  while runs.size < most and chains.pop<Run>(file, edit stack) is some(run) { runs.push(run) }
+  runs
 }
 
 fn add_page(edit writer: Writer, page: [Link]) { _ = records.add_value(edit writer, copy page) }

@@ -1,5 +1,6 @@
 import random
 import system { FakeDisk }
+import tasks
 
 with Fs, Disk, FileInfo, FileControl = FakeDisk.new()
 
@@ -38,4 +39,13 @@ test "runs are merged in one pass or several, with pages of one link or more" {
 
   check(links, memory)
   expect io.list_names(".").is_empty()
+}
+
+// Merging is left out, since the file's write buffer alone is larger than this limit.
+test "memory doesn't grow with the number of links that are added" {
+  tasks.isolated(limits: tasks.Limits { memory: 32 << 10 }, () => {
+    var sorter = Sorter.new(".", Budget { memory: 1024 })
+    for key in 0..20_000 { sorter.add(Link { key, value: none }) }
+    expect sorter.runs.size == 4999
+  })
 }
