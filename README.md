@@ -69,6 +69,8 @@ Proved:
   finds them, are only tested.
 - A split is only used if each half has at most two thirds of the tile's boxes, which is checked on
   every split. That a helpful cut is found is only tested.
+- The budget limits how many boxes, candidates, roads and sorted runs are held at once, and a
+  crowded tile is swept in blocks that fit in it together.
 - A checkpoint is only saved once all that was written before it has been synced, and it ends where
   the synced work does. Work is only replaced after its checkpoint has gone, and a join only removes
   it once its result is saved.
@@ -81,6 +83,7 @@ Only tested:
 - That kills, power cuts and failing disks lose no committed tile, repeat none and leave no half
   table, and that two commands at once act as if one came first.
 - That damaged files and joins of older tables are refused.
-- Memory use, which was measured by hand.
+- Memory in bytes. Tests join a crowded tile and fill the sorter under a limit. slow/memory.sh, which
+  is run by hand, measures the built program on millions of shapes.
 
 Checked as it runs: each record's checksum as it's read, and that no pair comes up twice.
