@@ -13,7 +13,12 @@ data Page<T> { previous: Size?, items: List<T> }
 Page<T: Bytes<For>> is Bytes
 
 // Adds to a chain, and holds at most one page in memory.
-pub type Builder<T> { chain: Chain, page_items: Int, pending: List<T> = [] }
+pub type Builder<T> {
+  chain: Chain,
+  page_items: Int,
+  pending: List<T> = [],
+  pub readonly added: ProofOnly<List<T>> = proof_only([]),
+}
   claim @pending.size < @page_items
 
 pub fn Builder.new<T>(chain: Chain, page_items: Int) -> Builder<T> {
@@ -23,6 +28,7 @@ pub fn Builder.new<T>(chain: Chain, page_items: Int) -> Builder<T> {
 }
 
 pub fn Builder.add<T: Bytes<Anywhere>>(edit self, edit writer: Writer, take item: T) {
+  @added = proof_only(@added + [item])
   @pending.push(item)
   if @pending.size >= @page_items { @chain.add_page(edit writer, replace(edit @pending, [])) }
 }

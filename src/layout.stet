@@ -25,9 +25,30 @@ pub fn Sample.add(edit self, box: Bounds) {
 // Tiles are numbered from 0, with a fork's `low_tiles` before those of its high half.
 pub type Layout = tile | fork(cut: Cut, low_tiles: Int, low: Layout, high: Layout)
 
+// Whether each cut lies inside the region that it divides, and each fork counts its tiles rightly.
+pub spec fn Layout.fits(self, whole: Bounds) -> Bool {
+  :fork(cut, low_tiles, low, high) = self else return true
+  cut.divides(whole)
+    and low.fits(cut.halves(whole).0)
+    and high.fits(cut.halves(whole).1)
+    and low_tiles == low.region_list(cut.halves(whole).0).size
+}
+
+// The tiles into which the layout divides `whole`, by number.
+pub spec fn Layout.region_list(self, whole: Bounds) -> [Bounds] {
+  claim result.size >= 1
+  claim every region in result { whole.holds(region) }
+
+  :fork(cut, _, low, high) = self else return [whole]
+  if not cut.divides(whole) { return [whole] }
+  low.region_list(cut.halves(whole).0) + high.region_list(cut.halves(whole).1)
+}
+
 // Cuts until a tile is expected to hold at most `target` boxes, no cut helps, or there are
 // `max_tiles` of them.
 pub fn plan(sample: Sample, target: Int, max_tiles: Int) -> Layout {
+  claim result.fits(world) and result.region_list(world).size <= max(max_tiles, 1)
+
   if sample.seen <= target { return :tile }
 
   sample_target = Int(i128(target) * sample.boxes.size / sample.seen)
@@ -35,6 +56,8 @@ pub fn plan(sample: Sample, target: Int, max_tiles: Int) -> Layout {
 }
 
 fn plan_region(region: Bounds, boxes: [Bounds], target: Int, max_tiles: Int) -> Layout {
+  claim result.fits(region) and result.region_list(region).size <= max(max_tiles, 1)
+
   if boxes.size <= target or max_tiles < 2 { return :tile }
 
   cut = tiles.best_cut(region, boxes) else return :tile
@@ -45,8 +68,9 @@ fn plan_region(region: Bounds, boxes: [Bounds], target: Int, max_tiles: Int) -> 
   :fork(cut, low_tiles, low, plan_region(high_region, high_boxes, target, max_tiles - low_tiles))
 }
 
-// The tiles into which the layout divides `whole`, by number.
 pub fn Layout.regions(self, whole: Bounds) -> List<Bounds> {
+  claim result == @region_list(whole)
+
   // The tiles leave no gap and don't overlap.
   claim every point: Point {
     result.count(region => region.has(point)) == Int(whole.has(point))
@@ -65,9 +89,24 @@ pub fn Layout.regions(self, whole: Bounds) -> List<Bounds> {
   low.regions(low_region) + high.regions(high_region)
 }
 
-// Passes on the number of each tile that the box touches. `first` is the first tile's number.
-pub fn Layout.each_touched<E>(self, box: Bounds, first: Int, visit: fn(Int) fails E) {
-  :fork(cut, low_tiles, low, high) = self else return visit(first)
-  if cut.is_low(box) { low.each_touched(box, first, visit) }
-  if cut.is_high(box) { high.each_touched(box, first + low_tiles, visit) }
+// Adds the number of each tile that the box touches. `first` is the first tile's number.
+pub fn Layout.add_touched(self, box: Bounds, first: Int, edit numbers: List<Int>) {
+  // Each of those tiles is added once, and no other is.
+  claim every whole: Bounds {
+    every number: Int {
+      if @fits(whole) and whole.meets(box) {
+        numbers.count_of(number)
+          == (old numbers).count_of(number)
+            + Int(is_touched(@region_list(whole), number - first, box))
+      }
+    }
+  }
+
+  :fork(cut, low_tiles, low, high) = self else return numbers.push(first)
+  if cut.is_low(box) { low.add_touched(box, first, edit numbers) }
+  if cut.is_high(box) { high.add_touched(box, first + low_tiles, edit numbers) }
+}
+
+pub spec fn is_touched(regions: [Bounds], number: Int, box: Bounds) -> Bool {
+  0 <= number < regions.size and regions[number].meets(box)
 }

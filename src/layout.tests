@@ -16,7 +16,7 @@ test "a box goes to just the tiles that it touches" (corners: List<(Small, Small
 
   for tried in boxes + [box, world] {
     var touched = List<Int>()
-    layout.each_touched(tried, 0, number => touched.push(number))
+    layout.add_touched(tried, 0, edit touched)
     expect touched == List.filled_by(regions.size, i => i).filter(i => regions[i].meets(tried))
   }
 }

@@ -19,15 +19,14 @@ pub fn first_tiles(edit writer: Writer, inputs: Inputs) -> List<Tile> {
 
   // Aiming for half-full tiles leaves room for the sample's error.
   planned = layout.plan(sample, inputs.budget.capacity() / 2, inputs.budget.fanout())
-  regions = planned.regions(world)
 
-  var roads = Copier.new(planned, regions.size, inputs.budget)
+  var roads = Copier.new(planned, world, inputs.budget)
   each_entry(inputs.roads, inputs.distance, entry => roads.add(edit writer, entry))
   road_chains = roads.finish(edit writer)
 
-  var buildings = Copier.new(planned, regions.size, inputs.budget)
+  var buildings = Copier.new(planned, world, inputs.budget)
   each_entry(inputs.buildings, 0, entry => buildings.add(edit writer, entry))
-  tiles_of(regions, road_chains, buildings.finish(edit writer))
+  tiles_of(planned.regions(world), road_chains, buildings.finish(edit writer))
 }
 
 // Returns the tile's two halves, or none if no cut was found that reduces its load.
@@ -43,8 +42,8 @@ pub fn split(edit writer: Writer, work: io.File, tile: Tile, limits: Budget) -> 
 
   cut = try tiles.best_cut(tile.region, sample.boxes)
   planned = Layout.fork(cut, 1, :tile, :tile)
-  roads = copy_to_halves(edit writer, work, tile.roads, planned, limits)
-  buildings = copy_to_halves(edit writer, work, tile.buildings, planned, limits)
+  roads = copy_to_halves(edit writer, work, tile.roads, planned, tile.region, limits)
+  buildings = copy_to_halves(edit writer, work, tile.buildings, planned, tile.region, limits)
   halves = tiles_of(planned.regions(tile.region), roads, buildings)
 
   // The sample only proposes, and the true loads decide. Halves that fail are never pointed at.
@@ -57,9 +56,12 @@ fn copy_to_halves(
   work: io.File,
   chain: Chain,
   planned: Layout,
+  whole: Bounds,
   limits: Budget,
 ) -> List<Chain> {
-  var copier = Copier.new(planned, 2, limits)
+  proved require planned.fits(whole)
+
+  var copier = Copier.new(planned, whole, limits)
   chains.each_item<Entry>(work, chain, entry => copier.add(edit writer, entry))
   copier.finish(edit writer)
 }
@@ -81,15 +83,42 @@ fn tiles_of(regions: [Bounds], roads: [Chain], buildings: [Chain]) -> List<Tile>
 }
 
 // Builds a chain for each of a layout's tiles.
-type Copier { planned: Layout, builders: List<Builder<Entry>> }
+type Copier {
+  planned: Layout,
+  whole: Bounds,
+  builders: List<Builder<Entry>>,
+  touched: List<Int> = [],  // This is only kept to save allocating it for each box.
+}
+  claim @planned.fits(@whole) and @builders.size == @planned.region_list(@whole).size
 
-fn Copier.new(planned: Layout, tile_count: Size, limits: Budget) -> Copier {
-  builders = List.filled_by(tile_count, _ => Builder.new<Entry>(Chain {}, limits.page_items()))
-  Copier { planned, builders }
+fn Copier.new(planned: Layout, whole: Bounds, limits: Budget) -> Copier {
+  proved require planned.fits(whole)
+
+  builders = planned.regions(whole).map(_ => Builder.new<Entry>(Chain {}, limits.page_items()))
+  Copier { planned, whole, builders }
 }
 
 fn Copier.add(edit self, edit writer: Writer, entry: Entry) {
-  @planned.each_touched(entry.bounds, 0, number => @builders[number].add(edit writer, entry))
+  // The box is copied once into each tile that it touches, and into no other.
+  claim if succeeds and @whole.meets(entry.bounds) {
+    every number, region in @planned.region_list(@whole) {
+      had = (old @builders)[number].added
+      @builders[number].added == if region.meets(entry.bounds) { had + [entry] } else { had }
+    }
+  }
+
+  @touched.clear()
+  @planned.add_touched(entry.bounds, 0, edit @touched)
+  for at, number in @touched {
+    invariant @builders.size == (old @builders).size
+    invariant every i in 0..@builders.size {
+      had = (old @builders)[i].added
+      (@touched[..at].count_of(i) != 0 or @builders[i].added == had)
+        and (@touched[..at].count_of(i) != 1 or @builders[i].added == had + [entry])
+    }
+
+    @builders[number].add(edit writer, entry)
+  }
 }
 
 fn Copier.finish(take self, edit writer: Writer) -> List<Chain> {

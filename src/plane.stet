@@ -45,6 +45,10 @@ pub fn Bounds.has(self, point: Point) -> Bool {
   @left <= point.x <= @right and @bottom <= point.y <= @top
 }
 
+pub spec fn Bounds.holds(self, other: Bounds) -> Bool {
+  @left <= other.left and other.right <= @right and @bottom <= other.bottom and other.top <= @top
+}
+
 // Boxes that only touch meet too.
 pub fn Bounds.meets(self, other: Bounds) -> Bool {
   claim every point: Point {

@@ -65,6 +65,8 @@ pub fn reduces_load(load: Size, low: Size, high: Size) -> Bool {
 
 // Returns the cut that leaves the fewest boxes in the fuller half, if it reduces the load.
 pub fn best_cut(region: Bounds, boxes: [Bounds]) -> Cut? {
+  claim if result is some(cut) { cut.divides(region) }
+
   options = Axis.all.filter_map(axis => best_cut_on(axis, region, boxes))
   best = try options.min_by(option => (max(option.low, option.high), -option.spread))
   if reduces_load(boxes.size, best.low, best.high) { best.cut } else { none }
@@ -75,6 +77,8 @@ data CutOption { cut: Cut, low: Size, high: Size, spread: Int }
 
 // Only cuts at a box's low edge are tried, since moving a cut up to the next one never hurts.
 fn best_cut_on(axis: Axis, region: Bounds, boxes: [Bounds]) -> CutOption? {
+  claim if result is some(option) { option.cut.divides(region) }
+
   var lows = boxes.map(box => box.low(axis)), highs = boxes.map(box => box.high(axis))
   lows.sort_by_int(low => low)
   highs.sort_by_int(high => high)
