@@ -7,6 +7,17 @@ pub data Entry is Bytes { bounds: Bounds, offset: Size }
 
 // Passes on each road and building whose boxes meet, once. It leaves the lists in another order.
 pub fn sweep<E>(edit roads: [Entry], edit buildings: [Entry], visit: fn(Entry, Entry) fails E) {
+  // Each such pair is passed on once, and no other is.
+  claim every road: Entry {
+    every building: Entry {
+      if succeeds {
+        pass_on(road, building).calls.size == pairings(old roads, old buildings, road, building)
+      }
+    }
+  }
+
+  claim is_permutation(roads, old roads) and is_permutation(buildings, old buildings)
+
   axis = sweep_axis(roads, buildings)
   roads.sort_by_int(entry => entry.bounds.low(axis))
   buildings.sort_by_int(entry => entry.bounds.low(axis))
@@ -14,23 +25,76 @@ pub fn sweep<E>(edit roads: [Entry], edit buildings: [Entry], visit: fn(Entry, E
   // Whichever box the line reaches next is paired with those that it hasn't passed yet.
   var next_road = 0, next_building = 0
   while next_road < roads.size and next_building < buildings.size {
-    road = roads[next_road]
-    building = buildings[next_building]
-    if road.bounds.low(axis) <= building.bounds.low(axis) {
-      each_meeting(road.bounds, buildings[next_building..], axis, other => visit(road, other))
+    invariant every road: Entry {
+      every building: Entry {
+        pass_on(road, building).calls.size
+            + pairings(roads[next_road..], buildings[next_building..], road, building)
+          == pairings(roads, buildings, road, building)
+      }
+    }
+
+    if roads[next_road].bounds.low(axis) <= buildings[next_building].bounds.low(axis) {
+      pair_with_ahead(roads[next_road], true, buildings[next_building..], axis, visit)
       next_road += 1
     } else {
-      each_meeting(building.bounds, roads[next_road..], axis, other => visit(other, building))
+      pair_with_ahead(buildings[next_building], false, roads[next_road..], axis, visit)
       next_building += 1
     }
   }
 }
 
-fn each_meeting<E>(box: Bounds, ahead: [Entry], axis: Axis, visit: fn(Entry) fails E) {
-  end = box.high(axis)
-  for entry in ahead {
-    if entry.bounds.low(axis) > end { return }
-    if entry.bounds.meets(box) { visit(entry) }
+// How often a pair should be found. If no list has an entry twice, that's once or not at all.
+spec fn pairings(roads: [Entry], buildings: [Entry], road: Entry, building: Entry) -> Int {
+  if road.bounds.meets(building.bounds) {
+    roads.count_of(road) * buildings.count_of(building)
+  } else {
+    0
+  }
+}
+
+// Every pair goes through here, so that claims can count them.
+fn pass_on<E>(road: Entry, building: Entry, visit: fn(Entry, Entry) fails E) {
+  visit(road, building)
+}
+
+spec fn is_in_order(entries: [Entry], axis: Axis) -> Bool {
+  every j in 0..entries.size {
+    every i in 0..j { entries[i].bounds.low(axis) <= entries[j].bounds.low(axis) }
+  }
+}
+
+// Pairs a road with the buildings ahead of it, or a building with the roads.
+fn pair_with_ahead<E>(
+  entry: Entry,
+  is_road: Bool,
+  ahead: [Entry],
+  axis: Axis,
+  visit: fn(Entry, Entry) fails E,
+) {
+  proved require is_in_order(ahead, axis)
+  claim if succeeds { has_paired(entry, is_road, ahead) }
+
+  end = entry.bounds.high(axis)
+  for at, other in ahead {
+    invariant has_paired(entry, is_road, ahead[..at])
+
+    if other.bounds.low(axis) > end { return }
+    if not other.bounds.meets(entry.bounds) { continue }
+    if is_road { pass_on(entry, other, visit) } else { pass_on(other, entry, visit) }
+  }
+}
+
+spec fn has_paired(entry: Entry, is_road: Bool, others: [Entry]) -> Bool {
+  every road: Entry {
+    every building: Entry {
+      (ours, theirs) = if is_road { (road, building) } else { (building, road) }
+      pass_on(road, building).calls.size
+        == if ours == entry and road.bounds.meets(building.bounds) {
+          others.count_of(theirs)
+        } else {
+          0
+        }
+    }
   }
 }
 
