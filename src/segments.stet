@@ -1,5 +1,5 @@
 // Exact tests on straight segments. Nothing here divides or rounds.
-part segment_proofs
+part segment_proofs, segment_pair_proofs
 
 import big
 import ./plane { Bounds, Distance, Point }
@@ -55,6 +55,7 @@ spec fn Segment.box_reaches(self, point: Point, distance: Int) -> Bool {
 
 pub fn Segment.is_near_point(self, point: Point, distance: Distance) -> Bool {
   claim result == any spot: Spot { @reaches_at(spot, point, distance) }
+  claim result == @nearest_is_within(point, distance)
   claim if result { @box_reaches(point, distance) }
 
   proof nearest_spot_decides(self, point, distance)
@@ -75,12 +76,39 @@ fn Segment.separates(self, other: Segment) -> Bool {
   first < 0 < second or second < 0 < first
 }
 
+// A spot on each of two segments. They're `ours / whole` and `theirs / whole` of the way along.
+spec data Spots { ours: Int, theirs: Int, whole: Int }
+
+// Whether the spots are on their segments and within the distance of each other.
+spec fn Segment.reaches_between(self, other: Segment, spots: Spots, distance: Int) -> Bool {
+  (ours, theirs, whole) = (spots.ours, spots.theirs, spots.whole)
+  gap_x = whole * (other.from.x - @from.x)
+    + theirs * (other.to.x - other.from.x)
+    - ours * (@to.x - @from.x)
+  gap_y = whole * (other.from.y - @from.y)
+    + theirs * (other.to.y - other.from.y)
+    - ours * (@to.y - @from.y)
+  0 <= ours <= whole
+    and 0 <= theirs <= whole
+    and whole > 0
+    and gap_x * gap_x + gap_y * gap_y <= distance * distance * whole * whole
+}
+
+// What it means for two segments to be near.
+pub spec fn Segment.comes_within(self, other: Segment, distance: Int) -> Bool {
+  opaque
+  any spots: Spots { @reaches_between(other, spots, distance) }
+}
+
 // Segments that don't cross are closest at an end of one of them.
 pub fn Segment.is_near(self, other: Segment, distance: Distance) -> Bool {
+  claim result == @comes_within(other, distance)
+
   // Looking only at boxes that meet, once one is grown, loses no near segments.
   claim if result { @bounds().grown(distance).meets(other.bounds()) }
 
   proof crossing_boxes_meet(self, other)
+  proof ends_and_crossing_decide(self, other, distance)
   @is_near_point(other.from, distance)
     or @is_near_point(other.to, distance)
     or other.is_near_point(@from, distance)
