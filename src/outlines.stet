@@ -22,6 +22,7 @@ pub type Outline {
   // before. A small shape has no levels.
   levels: List<List<Bounds>>,
 }
+  claim is_tree_over(@levels, @edges)
 
 pub fn Outline.new(shape: Shape) -> Outline {
   var edges = List<Edge>()
@@ -51,45 +52,108 @@ fn add_edges(edit edges: List<Edge>, points: Points, start: Point, area: Int?) {
   }
 }
 
+spec fn are_groups_of(groups: [Bounds], boxes: [Bounds]) -> Bool {
+  groups.size == (boxes.size + fanout - 1) / fanout
+    and every at, box in boxes { groups[at / fanout].holds(box) }
+}
+
+spec fn is_tree_over(levels: [List<Bounds>], edges: [Edge]) -> Bool {
+  (levels.size == 0 or are_groups_of(levels[0], edges.map(edge => edge.segment.bounds())))
+    and every height in 1..levels.size { are_groups_of(levels[height], levels[height - 1]) }
+}
+
 fn box_levels(edges: [Edge]) -> List<List<Bounds>> {
+  claim is_tree_over(result, edges)
+
   if edges.size <= fanout { return [] }
 
   var levels: List<List<Bounds>> = [group_boxes(edges.map(edge => edge.segment.bounds()))]
-  while levels[levels.size - 1].size > fanout { levels.push(group_boxes(levels[levels.size - 1])) }
+  while levels[levels.size - 1].size > fanout {
+    invariant levels.size > 0 and is_tree_over(levels, edges)
+
+    levels.push(group_boxes(levels[levels.size - 1]))
+  }
+
   levels
 }
 
 fn group_boxes(boxes: [Bounds]) -> List<Bounds> {
-  boxes.chunks(fanout).map(group => {
-    var bounds = group[0]
-    for box in group { bounds = bounds.union(box) }
-    bounds
-  })
+  claim are_groups_of(result, boxes)
+
+  var groups = List<Bounds>()
+  for at, box in boxes {
+    invariant are_groups_of(groups, boxes[..at])
+
+    if at % fanout == 0 {
+      groups.push(box)
+    } else {
+      groups[at / fanout] = groups[at / fanout].union(box)
+    }
+  }
+
+  groups
+}
+
+// Returns the first of a level's boxes, from `start` on, that meets the window.
+fn Outline.next_box(self, level: Size, start: Size, window: Bounds) -> Size? {
+  proved require level < @levels.size
+  claim if result is some(found) { start <= found < @levels[level].size }
+  claim every skipped in start..(result else @levels[level].size) {
+    not @levels[level][skipped].meets(window)
+  }
+
+  boxes = @levels[level]
+  var at = start
+  while at < boxes.size {
+    invariant start <= at
+    invariant every skipped in start..min(at, boxes.size) { not boxes[skipped].meets(window) }
+
+    // The level above can pass over whole groups.
+    if at % fanout == 0 and level + 1 < @levels.size {
+      at = fanout * try @next_box(level + 1, at / fanout, window)
+    }
+
+    if boxes[at].meets(window) { return at }
+    at += 1
+  }
+
+  none
+}
+
+// Returns the positions of the next few edges, from `start` on, that may meet the window.
+inline fn Outline.next_edges(self, start: Size, window: Bounds) -> (Size, Size)? {
+  proved require start % fanout == 0 or start == @edges.size
+  claim if result is some((first, end)) {
+    start <= first < end <= @edges.size and (end % fanout == 0 or end == @edges.size)
+  }
+
+  claim every skipped in start..(result?.0 else @edges.size) {
+    not @edges[skipped].segment.bounds().meets(window)
+  }
+
+  if start >= @edges.size { return none }
+  if @levels.is_empty() { return (start, @edges.size) }
+
+  first = fanout * try @next_box(0, start / fanout, window)
+  (first, min(first + fanout, @edges.size))
 }
 
 // Tests, in order, the edges whose boxes meet the window, until one passes.
 fn Outline.any_edge(self, window: Bounds, passes: fn(Edge) -> Bool) -> Bool {
-  @any_edge_under(@levels.size, 0, window, passes)
-}
+  claim result == any edge in @edges { edge.segment.bounds().meets(window) and passes(edge) }
 
-// The same, for one group of edges (at height 0) or of boxes.
-fn Outline.any_edge_under(
-  self,
-  height: Int,
-  group: Int,
-  window: Bounds,
-  passes: fn(Edge) -> Bool,
-) -> Bool {
-  first = group * fanout
-  if height == 0 {
-    return @edges[first..].first_items(fanout)
-      .any(edge => edge.segment.bounds().meets(window) and passes(edge))
-  }
+  var next: Size = 0
+  while @next_edges(next, window) is some((first, end)) {
+    invariant next <= @edges.size and (next % fanout == 0 or next == @edges.size)
+    invariant every i in 0..next {
+      not (@edges[i].segment.bounds().meets(window) and passes(@edges[i]))
+    }
 
-  for index, box in @levels[height - 1][first..].first_items(fanout) {
-    if box.meets(window) and @any_edge_under(height - 1, first + index, window, passes) {
+    if @edges[first..end].any(edge => edge.segment.bounds().meets(window) and passes(edge)) {
       return true
     }
+
+    next = end
   }
 
   false

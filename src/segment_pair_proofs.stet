@@ -315,3 +315,26 @@ proof fn ends_and_crossing_decide(one: Segment, other: Segment, distance: Int) {
     no_spots_are_nearer(one, other, at, distance)
   }
 }
+
+pub proof fn nearness_is_mutual(one: Segment, other: Segment, distance: Distance) {
+  claim one.comes_within(other, distance) == other.comes_within(one, distance)
+
+  ends_and_crossing_decide(one, other, distance)
+  ends_and_crossing_decide(other, one, distance)
+}
+
+// Looking only at boxes that meet, once one is grown, loses no near segments.
+pub proof fn near_boxes_meet(one: Segment, other: Segment, distance: Distance) {
+  claim if one.comes_within(other, distance) { one.bounds().meets(other.bounds().grown(distance)) }
+
+  ends_and_crossing_decide(one, other, distance)
+  crossing_boxes_meet(one, other)
+  nearest_spot_reaches(one, other.from, distance)
+  nearest_spot_reaches(one, other.to, distance)
+  nearest_spot_reaches(other, one.from, distance)
+  nearest_spot_reaches(other, one.to, distance)
+  near_point_is_by_box(one, other.from, distance)
+  near_point_is_by_box(one, other.to, distance)
+  near_point_is_by_box(other, one.from, distance)
+  near_point_is_by_box(other, one.to, distance)
+}
