@@ -1,7 +1,10 @@
 // Decides whether two shapes are truly near each other.
+part outline_proofs
+
+import ./nearness
 import ./plane { Bounds, Distance, Point, world }
 import ./segments { Segment }
-import ./shapes { Points, Shape }
+import ./shapes { Part, Points, Shape }
 
 const fanout = 8
 
@@ -14,7 +17,8 @@ data Edge {
 // A shape's edges, with a tree of boxes over them, so that a building is only compared with the
 // stretch of a long road that passes it.
 pub type Outline {
-  bounds: Bounds,
+  pub readonly shape: ProofOnly<Shape>,
+  pub readonly bounds: Bounds,
   edges: List<Edge>,
   has_area: Bool,
 
@@ -22,20 +26,42 @@ pub type Outline {
   // before. A small shape has no levels.
   levels: List<List<Bounds>>,
 }
+  claim @edges == edges_of(@shape, @shape.parts.size)
+  claim segments_in(@edges) == nearness.shape_segments(@shape)
+  claim every edge in @edges { @bounds.holds(edge.segment.bounds()) }
+  claim @has_area == any part in @shape.parts { part is :area(_) }
   claim is_tree_over(@levels, @edges)
 
 pub fn Outline.new(shape: Shape) -> Outline {
+  claim result.shape == shape and result.bounds == shape.bounds()
+
   var edges = List<Edge>()
   for index, part in shape.parts {
+    invariant edges == edges_of(shape, index)
+
     match part {
       :line(points) => add_edges(edit edges, points, points[0], none)
-      :area(rings) => for ring in rings { add_edges(edit edges, ring, ring[ring.size - 1], index) }
+      :area(rings) => for done, ring in rings {
+        invariant edges == edges_of(shape, index) + ring_edges(rings[..done], index)
+
+        add_edges(edit edges, ring, ring[ring.size - 1], index)
+      }
     }
   }
 
   levels = box_levels(edges)
   has_area = shape.parts.any(part => part is :area(_))
-  Outline { bounds: shape.bounds(), edges, has_area, levels }
+  bounds = shape.bounds()
+  proof edges_match(shape, shape.parts.size)
+  prove every part in shape.parts {
+    every segment in nearness.part_segments(part) { bounds.holds(segment.bounds()) }
+  } by {
+    part_is_in_box(part, bounds)
+  }
+
+  prove every segment in nearness.shape_segments(shape) { bounds.holds(segment.bounds()) }
+
+  Outline { shape: proof_only(shape), bounds, edges, has_area, levels }
 }
 
 // Its size in memory, counted in edges.
@@ -43,10 +69,15 @@ pub fn Outline.weight(self) -> Int { @edges.size + 8 }
 
 // Joins `start` to each of the points in turn.
 fn add_edges(edit edges: List<Edge>, points: Points, start: Point, area: Int?) {
+  claim edges == old edges + path_edges(nearness.path_from(start, points), area)
+
   // A first edge of no length adds nothing, unless it's all that there is.
   skipped = Int(start == points[0] and points.size > 1)
   var from = start
   for index, to in points[skipped..] {
+    invariant edges == old edges + path_edges(nearness.path_from(start, points), area)[..index]
+    invariant from == if index == 0 { start } else { points[skipped + index - 1] }
+
     edges.push(Edge { segment: Segment { from, to }, area, is_first: index == 0 })
     from = to
   }
@@ -177,6 +208,18 @@ fn Outline.covers(self, point: Point) -> Bool {
 }
 
 fn Outline.has_edge_near(self, other: Outline, distance: Distance) -> Bool {
+  claim result == nearness.are_edges_near(@shape, other.shape, distance)
+
+  prove every ours in @edges {
+    every theirs in other.edges {
+      if ours.segment.comes_within(theirs.segment, distance) {
+        ours.segment.bounds().meets(theirs.segment.bounds().grown(distance))
+      }
+    }
+  } by {
+    segments.near_boxes_meet(ours.segment, theirs.segment, distance)
+  }
+
   if not @any_edge(other.bounds.grown(distance), _ => true) { return false }
 
   other.edges.any(theirs => {

@@ -27,7 +27,7 @@ pub fn Shape.bounds(self) -> Bounds {
   bounds
 }
 
-spec fn Part.has_corner(self, point: Point) -> Bool {
+pub spec fn Part.has_corner(self, point: Point) -> Bool {
   match self {
     :line(points) => points.has(point)
     :area(rings) => rings.any(ring => ring.has(point))
