@@ -192,19 +192,38 @@ fn Outline.any_edge(self, window: Bounds, passes: fn(Edge) -> Bool) -> Bool {
 
 // Whether one of the areas holds the point. For a point on an edge, it may give either answer.
 fn Outline.covers(self, point: Point) -> Bool {
+  claim result == nearness.encloses(@shape, point)
+
+  proof enclosed_point_is_in_box(@shape, @bounds, point)
   if not @bounds.has(point) { return false }
 
-  // An area's edges come together, so its count of crossings is complete when another's begin.
-  var area: Int? = none, is_inside = false
-  ray = Bounds.around(point, Point { x: world.right, y: point.y })
-  was_inside = @any_edge(ray, edge => {
-    if edge.area != area and is_inside { return true }
-    area = edge.area
-    if area is not none and edge.segment.crosses_ray(point) { is_inside = not is_inside }
-    false
-  })
+  proof odd_area_encloses(@shape, point)
+  proof areas_are_together(@shape, @shape.parts.size)
 
-  was_inside or is_inside
+  // An area's edges come together, so its count of crossings is complete when another's begin.
+  var area: Int? = none, is_inside = false, next: Size = 0
+  ray = Bounds.around(point, Point { x: world.right, y: point.y })
+  while @next_edges(next, ray) is some((first, end)) {
+    invariant next <= @edges.size and (next % fanout == 0 or next == @edges.size)
+    invariant has_counted(@edges, next, point, area, is_inside)
+
+    proof skipping_keeps_count(@edges, next, first, point, area, is_inside)
+    for at in first..end {
+      invariant has_counted(@edges, at, point, area, is_inside)
+
+      edge = @edges[at]
+      proof edge_adds_to_count(@edges, at, point, area, is_inside)
+      if not edge.segment.crosses_ray(point) or edge.area is none { continue }
+      if edge.area != area and is_inside { return true }
+      (area, is_inside) = (edge.area, not is_inside)
+    }
+
+    next = end
+  }
+
+  proof skipping_keeps_count(@edges, next, @edges.size, point, area, is_inside)
+  prove if area is some(last) { (area_crossings(@edges, last, point) % 2 == 1) == is_inside }
+  is_inside
 }
 
 fn Outline.has_edge_near(self, other: Outline, distance: Distance) -> Bool {

@@ -197,3 +197,24 @@ proof fn opposite_signs_overlap(a: Int, b: Int, c: Int, d: Int, off: (Int, Int, 
   require off.0 - off.1 == off.3 - off.2, off.0 * b - off.1 * a == off.3 * c - off.2 * d
   claim min(a, b) <= max(c, d) and min(c, d) <= max(a, b)
 }
+
+proof fn side_decides_ray(segment: Segment, start: Point) {
+  claim if segment.passes_level(start) {
+    (any spot: Spot { segment.is_on_ray(spot, start) })
+      == (segment.cross(start) * (segment.to.y - segment.from.y).sign() > 0)
+  }
+
+  (rise, height) = (segment.to.y - segment.from.y, start.y - segment.from.y)
+  if segment.passes_level(start) {
+    level = if rise > 0 {
+      Spot { share: height, whole: rise }
+    } else {
+      Spot { share: -height, whole: -rise }
+    }
+
+    prove segment.is_on_ray(level, start) == (segment.cross(start) * rise.sign() > 0)
+    prove every spot: Spot {
+      if segment.is_on_ray(spot, start) { segment.cross(start) * rise.sign() > 0 }
+    }
+  }
+}

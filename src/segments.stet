@@ -116,9 +116,25 @@ pub fn Segment.is_near(self, other: Segment, distance: Distance) -> Bool {
     or (@separates(other) and other.separates(self))
 }
 
+spec fn Segment.passes_level(self, point: Point) -> Bool {
+  (@from.y > point.y) != (@to.y > point.y)
+}
+
+// Whether the spot is level with the point, and to its right.
+spec fn Segment.is_on_ray(self, spot: Spot, start: Point) -> Bool {
+  spot.whole > 0
+    and spot.share * (@to.y - @from.y) == spot.whole * (start.y - @from.y)
+    and spot.share * (@to.x - @from.x) > spot.whole * (start.x - @from.x)
+}
+
 // Whether a ray from the point toward +x crosses the segment. An end that's level with the ray
 // counts as below it, so a ray through a corner crosses an outline once or not at all.
 pub fn Segment.crosses_ray(self, start: Point) -> Bool {
+  claim result == (@passes_level(start) and any spot: Spot { @is_on_ray(spot, start) })
+  claim if result { start.x < max(@from.x, @to.x) }
+  claim if start.x < min(@from.x, @to.x) { result == @passes_level(start) }
+
+  proof side_decides_ray(self, start)
   if @from.y <= start.y < @to.y { return @cross(start) > 0 }
   @to.y <= start.y < @from.y and @cross(start) < 0
 }
