@@ -18,10 +18,14 @@ pub spec fn path_segments(path: [Point]) -> [Segment] {
   range_list(1, path.size).map(i => Segment { from: path[i - 1], to: path[i] })
 }
 
+pub spec fn rings_segments(rings: [Points]) -> [Segment] {
+  rings.flat_map(ring => path_segments(ring_path(ring)))
+}
+
 pub spec fn part_segments(part: Part) -> [Segment] {
   match part {
     :line(points) => path_segments(points)
-    :area(rings) => rings.flat_map(ring => path_segments(ring_path(ring)))
+    :area(rings) => rings_segments(rings)
   }
 }
 
@@ -44,4 +48,16 @@ pub spec fn are_edges_near(one: Shape, other: Shape, distance: Int) -> Bool {
   any ours in shape_segments(one) {
     any theirs in shape_segments(other) { ours.comes_within(theirs, distance) }
   }
+}
+
+pub spec fn has_corner(shape: Shape, point: Point) -> Bool {
+  any part in shape.parts { part.has_corner(point) }
+}
+
+pub spec fn encloses_corner(one: Shape, other: Shape) -> Bool {
+  any corner: Point { has_corner(other, corner) and encloses(one, corner) }
+}
+
+pub spec fn are_near(one: Shape, other: Shape, distance: Int) -> Bool {
+  are_edges_near(one, other, distance) or encloses_corner(one, other) or encloses_corner(other, one)
 }

@@ -31,8 +31,7 @@ proof fn path_edges_match(path: [Point], area: Int?) {
 }
 
 proof fn ring_edges_match(rings: [Points], area: Int?) {
-  claim segments_in(ring_edges(rings, area))
-    == rings.flat_map(ring => nearness.path_segments(nearness.ring_path(ring)))
+  claim segments_in(ring_edges(rings, area)) == nearness.rings_segments(rings)
   claim every edge in ring_edges(rings, area) { edge.area == area }
 
   if rings.last() is some(last) {
@@ -91,6 +90,25 @@ proof fn part_is_in_box(part: Part, box: Bounds) {
         path_is_in_box(nearness.ring_path(ring), box)
       }
     }
+  }
+}
+
+spec fn holds_corners(box: Bounds, shape: Shape) -> Bool {
+  every part in shape.parts {
+    every point: Point {
+      if part.has_corner(point) { box.has(point) }
+    }
+  }
+}
+
+proof fn shape_is_in_box(shape: Shape, box: Bounds) {
+  require holds_corners(box, shape)
+  claim every segment in nearness.shape_segments(shape) { box.holds(segment.bounds()) }
+
+  prove every part in shape.parts {
+    every segment in nearness.part_segments(part) { box.holds(segment.bounds()) }
+  } by {
+    part_is_in_box(part, box)
   }
 }
 
@@ -180,16 +198,9 @@ proof fn path_passes_level(path: [Point], box: Bounds, point: Point) {
 
 proof fn rings_pass_level_evenly(rings: [Points], box: Bounds, point: Point) {
   require point.x < box.left
-  require every segment in rings.flat_map(
-    ring => nearness.path_segments(nearness.ring_path(ring))
-  ) {
-    box.holds(segment.bounds())
-  }
+  require every segment in nearness.rings_segments(rings) { box.holds(segment.bounds()) }
 
-  claim nearness.crossings(
-    rings.flat_map(ring => nearness.path_segments(nearness.ring_path(ring))),
-    point,
-  ) % 2 == 0
+  claim nearness.crossings(nearness.rings_segments(rings), point) % 2 == 0
 
   if rings.last() is some(last) {
     rings_pass_level_evenly(rings[..rings.size - 1], box, point)
@@ -257,5 +268,34 @@ proof fn edge_adds_to_count(edges: [Edge], at: Int, point: Point, area: Int?, is
   if edges[at].area is some(next) and area is some(finished) and next != finished {
     prove area_crossings(edges[at..], finished, point) == 0
     prove area_crossings(edges, finished, point) == area_crossings(edges[..at], finished, point)
+  }
+}
+
+proof fn boxes_of_near_shapes_meet(
+  one: Shape,
+  our_box: Bounds,
+  other: Shape,
+  their_box: Bounds,
+  distance: Distance,
+) {
+  require holds_corners(our_box, one), holds_corners(their_box, other)
+  claim if nearness.are_near(one, other, distance) { our_box.grown(distance).meets(their_box) }
+
+  shape_is_in_box(one, our_box)
+  shape_is_in_box(other, their_box)
+  prove every ours in nearness.shape_segments(one) {
+    every theirs in nearness.shape_segments(other) {
+      if ours.comes_within(theirs, distance) { our_box.grown(distance).meets(their_box) }
+    }
+  } by {
+    segments.near_boxes_meet(ours, theirs, distance)
+  }
+
+  prove every corner: Point {
+    (not nearness.encloses(one, corner) or our_box.has(corner))
+      and (not nearness.encloses(other, corner) or their_box.has(corner))
+  } by {
+    enclosed_point_is_in_box(one, our_box, corner)
+    enclosed_point_is_in_box(other, their_box, corner)
   }
 }

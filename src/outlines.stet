@@ -1,5 +1,5 @@
 // Decides whether two shapes are truly near each other.
-part outline_proofs
+part outline_proofs, corner_proofs
 
 import ./nearness
 import ./plane { Bounds, Distance, Point, world }
@@ -18,7 +18,7 @@ data Edge {
 // stretch of a long road that passes it.
 pub type Outline {
   pub readonly shape: ProofOnly<Shape>,
-  pub readonly bounds: Bounds,
+  bounds: Bounds,
   edges: List<Edge>,
   has_area: Bool,
 
@@ -33,7 +33,7 @@ pub type Outline {
   claim is_tree_over(@levels, @edges)
 
 pub fn Outline.new(shape: Shape) -> Outline {
-  claim result.shape == shape and result.bounds == shape.bounds()
+  claim result.shape == shape
 
   var edges = List<Edge>()
   for index, part in shape.parts {
@@ -53,14 +53,7 @@ pub fn Outline.new(shape: Shape) -> Outline {
   has_area = shape.parts.any(part => part is :area(_))
   bounds = shape.bounds()
   proof edges_match(shape, shape.parts.size)
-  prove every part in shape.parts {
-    every segment in nearness.part_segments(part) { bounds.holds(segment.bounds()) }
-  } by {
-    part_is_in_box(part, bounds)
-  }
-
-  prove every segment in nearness.shape_segments(shape) { bounds.holds(segment.bounds()) }
-
+  proof shape_is_in_box(shape, bounds)
   Outline { shape: proof_only(shape), bounds, edges, has_area, levels }
 }
 
@@ -128,6 +121,7 @@ fn group_boxes(boxes: [Bounds]) -> List<Bounds> {
 // Returns the first of a level's boxes, from `start` on, that meets the window.
 fn Outline.next_box(self, level: Size, start: Size, window: Bounds) -> Size? {
   proved require level < @levels.size
+  decreases @levels.size - level
   claim if result is some(found) { start <= found < @levels[level].size }
   claim every skipped in start..(result else @levels[level].size) {
     not @levels[level][skipped].meets(window)
@@ -249,6 +243,11 @@ fn Outline.has_edge_near(self, other: Outline, distance: Distance) -> Bool {
 
 // Shapes whose edges keep apart can only be near if a line or ring of one is inside the other.
 pub fn Outline.is_near(self, other: Outline, distance: Distance) -> Bool {
+  claim result == nearness.are_near(@shape, other.shape, distance)
+
+  proof near_edges_are_mutual(@shape, other.shape, distance)
+  proof starts_decide(@shape, other.shape, distance)
+  proof starts_decide(other.shape, @shape, distance)
   are_edges_near = if @edges.size >= other.edges.size {
     @has_edge_near(other, distance)
   } else {
@@ -259,5 +258,22 @@ pub fn Outline.is_near(self, other: Outline, distance: Distance) -> Bool {
 }
 
 fn Outline.covers_part_of(self, other: Outline) -> Bool {
+  claim result == encloses_start(@shape, other.edges)
+
+  prove every edge in other.edges {
+    if nearness.encloses(@shape, edge.segment.from) { @bounds.has(edge.segment.from) }
+  } by {
+    enclosed_point_is_in_box(@shape, @bounds, edge.segment.from)
+  }
+
   @has_area and other.any_edge(@bounds, edge => edge.is_first and @covers(edge.segment.from))
+}
+
+// No near pair is lost by looking only at shapes whose boxes meet, once the road's is grown.
+pub proof fn near_shapes_have_meeting_boxes(road: Shape, building: Shape, distance: Distance) {
+  claim if nearness.are_near(road, building, distance) {
+    road.bounds().grown(distance).meets(building.bounds())
+  }
+
+  boxes_of_near_shapes_meet(road, road.bounds(), building, building.bounds(), distance)
 }

@@ -338,3 +338,46 @@ pub proof fn near_boxes_meet(one: Segment, other: Segment, distance: Distance) {
   near_point_is_by_box(other, one.from, distance)
   near_point_is_by_box(other, one.to, distance)
 }
+
+// Whether the point is between the rays from the segment's two ends.
+pub spec fn Segment.shades(self, point: Point) -> Bool {
+  (@from.y < point.y <= @to.y and @cross(point) < 0)
+    or (@to.y < point.y <= @from.y and @cross(point) > 0)
+}
+
+spec fn is_between(a: Int, b: Int) -> Bool { a <= 0 <= b or b <= 0 <= a }
+
+spec fn ray_hits(from: Int, to: Int, level: Int, side: Int) -> Bool {
+  (from <= level < to and side > 0) or (to <= level < from and side < 0)
+}
+
+spec fn is_shaded(from: Int, to: Int, level: Int, side: Int) -> Bool {
+  (from < level <= to and side < 0) or (to < level <= from and side > 0)
+}
+
+// Here a and b are the levels of an edge's ends, p and q those of a step's, and `off` says how far
+// each is to the left of the other segment.
+proof fn levels_balance(a: Int, b: Int, p: Int, q: Int, off: (Int, Int, Int, Int)) {
+  require off.0 - off.1 == off.3 - off.2, off.0 * b - off.1 * a == off.3 * p - off.2 * q
+  require off.0 == off.1 or not (is_between(off.0, off.1) and is_between(off.2, off.3))
+  claim (ray_hits(a, b, p, off.2) != ray_hits(a, b, q, off.3))
+    == (is_shaded(p, q, a, off.0) != is_shaded(p, q, b, off.1))
+
+  prove off.0 * (b - a) == off.3 * (p - a) - off.2 * (q - a)
+  prove off.1 * (b - a) == off.3 * (p - b) - off.2 * (q - b)
+  prove off.2 * (p - q) == off.0 * (b - p) - off.1 * (a - p)
+  prove off.3 * (p - q) == off.0 * (b - q) - off.1 * (a - q)
+}
+
+// A step and the rays from its ends bound a strip. An edge that keeps off the step goes into or out
+// of that strip exactly when it crosses one ray and not the other.
+pub proof fn step_changes_crossing(edge: Segment, step: Segment, distance: Distance) {
+  require not edge.comes_within(step, distance)
+  claim (edge.crosses_ray(step.from) != edge.crosses_ray(step.to))
+    == (step.shades(edge.from) != step.shades(edge.to))
+
+  off = (step.cross(edge.from), step.cross(edge.to), edge.cross(step.from), edge.cross(step.to))
+  crossing_is_meeting_inside(edge, step)
+  if vectors_of(edge, step).meeting().least_room() >= 0 { meeting_reaches(edge, step, distance) }
+  levels_balance(edge.from.y, edge.to.y, step.from.y, step.to.y, (off.0, off.1, off.2, off.3))
+}
