@@ -3,6 +3,7 @@
 import bytes { Bytes }
 import file_changes
 import io
+import ./listing { Listing }
 import ./plane { Distance }
 import ./records
 import ./sorter { Link, Sorter }
@@ -22,12 +23,18 @@ pub data Summary is Bytes { question: Question, tally: Tally, unaffected: Size }
 pub fn save(path: Path, edit links: Sorter, question: Question, tally: Tally) -> Summary {
   var summary = Summary { question, tally, unaffected: 0 }
   file_changes.save_by_writer(path, (edit writer) => {
-    var page = List<Link>()
+    var page = List<Link>(), pairs = 0, buildings = 0, last_building: Int? = none
     each_listed(edit links, link => {
       summary.unaffected += Int(link.value is none)
+      pairs += Int(link.value is not none)
+      buildings += Int(replace(edit last_building, link.key) != link.key)
       page.push(link)
       if page.size == page_items { _ = records.add_value(edit writer, replace(edit page, [])) }
     })
+
+    if pairs != tally.pairs or buildings != question.buildings.rows {
+      panic("a result has every committed pair, and every building in the table")
+    }
 
     _ = records.add_value(edit writer, page)
     records.seal(edit writer, summary)
@@ -36,23 +43,10 @@ pub fn save(path: Path, edit links: Sorter, question: Question, tally: Tally) ->
   summary
 }
 
-// A building's link with no road sorts just before its pairs, and is left out if it has any.
 fn each_listed<E>(edit links: Sorter, visit: fn(Link) fails E | io.Error | records.Damaged) {
-  var held: Link? = none
-  links.each_in_order(link => {
-    if held is some(previous) {
-      // Dropping a repeat here would hide a fault in the tiles, which could lose pairs too.
-      if previous == link {
-        panic("each pair is found by one tile, and each id is unique")
-      }
-
-      if previous.value is not none or previous.key != link.key { visit(previous) }
-    }
-
-    held = link
-  })
-
-  if held is some(last) { visit(last) }
+  var lines = Listing.new()
+  links.each_in_order(link => if lines.add(link) is some(line) { visit(line) })
+  if lines.last_line() is some(line) { visit(line) }
 }
 
 pub type Result { file: io.File, end: Size, pub readonly summary: Summary }

@@ -1,14 +1,18 @@
+import sim
 import system { FakeDisk }
+import tasks
 import ./budget { Budget }
 
 with Fs, Disk, FileInfo, FileControl = FakeDisk.new()
 
-fn save_pairs(buildings: [Int], pairs: [(Int, Int)]) -> Summary {
+// `lost` is how many more buildings, and how many more pairs, there should have been.
+fn save_pairs(buildings: [Int], pairs: [(Int, Int)], lost: (Int, Int) = (0, 0)) -> Summary {
   var links = Sorter.new(".", Budget { memory: 1 << 20 })
   for (building, road) in pairs { links.add(Link { key: building, value: road }) }
   for building in buildings { links.add(Link { key: building, value: none }) }
-  stamp = Stamp { rows: 0, checksum: 0 }
-  save("result", edit links, Question { distance: 0, roads: stamp, buildings: stamp }, Tally {})
+  stamp = Stamp { rows: buildings.size + lost.0, checksum: 0 }
+  question = Question { distance: 0, roads: stamp, buildings: stamp }
+  save("result", edit links, question, Tally { pairs: pairs.size + lost.1 })
 }
 
 fn write_to(edit csv: List<u8>) {
@@ -31,4 +35,32 @@ test "damage to a late page stops the report before its first line" {
   io.save("result", contents)
   expect write_to(edit csv) fails records.Damaged { .. }
   expect csv.is_empty()
+}
+
+test "a result that ends on or beside the end of a page has every line" {
+  count = each(0, page_items - 1, page_items, page_items + 1, 2 * page_items)
+  ids = List.filled_by(count, i => i)
+  _ = save_pairs(ids, ids.filter(id => id % 3 == 0).map(id => (id, 7)))
+  lines = ids.map(id => if id % 3 == 0 { "near,{id},7\n" } else { "unaffected,{id},\n" })
+  var csv = List<u8>()
+  write_to(edit csv)
+  expect csv.utf8() == "status,building,road\n{lines.join("")}"
+}
+
+type Fault = repeated_pair | lost_pair | lost_building | unknown_building
+
+fn save_with_fault(fault: Fault) -> Summary {
+  match fault {
+    :repeated_pair => save_pairs([1], [(1, 7), (1, 7)])
+    :lost_pair => save_pairs([1], [(1, 7)], lost: (0, 1))
+    :lost_building => save_pairs([1], [(1, 7)], lost: (1, 0))
+    :unknown_building => save_pairs([1], [(2, 7)])
+  }
+}
+
+test "no result is saved if an earlier stage has lost or repeated something" {
+  fault = each(Fault.all)
+  sim.allow_panics(1)
+  expect tasks.isolated(() => save_with_fault(fault)) fails tasks.StopReport { .. }
+  expect open("result") is none
 }

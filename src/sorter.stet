@@ -9,7 +9,7 @@ import ./records
 // Links sort by key and then by value, and one with no value comes first.
 pub data Link is Bytes { key: Int, value: Int? }
 
-fn Link.order(self) -> (Int, Bool, Int) {
+pub fn Link.order(self) -> (Int, Bool, Int) {
   match @value {
     some(value) => (@key, true, value)
     none => (@key, false, 0)
