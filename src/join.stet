@@ -171,6 +171,8 @@ pub fn progress_of(db: Store, question: Question) -> Progress? {
 }
 
 fn current_checkpoint(db: Store, question: Question) -> Checkpoint? {
+  claim if succeeds and result is some(saved) { saved.question == question }
+
   path = db.join_path(question.distance, :checkpoint)
   file = io.open(path) catch io.Error { reason: :missing, .. } { return none }
   (checkpoint, _) = records.read_seal<Checkpoint>(file)

@@ -67,6 +67,14 @@ test "somebody else's folder is left alone" with scenarios {
   })
 }
 
+test "a store in another format is refused" with scenarios {
+  with_loaded_store(() => {
+    write_file("db/format", "shapejoin store, format 2")
+    expect run_command(each("status db", "join db --within 5", "load db roads roads"))
+      == failure(1, "that folder isn't a store, and only load makes one, in a new or empty folder")
+  })
+}
+
 test "a wrong command line exits with 2" with scenarios {
   with_tool(() => {
     wrong = each(
@@ -189,6 +197,32 @@ test "there's no report until these tables have been joined at this distance" wi
     _ = output("join db --within 5")
     _ = output("load db {each("roads", "buildings")} -", "1 POINT (0 0)")
     expect run_command("report db --within 5") == refusal
+  })
+}
+
+test "a paused join starts over once either table has changed" with scenarios {
+  with_tool(() => {
+    _ = output("load db roads -", each(roads, street))
+    _ = output("load db buildings -", each(buildings, "10 POINT (0 0)"))
+    _ = output("join db --within 5 --memory 1K --max-tiles 0")
+    _ = output("load db roads roads")
+    _ = output("load db buildings buildings")
+    _ = output("join db --within 5")
+    expect output("report db --within 5") == report_within_5
+  })
+}
+
+test "a damaged result prints no line of a report" with scenarios {
+  with_loaded_store(() => {
+    _ = output("join db --within 5")
+    path = "db/within-5.result"
+    good = read_file_bytes(path) else panic("the join is finished")
+    for at in 0..good.size {
+      var changed = copy good
+      changed[at] ^= 1
+      write_file(path, changed)
+      expect run_command("report db --within 5") == failure(3, "\"{path}\" is damaged")
+    }
   })
 }
 

@@ -52,3 +52,19 @@ test "records that have changed places are noticed" {
   Fs.files["file"] = concat([good[17..34], good[..17], good[34..]])
   expect read_back() fails Damaged { file: "file" }
 }
+
+test "bytes between a file's summary and its footer are noticed" {
+  save([[1]])
+  good = io.read("file")
+  Fs.files["file"] = concat([good[..good.size - 8], "x", good[good.size - 8..]])
+  expect read_back() fails Damaged { file: "file" }
+}
+
+test "a file that's cut in the middle of a record is noticed without its seal" {
+  save([List.filled(1000, u8(7))])
+  good = io.read("file")
+  Fs.files["file"] = copy good[..each(10, 100, 1015)]
+  var at: Size = 0
+  expect read(io.open("file"), edit at) fails Damaged { file: "file" }
+  expect each_before(io.open("file"), 1016, (_, _) => {}) fails Damaged { file: "file" }
+}

@@ -30,6 +30,16 @@ test "the stamp changes with the rows, and not with how they're written" {
   expect load(["2 POINT (1 2)"]) != stamp
 }
 
+test "the stamp notices a change to any row, even one that leaves its box alone" {
+  (first, second) = ("1 LINESTRING (0 0, 9 9)", "2 LINESTRING (0 0, 5 5, 9 9)")
+  stamp = load([first, second])
+  expect load(["1 LINESTRING (0 9, 9 0)", second]) != stamp
+  expect load([first, "2 LINESTRING (0 0, 5 6, 9 9)"]) != stamp
+
+  // Tiles refer to rows by their offsets, so their order matters too.
+  expect load([second, first]) != stamp
+}
+
 test "a repeated id is found, however far apart its lines are" {
   lines = List.filled_by(50, i => "{i % 49} POINT (0 0)")
   expect load(lines.map(line => line[..])) fails BadLine {
