@@ -158,6 +158,12 @@ pub fn drop(db: Store, distance: Distance) {
 }
 
 fn remove_work(db: Store, distance: Distance) {
+  // A crash in between mustn't leave a checkpoint that points at nothing.
+  claim before io.remove(path, _) {
+    path == db.join_path(distance, :checkpoint)
+      or io.remove(db.join_path(distance, :checkpoint)) returned _
+  }
+
   io.remove(db.join_path(distance, :checkpoint))
   io.remove(db.join_path(distance, :work))
 }
@@ -165,6 +171,8 @@ fn remove_work(db: Store, distance: Distance) {
 // Returns none if nothing has been committed for these tables.
 pub fn progress_of(db: Store, question: Question) -> Progress? {
   // A running join saves its result before it removes its checkpoint, so this order finds one.
+  claim before current_result(_, _) { current_checkpoint returned _ }
+
   checkpoint = current_checkpoint(db, question)
   if current_result(db, question) is some(done) { return :finished(done.summary) }
   :unfinished(try checkpoint)

@@ -1,6 +1,7 @@
 // These tests run the real main on a simulated machine.
 import random
 import ./model
+import ./plane { max_coordinate }
 import server/scenarios {
   CommandResult, check_all_or_nothing, check_concurrent, power_loss, read_file, read_file_bytes,
   remove_file, run_command, write_file,
@@ -244,6 +245,23 @@ test "status follows each join, until it's dropped" with scenarios {
   })
 }
 
+test "the report matches the model across the whole range of coordinates" (seed: u32)
+    with scenarios {
+  var rng = random.new(seed)
+  (road_rows, building_rows) =
+    (model.random_rows(edit rng, 6, 10), model.random_rows(edit rng, 15, 10))
+
+  // The shapes reach 20 from the origin, so roads' boxes grow past the edge of the world.
+  (distance, scale) = (rng.below(8), max_coordinate / 20)
+  with_tool(() => {
+    _ = output("load db roads -", model.input_text(road_rows, scale))
+    _ = output("load db buildings -", model.input_text(building_rows, scale))
+    _ = output("join db --within {distance * scale} --memory 2K")
+    expect output("report db --within {distance * scale}")
+      == model.report(road_rows, building_rows, distance)
+  })
+}
+
 test "a join needs both tables" with scenarios {
   with_tool(() => {
     _ = output("load db roads roads")
@@ -308,6 +326,17 @@ test "whatever fails, a join is dropped or still whole" with scenarios {
   with_busy_street(() => {
     _ = output(small_join)
     check_all_or_nothing("drop db --within 3", reads: ["report db --within 3", "status db"])
+  })
+}
+
+test "whatever fails, a paused join is dropped or can still be finished" with scenarios {
+  with_busy_street(() => {
+    expected = undisturbed_join()
+    _ = output("{small_join} --max-tiles 2")
+    simulate(() => { _ = run_command("drop db --within 3") })
+    power_loss()
+
+    expect (output(small_join), output("report db --within 3")) == expected
   })
 }
 

@@ -106,23 +106,24 @@ pub fn random_rows(edit rng: random.Rng, count: Int, spread: Int) -> List<Row> {
   rows
 }
 
-fn points_text(points: [Point]) -> Text {
-  "({points.map(point => "{point.x} {point.y}").join(", ")})"
+fn points_text(points: [Point], scale: Int) -> Text {
+  "({points.map(point => "{point.x * scale} {point.y * scale}").join(", ")})"
 }
 
 // Repeats points, so that lines and rings have as many as WKT asks for.
-fn part_text(part: Part) -> Text {
+fn part_text(part: Part, scale: Int) -> Text {
   match part {
-    :line(points) => points_text(points + [points[points.size - 1]])
-    :area(rings) => "({rings.map(ring => points_text(ring + [ring[0]; 3])).join(", ")})"
+    :line(points) => points_text(points + [points[points.size - 1]], scale)
+    :area(rings) => "({rings.map(ring => points_text(ring + [ring[0]; 3], scale)).join(", ")})"
   }
 }
 
-pub fn input_text(rows: [Row]) -> Text {
+pub fn input_text(rows: [Row], scale: Int = 1) -> Text {
   var text = ""
   for row in rows {
     kind = if row.shape.parts[0] is :line(_) { "MULTILINESTRING" } else { "MULTIPOLYGON" }
-    text.add("{row.id} {kind} ({row.shape.parts.map(part_text).join(", ")})\n")
+    parts = row.shape.parts.map(part => part_text(part, scale))
+    text.add("{row.id} {kind} ({parts.join(", ")})\n")
   }
 
   text

@@ -50,10 +50,12 @@ pub fn open_or_create(folder: Path) -> Store {
 
 // Keeps other writers out until the lock is dropped, and tidies up after one that was killed.
 pub fn Store.lock(self) -> io.Lock {
+  // A killed writer may have saved a file and not yet made the name durable, and this run may build
+  // on that.
+  claim if succeeds { io.sync(@folder) returned _ }
+
   lock = io.lock("{@folder}/", wait: 0s) catch io.Error { reason: :busy, .. } { fail Refusal.busy }
   _ = file_changes.remove_temps(@folder)
-
-  // It may have saved a file and not yet made the name durable, and this run may build on that.
   io.sync(@folder)
   lock
 }

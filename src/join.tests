@@ -1,0 +1,16 @@
+import system { FakeDisk }
+import ./budget { default_budget }
+import ./store { Refusal }
+
+with Fs, Disk, FileInfo, FileControl = FakeDisk.new()
+
+test "nothing changes a store while another command holds it" {
+  io.save("rows", "1 POINT (0 0)")
+  db = store.open_or_create("db")
+  for side in store.Side.all { _ = db.load(side, io.reader("rows"), default_budget) }
+
+  _lock = db.lock()
+  expect db.load(:roads, io.reader("rows"), default_budget) fails Refusal.busy
+  expect run(db, 5, default_budget, none) fails Refusal.busy
+  expect drop(db, 5) fails Refusal.busy
+}
