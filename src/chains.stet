@@ -80,9 +80,14 @@ pub fn each_block<T: Bytes<Anywhere> + Owned + Copy, E>(
   block_items: Int,
   visit: fn(edit [T]) fails E | io.Error | records.Damaged,
 ) {
+  require block_items >= 1
+
   var block = List<T>()
   block.reserve(min(block_items, chain.size))
   each_item<T>(file, chain, item => {
+    // The prover can find this by itself, but only after a long search.
+    invariant block.size < block_items
+
     block.push(item)
     if block.size == block_items {
       visit(edit block)
