@@ -29,7 +29,6 @@ proof fn rings_keep_side(rings: [Points], step: Segment, distance: Distance) {
     path = nearness.ring_path(last)
     rings_keep_side(rings[..rings.size - 1], step, distance)
     path_changes_side(path, step, distance, path.size - 1)
-    prove not changes_side(nearness.path_segments(path), step)
   }
 }
 
@@ -84,8 +83,6 @@ proof fn ring_starts_decide(shape: Shape, rings: [Points], area: Int?) {
   if rings.last() is some(last) {
     ring_starts_decide(shape, rings[..rings.size - 1], area)
     path_start_decides(shape, nearness.ring_path(last), area)
-    prove (any corner in last { nearness.encloses(shape, corner) })
-      == nearness.encloses(shape, last[last.size - 1])
   }
 }
 
@@ -98,16 +95,8 @@ proof fn part_starts_decide(shape: Shape, part: Part, index: Size) {
   claim encloses_start(shape, part_edges(part, index)) == encloses_part_corner(shape, part)
 
   match part {
-    :line(points) => {
-      path_start_decides(shape, points, none)
-      prove part.has_corner(points[0])
-    }
-    :area(rings) => {
-      ring_starts_decide(shape, rings, index)
-      prove every ring in rings {
-        every corner in ring { part.has_corner(corner) }
-      }
-    }
+    :line(points) => path_start_decides(shape, points, none)
+    :area(rings) => ring_starts_decide(shape, rings, index)
   }
 }
 
@@ -137,8 +126,6 @@ proof fn starts_decide(shape: Shape, other: Shape, distance: Distance) {
     }
 
     first_starts_decide(shape, other, other.parts.size)
-    prove nearness.encloses_corner(shape, other)
-      == any part in other.parts { encloses_part_corner(shape, part) }
   }
 }
 

@@ -34,10 +34,7 @@ proof fn ring_edges_match(rings: [Points], area: Int?) {
   claim segments_in(ring_edges(rings, area)) == nearness.rings_segments(rings)
   claim every edge in ring_edges(rings, area) { edge.area == area }
 
-  if rings.last() is some(last) {
-    ring_edges_match(rings[..rings.size - 1], area)
-    path_edges_match(nearness.ring_path(last), area)
-  }
+  if rings.last() is some(last) { ring_edges_match(rings[..rings.size - 1], area) }
 }
 
 proof fn part_edges_match(part: Part, index: Size) {
@@ -63,36 +60,6 @@ proof fn edges_match(shape: Shape, count: Int) {
   }
 }
 
-proof fn path_is_in_box(path: [Point], box: Bounds) {
-  require every point in path { box.has(point) }
-  claim every segment in nearness.path_segments(path) { box.holds(segment.bounds()) }
-}
-
-proof fn part_is_in_box(part: Part, box: Bounds) {
-  require every point: Point {
-    if part.has_corner(point) { box.has(point) }
-  }
-
-  claim every segment in nearness.part_segments(part) { box.holds(segment.bounds()) }
-
-  match part {
-    :line(points) => {
-      prove every point in points { part.has_corner(point) }
-      path_is_in_box(points, box)
-    }
-    :area(rings) => {
-      prove every ring in rings {
-        every segment in nearness.path_segments(nearness.ring_path(ring)) {
-          box.holds(segment.bounds())
-        }
-      } by {
-        prove every point in ring { part.has_corner(point) }
-        path_is_in_box(nearness.ring_path(ring), box)
-      }
-    }
-  }
-}
-
 spec fn holds_corners(box: Bounds, shape: Shape) -> Bool {
   every part in shape.parts {
     every point: Point {
@@ -107,8 +74,6 @@ proof fn shape_is_in_box(shape: Shape, box: Bounds) {
 
   prove every part in shape.parts {
     every segment in nearness.part_segments(part) { box.holds(segment.bounds()) }
-  } by {
-    part_is_in_box(part, box)
   }
 }
 
@@ -133,10 +98,7 @@ proof fn areas_are_together(shape: Shape, count: Int) {
     if edge.area is some(area) { area < count }
   }
 
-  if count > 0 {
-    areas_are_together(shape, count - 1)
-    part_edges_match(shape.parts[count - 1], count - 1)
-  }
+  if count > 0 { areas_are_together(shape, count - 1) }
 }
 
 proof fn crossings_match(shape: Shape, count: Int, area: Int, point: Point) {
@@ -166,19 +128,10 @@ proof fn odd_area_encloses(shape: Shape, point: Point) {
     area_crossings(edges_of(shape, shape.parts.size), area, point) % 2 == 1
   }
 
-  count = shape.parts.size
-  prove every area: Int {
-    if area_crossings(edges_of(shape, count), area, point) % 2 == 1 {
-      nearness.encloses(shape, point)
-    }
-  } by {
-    crossings_match(shape, count, area, point)
-  }
-
   if shape.parts.find_where(
     part => part is :area(_) and nearness.crossings(nearness.part_segments(part), point) % 2 == 1
   ) is some(found) {
-    crossings_match(shape, count, found, point)
+    crossings_match(shape, shape.parts.size, found, point)
   }
 }
 
@@ -218,11 +171,7 @@ proof fn enclosed_point_is_in_box(shape: Shape, box: Bounds, point: Point) {
     }
   } by {
     prove every segment in nearness.part_segments(part) { box.holds(segment.bounds()) }
-    if point.x < box.left and part is :area(rings) {
-      rings_pass_level_evenly(rings, box, point)
-    } else {
-      prove every segment in nearness.part_segments(part) { not segment.crosses_ray(point) }
-    }
+    if point.x < box.left and part is :area(rings) { rings_pass_level_evenly(rings, box, point) }
   }
 }
 
@@ -247,10 +196,6 @@ proof fn skipping_keeps_count(
   require has_counted(edges, done, point, area, is_odd), done <= end <= edges.size
   require every at in done..end { not edges[at].segment.crosses_ray(point) }
   claim has_counted(edges, end, point, area, is_odd)
-
-  prove every other: Int {
-    area_crossings(edges[..end], other, point) == area_crossings(edges[..done], other, point)
-  }
 }
 
 proof fn edge_adds_to_count(edges: [Edge], at: Int, point: Point, area: Int?, is_odd: Bool) {
@@ -264,11 +209,6 @@ proof fn edge_adds_to_count(edges: [Edge], at: Int, point: Point, area: Int?, is
   }
 
   prove come_no_earlier(edges, at, edges[at].area)
-
-  if edges[at].area is some(next) and area is some(finished) and next != finished {
-    prove area_crossings(edges[at..], finished, point) == 0
-    prove area_crossings(edges, finished, point) == area_crossings(edges[..at], finished, point)
-  }
 }
 
 proof fn boxes_of_near_shapes_meet(

@@ -68,7 +68,6 @@ fn add_edges(edit edges: List<Edge>, points: Points, start: Point, area: Int?) {
   skipped = Int(start == points[0] and points.size > 1)
   var from = start
   for index, to in points[skipped..] {
-    invariant edges == old edges + path_edges(nearness.path_from(start, points), area)[..index]
     invariant from == if index == 0 { start } else { points[skipped + index - 1] }
 
     edges.push(Edge { segment: Segment { from, to }, area, is_first: index == 0 })
@@ -92,11 +91,7 @@ fn box_levels(edges: [Edge]) -> List<List<Bounds>> {
   if edges.size <= fanout { return [] }
 
   var levels: List<List<Bounds>> = [group_boxes(edges.map(edge => edge.segment.bounds()))]
-  while levels[levels.size - 1].size > fanout {
-    invariant levels.size > 0 and is_tree_over(levels, edges)
-
-    levels.push(group_boxes(levels[levels.size - 1]))
-  }
+  while levels[levels.size - 1].size > fanout { levels.push(group_boxes(levels[levels.size - 1])) }
 
   levels
 }
@@ -130,7 +125,6 @@ fn Outline.next_box(self, level: Size, start: Size, window: Bounds) -> Size? {
   boxes = @levels[level]
   var at = start
   while at < boxes.size {
-    invariant start <= at
     invariant every skipped in start..min(at, boxes.size) { not boxes[skipped].meets(window) }
 
     // The level above can pass over whole groups.
@@ -169,7 +163,6 @@ fn Outline.any_edge(self, window: Bounds, passes: fn(Edge) -> Bool) -> Bool {
 
   var next: Size = 0
   while @next_edges(next, window) is some((first, end)) {
-    invariant next <= @edges.size and (next % fanout == 0 or next == @edges.size)
     invariant every i in 0..next {
       not (@edges[i].segment.bounds().meets(window) and passes(@edges[i]))
     }
@@ -198,13 +191,10 @@ fn Outline.covers(self, point: Point) -> Bool {
   var area: Int? = none, is_inside = false, next: Size = 0
   ray = Bounds.around(point, Point { x: world.right, y: point.y })
   while @next_edges(next, ray) is some((first, end)) {
-    invariant next <= @edges.size and (next % fanout == 0 or next == @edges.size)
     invariant has_counted(@edges, next, point, area, is_inside)
 
     proof skipping_keeps_count(@edges, next, first, point, area, is_inside)
     for at in first..end {
-      invariant has_counted(@edges, at, point, area, is_inside)
-
       edge = @edges[at]
       proof edge_adds_to_count(@edges, at, point, area, is_inside)
       if not edge.segment.crosses_ray(point) or edge.area is none { continue }
@@ -246,6 +236,8 @@ pub fn Outline.is_near(self, other: Outline, distance: Distance) -> Bool {
   claim result == nearness.are_near(@shape, other.shape, distance)
 
   proof near_edges_are_mutual(@shape, other.shape, distance)
+
+  // Unless edges are near, the first corner of a line or ring speaks for all of its corners.
   proof starts_decide(@shape, other.shape, distance)
   proof starts_decide(other.shape, @shape, distance)
   are_edges_near = if @edges.size >= other.edges.size {

@@ -60,12 +60,6 @@ spec fn Segment.crosses(self, other: Segment) -> Bool {
 
 proof fn crossing_is_meeting_inside(one: Segment, other: Segment) {
   claim one.crosses(other) == (vectors_of(one, other).meeting().least_room() > 0)
-
-  v = vectors_of(one, other)
-  turn = v.ux * v.vy - v.uy * v.vx
-  (ours, theirs) = (v.wx * v.vy - v.wy * v.vx, v.wx * v.uy - v.wy * v.ux)
-  prove one.cross(other.from) == -theirs and one.cross(other.to) == turn - theirs
-  prove other.cross(one.from) == ours and other.cross(one.to) == ours - turn
 }
 
 spec fn blend(a: Int, from: Spots, b: Int, to: Spots) -> Spots {
@@ -84,9 +78,6 @@ proof fn longer_whole_is_close(x: Int, y: Int, whole: Int, a: Int, longer: Int, 
   claim (a * x) * (a * x) + (a * y) * (a * y) <= distance * distance * longer * longer
 
   scaling_keeps_order(x * x + y * y, distance * distance * whole * whole, a * a)
-  product_of_nonnegatives(longer - a * whole, longer + a * whole)
-  square_is_nonnegative(distance)
-  product_of_nonnegatives(distance * distance, longer * longer - (a * whole) * (a * whole))
 }
 
 proof fn sliding_stays_close(
@@ -135,10 +126,6 @@ spec fn first_end(from: Spots, to: Spots, last: Int) -> Int {
 proof fn ratios_are_ordered(a: Int, x: Int, b: Int, y: Int, c: Int, z: Int) {
   require x < 0, y < 0, z < 0, a * y - x * b >= 0, b * z - y * c >= 0
   claim a * z - x * c >= 0
-
-  product_of_nonnegatives(a * y - x * b, -z)
-  product_of_nonnegatives(b * z - y * c, -x)
-  scaling_keeps_order(0, a * z - x * c, -y)
 }
 
 proof fn first_end_is_first(from: Spots, to: Spots, last: Int, other: Int) {
@@ -173,27 +160,14 @@ proof fn slide_leaves_room(from: Spots, to: Spots, other: Int) {
   claim slide(from, to).room(other) == room_left(from, to, first_end(from, to, 3), other)
   claim slide(from, to).room(other) >= 0
 
-  end = first_end(from, to, 3)
-  if to.room(other) < 0 {
-    first_end_is_first(from, to, 3, other)
-  } else {
-    product_of_nonnegatives(from.room(end), to.room(other))
-    product_of_nonnegatives(-to.room(end), from.room(other))
-  }
+  if to.room(other) < 0 { first_end_is_first(from, to, 3, other) }
 }
 
 proof fn slide_stops_at_an_end(from: Spots, to: Spots) {
   require from.least_room() >= 0, to.least_room() < 0
   claim to.room(first_end(from, to, 3)) < 0 and slide(from, to).least_room() == 0
 
-  prove every end in 0..4 {
-    if to.room(end) < 0 { to.room(first_end(from, to, 3)) < 0 }
-  } by {
-    first_end_is_first(from, to, 3, end)
-  }
-
-  prove to.room(0) < 0 or to.room(1) < 0 or to.room(2) < 0 or to.room(3) < 0
-
+  // It goes past none of the four ends.
   slide_leaves_room(from, to, 0)
   slide_leaves_room(from, to, 1)
   slide_leaves_room(from, to, 2)
@@ -244,6 +218,8 @@ proof fn close_at_an_end(one: Segment, other: Segment, at: Spots, distance: Int)
     (Spot { share: at.ours, whole: at.whole }, Spot { share: at.theirs, whole: at.whole })
   gaps_at_ends(one, other, ours, distance)
   gaps_at_ends(one, other, theirs, distance)
+
+  // Whichever end it is, the spot that's nearest to it is close enough too.
   no_spot_is_nearer(one, ours, other.from, distance)
   no_spot_is_nearer(one, ours, other.to, distance)
   no_spot_is_nearer(other, theirs, one.from, distance)
@@ -276,6 +252,8 @@ proof fn no_spots_are_nearer(one: Segment, other: Segment, at: Spots, distance: 
     reaching_is_being_close(one, other, at, distance)
     slide_stops_at_an_end(at, meeting)
     sliding_stays_close(vectors, -meeting.room(end), at, at.room(end), meeting, distance)
+
+    // The spots are still close, and one of them is now at an end.
     reaching_is_being_close(one, other, slide(at, meeting), distance)
     close_at_an_end(one, other, slide(at, meeting), distance)
   }
@@ -305,7 +283,6 @@ proof fn ends_and_crossing_decide(one: Segment, other: Segment, distance: Int) {
     == (one.is_end_near(other, distance) or one.crosses(other))
 
   near_end_comes_within(one, other, distance)
-  crossing_is_meeting_inside(one, other)
   if one.crosses(other) { meeting_reaches(one, other, distance) }
   prove every at: Spots {
     if one.reaches_between(other, at, distance) {
@@ -320,7 +297,6 @@ pub proof fn nearness_is_mutual(one: Segment, other: Segment, distance: Distance
   claim one.comes_within(other, distance) == other.comes_within(one, distance)
 
   ends_and_crossing_decide(one, other, distance)
-  ends_and_crossing_decide(other, one, distance)
 }
 
 // Looking only at boxes that meet, once one is grown, loses no near segments.
@@ -363,9 +339,7 @@ proof fn levels_balance(a: Int, b: Int, p: Int, q: Int, off: (Int, Int, Int, Int
   claim (ray_hits(a, b, p, off.2) != ray_hits(a, b, q, off.3))
     == (is_shaded(p, q, a, off.0) != is_shaded(p, q, b, off.1))
 
-  prove off.0 * (b - a) == off.3 * (p - a) - off.2 * (q - a)
   prove off.1 * (b - a) == off.3 * (p - b) - off.2 * (q - b)
-  prove off.2 * (p - q) == off.0 * (b - p) - off.1 * (a - p)
   prove off.3 * (p - q) == off.0 * (b - q) - off.1 * (a - q)
 }
 

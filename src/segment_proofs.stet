@@ -185,6 +185,7 @@ proof fn crossing_boxes_meet(one: Segment, other: Segment) {
   (a, b, c, d) = (one.from, one.to, other.from, other.to)
   (off_a, off_b, off_c, off_d) = (other.cross(a), other.cross(b), one.cross(c), one.cross(d))
   if one.separates(other) and other.separates(one) {
+    // The crossing lies within both segments' ranges on one axis.
     opposite_signs_overlap(a.x, b.x, c.x, d.x, (off_a, off_b, off_c, off_d))
 
     // The crossing lies within both segments' ranges on the other axis too.

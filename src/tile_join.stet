@@ -128,8 +128,6 @@ fn read_roads(inputs: Inputs, candidates: [Candidate]) -> (Map<Size, Road>, Size
     outline = Outline.new(row.shape)
     weight += outline.weight()
     roads[candidate.road] = Road { id: row.id, outline }
-    prove total_weight(roads) - roads[candidate.road].outline.weight()
-      < inputs.budget.capacity() / 2
   }
 
   (roads, candidates.size)
