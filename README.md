@@ -59,31 +59,50 @@ can't be read or written, or is damaged. Load a damaged table again, and drop a 
 
 ## What's proved, and what's tested
 
+Each stage's decisions are proved. Carrying data from one stage to the next, through files, is only
+tested, so no single proof runs from the input to the report.
+
 Proved:
-- A point is called near a straight edge exactly when some spot on the edge is within the distance,
-  ties included. Extending that to two edges and to whole shapes is only tested.
-- A shape's box holds all of its corners, and two edges that are called near have boxes that meet
-  once one is grown by the distance.
-- The tiles cover the plane with no gap or overlap. Two boxes that meet have exactly one owning
-  tile, before and after any split, and both touch it. Copying the boxes there, and the sweep that
-  finds them, are only tested.
-- A split is only used if each half has at most two thirds of the tile's boxes, which is checked on
-  every split. That a helpful cut is found is only tested.
-- The budget limits how many boxes, candidates, roads and sorted runs are held at once, and a
-  crowded tile is swept in blocks that fit in it together.
-- A checkpoint is only saved once all that was written before it has been synced, and it ends where
-  the synced work does. Work is only replaced after its checkpoint has gone, and a join only removes
-  it once its result is saved.
-- No result is made while a tile is waiting, and a report is only printed from a result that has the
-  distance that was asked for and the stamps of the present tables.
+- **Nearness.** Two shapes are called near exactly when a spot on an edge of one is within the
+  distance of a spot on an edge of the other, ties included, or a corner of one is inside an area of
+  the other by the even-odd rule. src/nearness.stet has that definition. Reading shapes from WKT is
+  only tested.
+- **Boxes.** Near shapes have boxes that meet, once the road's is grown by the distance.
+- **Tiles.** The tiles cover the plane with no gap or overlap. Two boxes that meet have exactly one
+  owning tile, before and after any split, and both touch it. A box is added once to each tile that
+  it touches, and to no other. That every row's box gets that far, and reads back from the work
+  file, is only tested.
+- **The sweep.** Given a block of roads and a block of buildings, it finds each pair whose boxes
+  meet once, and no other. That every two blocks are swept, and that each pair which the tile owns
+  then has its outlines compared, is only tested.
+- **The result.** Of the pairs and buildings that the sorter gives, each pair is listed once, and
+  each building is either in a pair or listed once as unaffected, never both. Sorting, saving those
+  lines and printing them are only tested.
+- **Memory, counted in items.** `--memory` limits the boxes in a block, the candidates in a batch,
+  the edges of the roads that are held (apart from one road), the links waiting to be sorted and the
+  runs in a merge. A crowded tile's two blocks fit in that limit together. Bytes are only tested.
+- **Commits.** A checkpoint is only saved once all that was written before it has been synced, and it
+  ends where the synced work does. Work is only removed, or started over, after its checkpoint has
+  gone, and a join only removes it once its result is saved. These are about the order of calls.
+  What a crash then leaves is only tested.
+- **Reports.** No result is made while a tile is waiting. A report is only printed from a result that
+  has the distance that was asked for and the present tables' stamps. A stamp is a count of rows and
+  a 64-bit checksum, and that it changes with the table is only tested.
+
+Checked as it runs:
+- Each record's checksum, as it's read.
+- A split is only used if each half has at most two thirds of the tile's boxes. That a helpful cut
+  is found is only tested.
+- Before a result is saved: that the sorter's output is in order with no repeat, and that it has as
+  many pairs as were committed and as many buildings as the table.
 
 Only tested:
 - The whole report, against a plain model that compares every building with every road, on generated
-  shapes and with different amounts of memory. A script also joins a million buildings.
+  shapes, with different amounts of memory, and with coordinates up to 10^18. A script also joins a
+  million buildings.
 - That kills, power cuts and failing disks lose no committed tile, repeat none and leave no half
   table, and that two commands at once act as if one came first.
 - That damaged files and joins of older tables are refused.
-- Memory in bytes. Tests join a crowded tile and fill the sorter under a limit. slow/memory.sh, which
-  is run by hand, measures the built program on millions of shapes.
-
-Checked as it runs: each record's checksum as it's read, and that no pair comes up twice.
+- Memory in bytes. Tests join a crowded tile, and fill the sorter, under a limit. slow/memory.sh
+  measures the built program on millions of shapes. The gate doesn't run it, so run it by hand after
+  changing how data is held.

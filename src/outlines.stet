@@ -58,7 +58,11 @@ pub fn Outline.new(shape: Shape) -> Outline {
 }
 
 // Its size in memory, counted in edges.
-pub fn Outline.weight(self) -> Int { @edges.size + 8 }
+pub fn Outline.weight(self) -> Int {
+  claim result > nearness.shape_segments(@shape).size
+
+  @edges.size + 8
+}
 
 // Joins `start` to each of the points in turn.
 fn add_edges(edit edges: List<Edge>, points: Points, start: Point, area: Int?) {
@@ -92,7 +96,6 @@ fn box_levels(edges: [Edge]) -> List<List<Bounds>> {
 
   var levels: List<List<Bounds>> = [group_boxes(edges.map(edge => edge.segment.bounds()))]
   while levels[levels.size - 1].size > fanout { levels.push(group_boxes(levels[levels.size - 1])) }
-
   levels
 }
 
