@@ -380,6 +380,20 @@ test "a join that has lost its work file can be dropped and run again" with scen
   })
 }
 
+test "a join refuses the work file of a join of other tables" with scenarios {
+  with_tool(() => {
+    for (folder, first, second) in [("other", 1, 60), ("db", 60, 1)] {
+      _ = output("load {folder} roads -", street)
+      _ = output("load {folder} buildings -", "1 POINT (5 {first})\n2 POINT (5 {second})")
+      _ = output("join {folder} --within 5 --max-tiles 0")
+    }
+
+    path = "db/within-5.work"
+    write_file(path, read_file_bytes("other/within-5.work") else panic("the join is paused"))
+    expect run_command("join db --within 5") == failure(3, "\"{path}\" is damaged")
+  })
+}
+
 table Concurrent | arguments: Str {
   load_roads     | "load db roads buildings"
   load_buildings | "load db buildings roads"
