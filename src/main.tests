@@ -394,6 +394,36 @@ test "a join refuses the work file of a join of other tables" with scenarios {
   })
 }
 
+// The two stores' tables may be the same or not. Their rows are all of one size, so that the
+// records of one store often begin just where the other's do.
+test "whichever file comes from another store, a report is right or refused" (seed: u32)
+    with scenarios {
+  var rng = random.new(seed)
+  road_rows = model.random_dots(edit rng, 3)
+  ours = model.random_dots(edit rng, 4)
+  theirs = if rng.chance(0.3) { ours } else { model.random_dots(edit rng, 4) }
+  with_tool(() => {
+    for (folder, rows) in [("db", ours), ("other", theirs)] {
+      _ = output("load {folder} roads -", model.input_text(road_rows))
+      _ = output("load {folder} buildings -", model.input_text(rows))
+      _ = output(
+        "join {folder} --within 3 --memory {1 << rng.below(3)}K --max-tiles {rng.below(3) / 2}"
+      )
+    }
+
+    name = each("buildings.table", "within-3.checkpoint", "within-3.work", "within-3.result")
+    write_file("db/{name}", read_file_bytes("other/{name}") else return)
+
+    result = run_command("join db --within 3")
+    if result.exit_code == 0 {
+      building_rows = if name == "buildings.table" { theirs } else { ours }
+      expect output("report db --within 3") == model.report(road_rows, building_rows, 3)
+    } else {
+      expect result == failure(3, "\"db/within-3.work\" is damaged")
+    }
+  })
+}
+
 table Concurrent | arguments: Str {
   load_roads     | "load db roads buildings"
   load_buildings | "load db buildings roads"

@@ -106,6 +106,15 @@ pub fn random_rows(edit rng: random.Rng, count: Int, spread: Int) -> List<Row> {
   rows
 }
 
+pub fn random_dots(edit rng: random.Rng, count: Int) -> List<Row> {
+  var rows = List<Row>()
+  for id in 1..=count {
+    rows.push(Row { id, shape: Shape { parts: [:line(random_points(edit rng, (9, 9), 6, 1))] } })
+  }
+
+  rows
+}
+
 fn points_text(points: [Point], scale: Int) -> Text {
   "({points.map(point => "{point.x * scale} {point.y * scale}").join(", ")})"
 }
