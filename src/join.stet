@@ -22,6 +22,9 @@ pub data Checkpoint is Bytes {
   waiting: Chain = Chain {},
   pairs: Chain = Chain {},
   tally: Tally = Tally {},
+
+  // A random number, which the work file begins with too. Older releases saved none.
+  work_tag: Int? = none,
 }
 
 pub type Progress = unfinished(Checkpoint) | finished(Summary)
@@ -63,7 +66,7 @@ fn work_through(db: Store, inputs: Inputs, question: Question, max_tiles: Int?) 
 
   work = io.open_to_write(db.join_path(question.distance, :work))
   var checkpoint = current_checkpoint(db, question) else start(db, work, inputs, question)
-  if work.size() < checkpoint.work_end { fail records.damaged(work) }
+  if not checkpoint.points_into(work) { fail records.damaged(work) }
 
   joined_before = checkpoint.tally.joined
   while checkpoint.waiting.size > 0 {
@@ -84,12 +87,21 @@ fn start(db: Store, work: io.File, inputs: Inputs, question: Question) -> Checkp
 
   io.remove(db.join_path(question.distance, :checkpoint))
 
-  var checkpoint = Checkpoint { question }
+  tag = Random.below(Int.max_value())
+  var checkpoint = Checkpoint { question, work_tag: tag }
   commit(db, work, edit checkpoint, (edit writer, edit next) => {
+    _ = records.add_value(edit writer, tag)
     next.queue(edit writer, partition.first_tiles(edit writer, inputs))
   })
 
   checkpoint
+}
+
+// Every record of another join's work would have a good checksum, so that has to be told apart.
+fn Checkpoint.points_into(self, work: io.File) -> Bool {
+  if work.size() < @work_end { return false }
+
+  @work_tag is none or @work_tag == records.read_value<Int>(work, 0)
 }
 
 // Makes all of a step durable, or none of it.

@@ -14,3 +14,13 @@ test "nothing changes a store while another command holds it" {
   expect run(db, 5, default_budget, none) fails Refusal.busy
   expect drop(db, 5) fails Refusal.busy
 }
+
+test "a join that was paused by a release with no work tags carries on" {
+  io.save("rows", "1 POINT (0 0)")
+  db = store.open_or_create("db")
+  for side in store.Side.all { _ = db.load(side, io.reader("rows"), default_budget) }
+
+  :unfinished(paused) = run(db, 5, default_budget, 0) else panic("a tile is waiting")
+  save_checkpoint(db, Checkpoint { ..paused, work_tag: none })
+  expect run(db, 5, default_budget, none) is :finished(summary) and summary.tally.pairs == 1
+}
