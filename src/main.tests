@@ -201,6 +201,18 @@ test "there's no report until these tables have been joined at this distance" wi
   })
 }
 
+// The far building was placed so that the two tables' rows have the same CRC-64.
+test "a change can't be hidden by moving another building to suit" with scenarios {
+  with_tool(() => {
+    _ = output("load db roads -", street)
+    _ = output("load db buildings -", "1 POINT (5 60)\n2 POINT (1099511627776 1099511627776)")
+    _ = output("join db --within 5")
+    _ = output("load db buildings -", "1 POINT (5 1)\n2 POINT (1841952433573 1099517046385)")
+    expect run_command("report db --within 5")
+      == failure(1, "there's no finished join of these tables within 5")
+  })
+}
+
 test "a paused join starts over once either table has changed" with scenarios {
   with_tool(() => {
     _ = output("load db roads -", each(roads, street))
