@@ -1,10 +1,10 @@
 // A table is a file with a record for each row, in the order that they were loaded. It has no
 // index.
 import bytes { Bytes }
-import crc
 import file_changes { Writer }
 import io
 import scan
+import sha256 { Sha256 }
 import ./budget { Budget }
 import ./plane { Bounds }
 import ./records
@@ -12,7 +12,8 @@ import ./shapes { Row, Shape }
 import ./sorter { Link, Sorter }
 import ./wkt
 
-// Tables with the same stamp have the same rows.
+// Tables with the same stamp are taken to have the same rows. The checksum is the start of their
+// SHA-256, since rows can be chosen to give any CRC.
 pub data Stamp is Bytes { rows: Size, checksum: u64 }
 
 // A row's record begins with this, so that a scan doesn't have to decode its shape.
@@ -26,15 +27,17 @@ pub data BadLine { line: Int, column: Int?, problem: Text }
 pub fn save(path: Path, take input: io.Reader, scratch_folder: Path, budget: Budget) -> Stamp {
   var stamp = Stamp { rows: 0, checksum: 0 }
   file_changes.save_by_writer(path, (edit writer) => {
-    var ids = Sorter.new(scratch_folder, budget), line_number = 0
+    var ids = Sorter.new(scratch_folder, budget), hash = Sha256.new(), line_number = 0
     while input.read_line() is some(line) {
       line_number += 1
       row = parse_line(line, line_number) else continue
-      add_row(edit writer, edit stamp, row)
+      add_row(edit writer, edit hash, row)
+      stamp.rows += 1
       ids.add(Link { key: row.id, value: line_number })
     }
 
     check_unique(edit ids)
+    stamp.checksum = hash.digest().load_le64(0)
     records.seal(edit writer, stamp)
   })
 
@@ -50,11 +53,11 @@ fn parse_line(line: [u8], number: Int) -> Row? {
   }
 }
 
-fn add_row(edit writer: Writer, edit stamp: Stamp, row: Row) {
+fn add_row(edit writer: Writer, edit hash: Sha256, row: Row) {
   var contents = bytes.encode(Heading { id: row.id, bounds: row.shape.bounds() })
   bytes.encode_to(row.shape, edit contents)
   _ = records.add(edit writer, contents)
-  stamp = Stamp { rows: stamp.rows + 1, checksum: crc.crc64(stamp.checksum, contents) }
+  hash.add(contents)
 }
 
 // Each link is an id and the number of its line.
