@@ -59,6 +59,15 @@ test "a bad line is reported, and leaves the old table" with scenarios {
   })
 }
 
+test "rows that a bare CR hides in a comment don't empty the table" with scenarios {
+  with_tool(() => {
+    _ = output("load db roads roads")
+    expect run_command("load db roads -", "# Survey\r1 POINT (0 0)\r2 POINT (5 5)\r")
+      == failure(1, "line 1: a line has to end with LF or CR LF, and not CR alone")
+    expect output("status db") == "roads: 2 shapes\nbuildings: not loaded\n"
+  })
+}
+
 test "somebody else's folder is left alone" with scenarios {
   with_tool(() => {
     write_file("mine/roads.table", "keep")
