@@ -50,3 +50,33 @@ test "a repeated id is found, however far apart its lines are" {
 
   expect open("table") is none
 }
+
+table LineKind | text: Str {
+  row          | "POINT (0 0)"
+  comment      | "# A note"
+  blank        | " "
+}
+
+table Ending | text: Str {
+  lf         | "\n"
+  cr_lf      | "\r\n"
+  cr_cr_lf   | "\r\r\n"
+  cr         | "\r"
+}
+
+test "a load has every row, or else is refused for a CR with no LF" (
+  lines: List<(LineKind, Ending)>,
+) {
+  var input = ""
+  for id, (kind, ending) in lines {
+    if kind is :row { input.add("{id} ") }
+    input.add("{kind.text}{ending.text}")
+  }
+
+  stamp = load([input]) catch BadLine(_) {
+    expect lines.any(line => line.1 is :cr)
+    return
+  }
+
+  expect stamp.rows == lines.count(line => line.0 is :row)
+}
