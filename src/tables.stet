@@ -46,7 +46,14 @@ pub fn save(path: Path, take input: io.Reader, scratch_folder: Path, budget: Bud
 
 // Returns none for a blank line or a comment.
 fn parse_line(line: [u8], number: Int) -> Row? {
-  if line.trim().is_empty() or line.trim().starts_with("#") { return none }
+  contents = line.trim()
+  if contents.starts_with("#") and contents.has('\r') {
+    // What follows the CR may be rows, which mustn't pass for more of the comment.
+    problem = "a line has to end with LF or CR LF, and not CR alone"
+    fail BadLine { line: number, column: none, problem }
+  }
+
+  if contents.is_empty() or contents.starts_with("#") { return none }
   text = line.utf8() else fail BadLine { line: number, column: none, problem: "this isn't UTF-8" }
   wkt.parse_row(text) catch scan.ParseError { column, message, .. } {
     fail BadLine { line: number, column, problem: message }
