@@ -461,6 +461,13 @@ test "two commands at once act as if one ran after the other" (
   })
 }
 
+test "status doesn't describe the old table beside the new table's joins" with scenarios {
+  with_loaded_store(() => {
+    _ = output("join db --within 5")
+    check_concurrent("status db", "load db roads buildings", reads: ["status db"])
+  })
+}
+
 table BesideJoin | arguments: Str {
   join           | "join db --within 5"
   report         | "report db --within 5"
