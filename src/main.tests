@@ -468,6 +468,22 @@ test "status doesn't describe the old table beside the new table's joins" with s
   })
 }
 
+// Loading `street` as the roads brings the outdated join back, and outdates the other two.
+test "a reader sees a store as it was before a load or after it, whatever its joins"
+    with scenarios {
+  reader = each("status db", "report db --within 4", "report db --within 5")
+  table_name = each("roads", "buildings")
+  with_loaded_store(() => {
+    write_file("street", street)
+    _ = output("load db roads street")
+    _ = output("join db --within 4")
+    _ = output("load db roads roads")
+    _ = output("join db --within 5")
+    _ = output("join db --within 6 --max-tiles 0")
+    check_concurrent(reader, "load db {table_name} street", reads: ["status db"])
+  })
+}
+
 table BesideJoin | arguments: Str {
   join           | "join db --within 5"
   report         | "report db --within 5"
