@@ -7,8 +7,8 @@ import ./join { Progress }
 import ./plane { Distance }
 import ./records
 import ./results
-import ./store { Side }
-import ./tables
+import ./store { Side, Store }
+import ./tables { Stamp }
 
 // Finds every building within a given distance of a road, in tables too large for memory.
 type Command =
@@ -37,7 +37,7 @@ Load is cli.Cli { memory as "--memory SIZE" }
 Join is cli.Cli { within as "--within DISTANCE", memory as "--memory SIZE" }
 Within is cli.Cli { within as "--within DISTANCE" }
 
-fn table_line(side: Side, stamp: tables.Stamp?) -> Text {
+fn table_line(side: Side, stamp: Stamp?) -> Text {
   rows = stamp?.rows else return "{side.name}: not loaded"
   "{side.name}: {rows.with_noun("shape", "shapes")}"
 }
@@ -84,11 +84,19 @@ fn report(folder: Path, distance: Distance) {
   io.with_stdout(add => done.write_csv(add))
 }
 
+fn progress_at(db: Store, distance: Distance, roads: Stamp?, buildings: Stamp?) -> Progress? {
+  join.progress_of(db, results.Question { distance, roads: try roads, buildings: try buildings })
+}
+
 fn status(folder: Path) {
   db = store.open(folder)
-  for side in Side.all { Console.print(table_line(side, db.open_table(side)?.stamp)) }
+
+  // Each table is read once, so that a load meanwhile can't make the lines disagree.
+  (roads, buildings) = (db.open_table(:roads)?.stamp, db.open_table(:buildings)?.stamp)
+  Console.print(table_line(:roads, roads))
+  Console.print(table_line(:buildings, buildings))
   for distance in db.join_distances() {
-    Console.print(match join.progress_of(db, join.question_at(db, distance)) {
+    Console.print(match progress_at(db, distance, roads, buildings) {
       some(progress) => join_line(distance, progress)
       none => "within {distance}: nothing is joined for these tables"
     })
