@@ -33,3 +33,10 @@ expect_text err 'no such file or folder'
 
 expect_exit 0 "$PROGRAM" --help
 expect_text out usage
+
+# Output that can't be written is a failure like that of any other file.
+to_full_disk() { "$PROGRAM" "$@" > /dev/full; }
+for command in 'load db roads roads.txt' 'join db --within 5' 'report db --within 5' 'status db'; do
+  expect_exit 3 to_full_disk $command
+  expect_text err 'the disk is full'
+done
