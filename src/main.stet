@@ -61,15 +61,18 @@ fn join_line(distance: Distance, progress: Progress) -> Text {
   }
 }
 
+// Unlike `Console.print`, this fails if the line can't be written, so main chooses the exit code.
+fn print_line(line: Str) { io.with_stdout(add => add("{line}\n")) }
+
 fn load(folder: Path, side: Side, file: Path?, options: Load) {
   input = io.reader_or_stdin(file)
   stamp = store.open_or_create(folder).load(side, input, options.memory)
-  Console.print(table_line(side, stamp))
+  print_line(table_line(side, stamp))
 }
 
 fn run_join(folder: Path, options: Join) {
   progress = join.run(store.open(folder), options.within, options.memory, options.max_tiles)
-  Console.print(join_line(options.within, progress))
+  print_line(join_line(options.within, progress))
 }
 
 fn report(folder: Path, distance: Distance) {
@@ -93,10 +96,10 @@ fn status(folder: Path) {
 
   // Each table is read once, so that a load meanwhile can't make the lines disagree.
   (roads, buildings) = (db.open_table(:roads)?.stamp, db.open_table(:buildings)?.stamp)
-  Console.print(table_line(:roads, roads))
-  Console.print(table_line(:buildings, buildings))
+  print_line(table_line(:roads, roads))
+  print_line(table_line(:buildings, buildings))
   for distance in db.join_distances() {
-    Console.print(match progress_at(db, distance, roads, buildings) {
+    print_line(match progress_at(db, distance, roads, buildings) {
       some(progress) => join_line(distance, progress)
       none => "within {distance}: nothing is joined for these tables"
     })
