@@ -1,6 +1,10 @@
+import io
 import random
+import system { FakeDisk }
+import ./budget { default_budget }
 import ./model
-import ./shapes { Part }
+import ./shapes { Part, Row }
+import ./tables
 
 fn square(low: Int, high: Int) -> Points {
   [(low, low), (high, low), (high, high), (low, high)].map(((x, y)) => Point { x, y })
@@ -52,4 +56,34 @@ test "outlines agree with the model" (seed: u32) {
       expect Outline.new(other).is_near(Outline.new(one), distance) == expected
     }
   }
+}
+
+type Pieces = dots | lines | areas | holes
+
+fn shape_of(kind: Pieces, corners: [Point]) -> Shape {
+  paths: List<Points> = corners.map(at => [at, Point { x: at.x + 1, y: at.y + 1 }])
+  match kind {
+    :dots => Shape { parts: corners.map(at => Part.line([at])) }
+    :lines => Shape { parts: paths.map(path => Part.line(path)) }
+    :areas => Shape { parts: paths.map(path => Part.area([path])) }
+    :holes => Shape { parts: [:area(paths)] }
+  }
+}
+
+// A search has to look inside each of the tree's boxes that it meets.
+test "a loaded shape's tree rules out most of its pieces, in whatever order they came" (seed: u32)
+    with Fs, Disk, FileInfo, FileControl = FakeDisk.new() {
+  var rng = random.new(seed)
+  step = Int(10).pow(1 + rng.below(15))
+  (left, bottom) = (rng.between(-40 * step, step), rng.between(-40 * step, step))
+  var corners =
+    List.filled_by(900, i => Point { x: left + i % 30 * step, y: bottom + i / 30 * step })
+
+  rng.shuffle(edit corners)
+  io.save("input", model.input_text([Row { id: 1, shape: shape_of(each(Pieces.all), corners) }]))
+  _ = tables.save("table", io.reader("input"), ".", default_budget)
+  loaded = tables.open("table") else panic("it was just saved")
+  tree = Outline.new(loaded.row_at(0).shape).levels
+  boxes_met = corners.sum(at => tree.sum(level => level.count(box => box.has(at))))
+  expect boxes_met <= 4 * tree.size * corners.size
 }
