@@ -8,6 +8,15 @@ pub type Distance = Int where 0 <= it <= max_coordinate
 
 pub data Point { x: Coordinate, y: Coordinate }
 
+// Z-order, in which the points of any quarter of the plane, or of such a quarter, come together.
+pub fn Point.comes_before(self, other: Point) -> Bool {
+  x_bits = (@x + max_coordinate) ^ (other.x + max_coordinate)
+  y_bits = (@y + max_coordinate) ^ (other.y + max_coordinate)
+
+  // The axis with the highest bit that differs decides, and y wins a tie.
+  if y_bits < x_bits and y_bits < (x_bits ^ y_bits) { @x < other.x } else { @y < other.y }
+}
+
 pub type Axis = x | y
 
 // An upright box, which includes its edges.

@@ -15,6 +15,23 @@ pub data Shape is Bytes { parts: Parts }
 
 pub data Row { id: Int, shape: Shape }
 
+// Puts parts and rings next to their neighbors, which changes nothing that the shape covers. An
+// outline's tree groups edges as they come, and can only rule out a group that's close together.
+pub fn Shape.sort_pieces(edit self) {
+  for edit part in @parts {
+    if edit part is :area(rings) { rings.sort_with((a, b) => a[0].comes_before(b[0])) }
+  }
+
+  @parts.sort_with((a, b) => a.start().comes_before(b.start()))
+}
+
+fn Part.start(self) -> Point {
+  match self {
+    :line(points) => points[0]
+    :area(rings) => rings[0][0]
+  }
+}
+
 pub fn Shape.bounds(self) -> Bounds {
   claim every part in @parts {
     every point: Point {

@@ -30,7 +30,8 @@ pub fn save(path: Path, take input: io.Reader, scratch_folder: Path, budget: Bud
     var ids = Sorter.new(scratch_folder, budget), hash = Sha256.new(), line_number = 0
     while input.read_line() is some(line) {
       line_number += 1
-      row = parse_line(line, line_number) else continue
+      var row = parse_line(line, line_number) else continue
+      row.shape.sort_pieces()
       add_row(edit writer, edit hash, row)
       stamp.rows += 1
       ids.add(Link { key: row.id, value: line_number })
