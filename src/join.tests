@@ -24,3 +24,12 @@ test "a join that was paused by a release with no work tags carries on" {
   save_checkpoint(db, Checkpoint { ..paused, work_tag: none })
   expect run(db, 5, default_budget, none) is :finished(summary) and summary.tally.pairs == 1
 }
+
+test "the next writer removes a temporary file that a killed one left" {
+  db = store.open_or_create("db")
+  _ = file_changes.create_temp("db")
+  expect io.list_names("db").size == 2
+
+  drop(db, 5)
+  expect io.list_names("db") == ["format"]
+}

@@ -1,7 +1,7 @@
 // These tests run the real main on a simulated machine.
 import random
 import ./model
-import ./plane { max_coordinate }
+import ./plane { Distance, max_coordinate }
 import server/scenarios {
   CommandResult, check_all_or_nothing, check_concurrent, power_loss, read_file, read_file_bytes,
   remove_file, run_command, write_file,
@@ -266,6 +266,15 @@ test "status follows each join, until it's dropped" with scenarios {
   })
 }
 
+test "each distance keeps a join of its own" (one: Distance, other: Distance) with scenarios {
+  if one == other { return }
+  with_loaded_store(() => {
+    tables_text = output("status db")
+    lines = [one, other].sorted().map(distance => output("join db --within {distance}"))
+    expect output("status db") == "{tables_text}{lines.join("")}"
+  })
+}
+
 test "the report matches the model across the whole range of coordinates" (seed: u32)
     with scenarios {
   var rng = random.new(seed)
@@ -311,6 +320,17 @@ fn undisturbed_join() -> (Text, Text) {
 fn tiles_joined() -> Int {
   (_, tally) = output("status db").cut_text("; ")
   (tally?.words().first()?.to_int()) else panic("status shows a join")
+}
+
+test "each run of a paused join does as many more tiles as it's asked to" with scenarios {
+  with_busy_street(() => {
+    var total = 0
+    for tiles in [1, 1, 0, 2] {
+      _ = output("{small_join} --max-tiles {tiles}")
+      total += tiles
+      expect tiles_joined() == total
+    }
+  })
 }
 
 test "whatever fails, a join has no report or the whole one, and can be finished" with scenarios {
