@@ -47,7 +47,11 @@ pub fn Budget.fanout(self) -> Int {
 }
 
 // How many boxes are sampled to choose cuts. With fewer, chance could hide a cut that would help.
-pub fn Budget.sample_size(self) -> Int { max(@capacity() / 4, 1024) }
+pub fn Budget.sample_size(self) -> Int {
+  claim result >= 1024 and (result == 1024 or result <= @capacity())
+
+  max(@capacity() / 4, 1024)
+}
 
 expect Budget.read("2K") == Budget { memory: 2048 }
 expect Budget.read("1023") is none

@@ -4,11 +4,14 @@ import io
 import system
 import ./budget { Budget, default_budget }
 import ./join { Progress }
+import ./partition
 import ./plane { Distance }
 import ./records
 import ./results
+import ./sorter
 import ./store { Side, Store }
 import ./tables { Stamp }
+import ./tile_join
 
 // Finds every building within a given distance of a road, in tables too large for memory.
 type Command =
@@ -65,12 +68,25 @@ fn join_line(distance: Distance, progress: Progress) -> Text {
 fn print_line(line: Str) { io.with_stdout(add => add("{line}\n")) }
 
 fn load(folder: Path, side: Side, file: Path?, options: Load) {
+  // The ids are sorted within the memory that was asked for.
+  claim before sorter.Sorter.new(_, limit) { limit == options.memory }
+
   input = io.reader_or_stdin(file)
   stamp = store.open_or_create(folder).load(side, input, options.memory)
   print_line(table_line(side, stamp))
 }
 
+spec fn Join.are_in(self, inputs: tile_join.Inputs) -> Bool {
+  inputs.budget == @memory and inputs.distance == @within
+}
+
 fn run_join(folder: Path, options: Join) {
+  // Each stage is given the memory and the distance that were asked for.
+  claim before partition.first_tiles(_, inputs) { options.are_in(inputs) }
+  claim before partition.split(_, _, _, limit) { limit == options.memory }
+  claim before tile_join.join_tile(inputs, _, _, _) { options.are_in(inputs) }
+  claim before sorter.Sorter.new(_, limit) { limit == options.memory }
+
   progress = join.run(store.open(folder), options.within, options.memory, options.max_tiles)
   print_line(join_line(options.within, progress))
 }
