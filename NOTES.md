@@ -3,7 +3,13 @@
 ## Open questions about the spec
 - **How much must a split reduce a tile's load?** The spec only says "reduces". Here the load is the
   number of boxes in the tile, and a split counts if each half has at most two thirds of them. If
-  one box fewer were enough, a tile of large shapes would be copied over and over for no gain.
+  one box fewer were enough, a tile of large shapes would be copied over and over for no gain. The
+  price is that a tile which is mostly one heap of shapes, or long roads that run both ways, is
+  never split, and its time grows with its roads times its buildings.
+- **May a long road have several boxes?** The spec gives each shape one. A slanting road's box holds
+  many buildings that are far from it, and each is compared with it: 500 roads across a town of
+  50,000 buildings take 8 seconds. A box for each stretch would be quicker, but the rule for which
+  tile reports a pair would have to change.
 - **Is a building its walls, or the ground that it covers?** Here it's the ground. A road that lies
   wholly inside a building is at distance 0, and one in a courtyard is measured to the courtyard's
   walls.
@@ -22,7 +28,8 @@
 
 ## Other rules that a user would notice
 - One bad line refuses the whole load, and the old table stays. Blank lines and lines that begin
-  with `#` are skipped.
+  with `#` are skipped. Lines end with LF or CR LF, and a comment that goes on after a bare CR is a
+  bad line.
 - Fractions, third coordinates, `EMPTY` and rings that don't close are refused, and never rounded
   or mended.
 - Either table may hold any kind of shape, and a table may be empty. A polygon that crosses itself
@@ -30,7 +37,8 @@
 - `load` only makes a store in a new or empty folder, and the store is for the user who made it.
 - A second `load`, `join` or `drop` on a store is refused at once, and doesn't wait.
 - Each distance keeps its own join. Once a table changes, that join has no report, and running it
-  again starts over. Loading the same rows in the same order isn't a change.
+  again starts over. Loading the same rows in the same order isn't a change, unless the table was
+  loaded by a release whose stamps were CRCs.
 - A join may be resumed with a different `--memory`, which is at least 1K. One that pauses for
   `--max-tiles` exits with 0, and prints "unfinished".
 - Laying out the tiles is one commit, and so is sorting the result, so a kill repeats that step.

@@ -41,11 +41,16 @@ or a `MULTI` form of one. Coordinates are whole numbers from -10^18 to 10^18 on 
 choose a unit such as millimeters. The distance is a whole number of the same unit, up to 10^18.
 
 `load` and `join` take `--memory`, which is 64M by default. The program itself takes a few megabytes
-more, and any one shape has to fit in memory. On one core, 10 million buildings (1.2 GB) load in
-about 11 seconds, and are joined with 200,000 roads in about 35, using under 20 MB.
+more. Any one line of input has to fit in memory too, and so does any one shape, at about 120 bytes
+a point. On one core, 10 million buildings (1.2 GB) load in about 11 seconds, and are joined with
+200,000 roads in about 35, using under 20 MB.
+
+Each building is compared with every road whose box it meets. So a join is much quicker if long,
+slanting roads are given as short stretches, each in a row of its own.
 
 The exit code is 1 for bad input or a refusal, 2 for a wrong command line, and 3 for a file that
-can't be read or written, or is damaged. Load a damaged table again, and drop a damaged join.
+can't be read or written, or is damaged. Lost output is 3 too, or 141 if a pipe was closed. Load a
+damaged table again, and drop a damaged join.
 
 ## How it works
 
@@ -65,32 +70,33 @@ tested, so no single proof runs from the input to the report.
 Proved:
 - **Nearness.** Two shapes are called near exactly when a spot on an edge of one is within the
   distance of a spot on an edge of the other, ties included, or a corner of one is inside an area of
-  the other by the even-odd rule. src/nearness.stet has that definition. Reading shapes from WKT is
-  only tested.
+  the other by the even-odd rule. src/nearness.stet has that definition. Reading shapes from WKT, and
+  putting their pieces in order, is only tested.
 - **Boxes.** Near shapes have boxes that meet, once the road's is grown by the distance.
 - **Tiles.** The tiles cover the plane with no gap or overlap. Two boxes that meet have exactly one
   owning tile, before and after any split, and both touch it. A box is added once to each tile that
   it touches, and to no other. That every row's box gets that far, and reads back from the work
   file, is only tested.
 - **The sweep.** Given a block of roads and a block of buildings, it finds each pair whose boxes
-  meet once, and no other. That every two blocks are swept, and that each pair which the tile owns
-  then has its outlines compared, is only tested.
+  meet once, and no other. That every two blocks are swept, that what's found is handed on, and that
+  each pair which the tile owns then has its outlines compared, is only tested.
 - **The result.** Of the pairs and buildings that the sorter gives, each pair is listed once, and
   each building is either in a pair or listed once as unaffected, never both. Sorting, saving those
   lines and printing them are only tested.
 - **Memory, counted in items.** `--memory` limits the boxes in a block, the candidates in a batch,
   the edges of the roads that are held (apart from one road), the links waiting to be sorted and the
-  runs in a merge. A crowded tile's two blocks fit in that limit together. Bytes are only tested.
+  runs in a merge. A crowded tile's two blocks fit in that limit together. Laying out, splitting,
+  joining and sorting are each given the limit that was asked for. Bytes are only tested.
 - **Commits.** A checkpoint is only saved once all that was written before it has been synced, and it
   ends where the synced work does. Work is only removed, or started over, after its checkpoint has
   gone, and a join only removes it once its result is saved. These are about the order of calls.
   What a crash then leaves is only tested.
 - **Reports.** No result is made while a tile is waiting. A report is only printed from a result that
   has the distance that was asked for and the present tables' stamps. A stamp is a count of rows and
-  a 64-bit checksum, and that it changes with the table is only tested.
+  64 bits of their SHA-256, and that it changes with the table is only tested.
 
 Checked as it runs:
-- Each record's checksum, as it's read.
+- Each record's checksum, as it's read, and that a paused join's work file is its own.
 - A split is only used if each half has at most two thirds of the tile's boxes. That a helpful cut
   is found is only tested.
 - Before a result is saved: that the sorter's output is in order with no repeat, and that it has as
@@ -101,8 +107,10 @@ Only tested:
   shapes, with different amounts of memory, and with coordinates up to 10^18. A script also joins a
   million buildings.
 - That kills, power cuts and failing disks lose no committed tile, repeat none and leave no half
-  table, and that two commands at once act as if one came first.
+  table, and that two commands at once act as if one came first. The exception is `status`, which
+  may show a join or a drop part of the way through.
 - That damaged files and joins of older tables are refused.
+- Speed. Scripts join a city, and a road of 250,000 pieces that come in no order.
 - Memory in bytes. Tests join a crowded tile, and fill the sorter, under a limit. slow/memory.sh
   measures the built program on millions of shapes. The gate doesn't run it, so run it by hand after
   changing how data is held.
