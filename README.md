@@ -46,7 +46,9 @@ a point. On one core, 10 million buildings (1.2 GB) load in about 11 seconds, an
 200,000 roads in about 35, using under 20 MB.
 
 Each building is compared with every road whose box it meets. So a join is much quicker if long,
-slanting roads are given as short stretches, each in a row of its own.
+slanting roads are given as short stretches, each in a row of its own. A huge shape may be read again
+for each tile that it touches, so a small `--memory`, which makes more tiles, then makes the join
+slow. With a polygon of 800,000 points, a join that takes 3 seconds at 64M takes over a minute at 1M.
 
 The exit code is 1 for bad input or a refusal, 2 for a wrong command line, and 3 for a file that
 can't be read or written, or is damaged. Lost output is 3 too, or 141 if a pipe was closed. Load a
