@@ -1,4 +1,5 @@
 import system { FakeDisk }
+import tasks
 
 with Fs, Disk, FileInfo, FileControl = FakeDisk.new()
 
@@ -79,4 +80,24 @@ test "a load has every row, or else is refused for a CR with no LF" (
   }
 
   expect stamp.rows == lines.count(line => line.0 is :row)
+}
+
+const small_memory = 2 << 20
+
+// Loads `start`, followed by so many copies of `filler` that they can't be held.
+fn load_huge(start: [u8], filler: Str) -> Stamp {
+  io.save("input", concat([start, filler.repeat(2 * small_memory / filler.size)]))
+  tasks.isolated(limits: tasks.Limits { memory: small_memory }, () => {
+    save("table", io.reader("input"), ".", Budget { memory: 1024 })
+  })
+}
+
+test "GeoJSON on one line, or a table with CR endings, is refused in small memory" {
+  expect load_huge(`{"type":"FeatureCollection","features":[`, `{"name":"Café"},`) fails BadLine {
+    line: 1,
+    column: 1,
+    ..,
+  }
+
+  expect load_huge("", "1 POINT (0 0)\r") fails BadLine { line: 1, column: 15, .. }
 }
