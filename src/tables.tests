@@ -101,3 +101,63 @@ test "GeoJSON on one line, or a table with CR endings, is refused in small memor
 
   expect load_huge("", "1 POINT (0 0)\r") fails BadLine { line: 1, column: 15, .. }
 }
+
+// No line that begins with one of these is good, and most only go wrong at their last byte.
+const bad_starts: List<Str> = [
+  "\{",
+  "\0",
+  "\u{feff}",
+  "-+",
+  "1.",
+  "9223372036854775808",
+  "1 2",
+  "1 X",
+  "1 POINTS",
+  "1 MULTILINESTRINK",
+  "1 POINT P",
+  "1 POINT (P",
+  "1 POINT (- ",
+  "1 POINT (0-",
+  "1 POINT (0 0 -",
+  "1 POINT (0 1000000000000000001",
+  "1 POINT (0 0)\r2",
+  "1 POINT (0 0)é",
+  "1 LINESTRING (0 0)",
+  "1 POLYGON ((0 0, 9 0, 9 9, 0 9)",
+  "1 MULTIPOINT (0 0,,",
+  "# Survey\r1",
+]
+
+fn refusal(
+  attempt: fn() -> Stamp fails BadLine | io.Error | records.Damaged | tasks.StopReport,
+) -> BadLine? {
+  _ = attempt() catch BadLine(bad) { return bad }
+  none
+}
+
+test "a line that's bad by byte 65,536 is refused in small memory, whatever follows" {
+  bad = each(bad_starts)
+  start = "# Export\n{" ".repeat(each(0, 65_536 - bad.size))}{bad}"
+  filler = each(" ", "0", "G", "€", ", 0 0", "\r3 POINT (0 0)")
+
+  // It's refused just as a line that's short enough to hold is.
+  expected = refusal(() => load(["{start}{filler.repeat(40)}"]))
+  stamp = load(["1 POINT (0 0)"])
+  expect expected?.line == 2 and refusal(() => load_huge(start, filler)) == expected
+  expect open("table")?.stamp == stamp
+}
+
+const good_lines: List<Str> = [
+  "-9223372036854775808 MULTILINESTRING ((+1 -1000000000000000000, 0 0), (1 1, 2 2))",
+  "+7multipolygon(((0 0,9 0,\r0 9,-000000000000000000000000000000000000000000000 0)))",
+  "1 MULTIPOINT (1 2, (3 4))",
+  "# 🛣 € é 1 POINT\r",
+  "",
+]
+
+test "a good line of any length is taken, whichever of its bytes is the 65,536th" {
+  line = each(good_lines)
+  (mark, shift) = (each("", "\u{feff}"), each(-40..=line.size))
+  long = "{mark}{" ".repeat(65_536 - shift)}{line}{" ".repeat(1 << 19)}\r"
+  expect load([long, "2 POINT (0 0)"]) == load([line, "2 POINT (0 0)"])
+}
