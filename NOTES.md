@@ -20,6 +20,8 @@ None.
 - One bad line refuses the whole load, and the old table stays. Blank lines and lines that begin
   with `#` are skipped. Lines end with LF or CR LF, and a comment that goes on after a bare CR is a
   bad line.
+- A long line with several faults may be refused for any of them. A repeated id is only looked for
+  once every line has been read.
 - Fractions, third coordinates, `EMPTY` and rings that don't close are refused, and never rounded
   or mended.
 - Two rows of a table may not share an id. A shape in several pieces is one MULTI row.

@@ -41,9 +41,13 @@ or a `MULTI` form of one. Coordinates are whole numbers from -10^18 to 10^18 on 
 choose a unit such as millimeters. The distance is a whole number of the same unit, up to 10^18.
 
 `load` and `join` take `--memory`, which is 64M by default. The program itself takes a few megabytes
-more. Any one line of input has to fit in memory too, and so does any one shape, at about 120 bytes
-a point. On one core, 10 million buildings (1.2 GB) load in about 11 seconds, and are joined with
+more. On one core, 10 million buildings (1.2 GB) load in about 11 seconds, and are joined with
 200,000 roads in about 35, using under 20 MB.
+
+Lines have no size limit. One whose first 65,536 bytes show that it's bad is refused in small memory,
+however long it is, so a file of the wrong kind does no harm. Any other line may be held whole, and
+has to fit in memory. That includes one that first goes wrong later, or only repeats another's id.
+Any one shape has to fit too, at about 120 bytes a point.
 
 Each building is compared with every road whose box it meets. So a join is much quicker if long,
 slanting roads are given as short stretches, each in a row of its own. A huge shape may be read again
@@ -111,6 +115,8 @@ Only tested:
 - That kills, power cuts and failing disks lose no committed tile, repeat none and leave no half
   table, and that two commands at once act as if one came first. The exception is `status`, which
   may show a join or a drop part of the way through.
+- That a line which is bad in its first 65,536 bytes is refused in small memory, and that a good one
+  of any length is taken.
 - That damaged files and joins of older tables are refused.
 - Speed. Scripts join a city, and a road of 250,000 pieces that come in no order.
 - Memory in bytes. Tests join a crowded tile, and fill the sorter, under a limit. slow/memory.sh

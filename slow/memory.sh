@@ -53,3 +53,20 @@ awk 'BEGIN {
   for (i = 0; i < 20000; i++) print i, "LINESTRING (0 0" rest ")"
 }' > roads.txt
 check_join '20,000 pairs, 0 unaffected'
+
+# Loads the file wrong.txt, which has to be refused with this message.
+check_refusal() {
+  code=0
+  env time -qf %M -o peak "$program" load db roads wrong.txt --memory 1M 2> err || code=$?
+  echo "$(cat peak) KB of 5120: $(cat err)"
+  [ $code = 1 ]
+  [ "$(cat peak)" -le 5120 ]
+  grep -qF "$1" err
+  "$program" status db | grep -q 'roads: 20,000 shapes'
+}
+
+echo 'Files of the wrong kind, which are all one line'
+yes '{"type":"Feature"},' | head -c 300000000 | tr -d '\n' > wrong.txt
+check_refusal 'line 1, column 1:'
+yes '1 POINT (0 0)' | head -c 500000000 | tr '\n' '\r' > wrong.txt
+check_refusal 'line 1, column 15:'

@@ -12,6 +12,12 @@ import ./shapes { Row, Shape }
 import ./sorter { Link, Sorter }
 import ./wkt
 
+// A line that goes wrong within this many bytes is refused without holding the rest of it.
+const judged_bytes = 65_536
+
+// A line up to this size is just read whole, since judging its start means parsing that twice.
+const long_line_bytes = 4 * judged_bytes
+
 // Tables with the same stamp are taken to have the same rows. The checksum is the start of their
 // SHA-256, since rows can be chosen to give any CRC.
 pub data Stamp is Bytes { rows: Size, checksum: u64 }
@@ -28,7 +34,7 @@ pub fn save(path: Path, take input: io.Reader, scratch_folder: Path, budget: Bud
   var stamp = Stamp { rows: 0, checksum: 0 }
   file_changes.save_by_writer(path, (edit writer) => {
     var ids = Sorter.new(scratch_folder, budget), hash = Sha256.new(), line_number = 0
-    while input.read_line() is some(line) {
+    while read_line(edit input, line_number + 1) is some(line) {
       line_number += 1
       var row = parse_line(line, line_number) else continue
       row.shape.sort_pieces()
@@ -43,6 +49,27 @@ pub fn save(path: Path, take input: io.Reader, scratch_folder: Path, budget: Bud
   })
 
   stamp
+}
+
+// Returns none at the end of the input.
+fn read_line(edit input: io.Reader, number: Int) -> List<u8>? {
+  input.read_line(long_line_bytes) catch io.Error { reason: :too_large, .. } {
+    _ = input.fill(long_line_bytes)
+    var start = input.buffered()
+    if number == 1 { start = start.strip_prefix("\u{feff}") else start }
+    check_start(start, number)
+    input.read_line()
+  }
+}
+
+// Fails if a long line is bad within its first `judged_bytes`, whatever follows them.
+fn check_start(start: [u8], number: Int) {
+  // Cutting a good line short makes a fault too, but only at the cut, or in a keyword or a sign
+  // that's just before it. So the cut is made further on than any of those can reach.
+  _ = parse_line(start[..judged_bytes + 32].trim_partial_char(), number) catch bad {
+    if bad.column is some(column) and column > judged_bytes { return }
+    fail bad
+  }
 }
 
 // Returns none for a blank line or a comment.
