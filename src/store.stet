@@ -28,7 +28,8 @@ pub Refusal is Shown {
 pub type Store { pub readonly folder: Path }
 
 pub fn open(folder: Path) -> Store {
-  marker = io.read("{folder}/format") catch io.Error { reason: :missing, .. } {
+  path: Path = "{folder}/format"
+  marker = io.read(path, marker_text.size) catch io.Error { reason: :missing | :too_large, .. } {
     fail Refusal.not_a_store
   }
 
