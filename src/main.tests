@@ -133,6 +133,30 @@ test "a building exactly at the distance is near" with scenarios {
   })
 }
 
+test "no building is lost far from the origin, or after a wrong file is refused" with scenarios {
+  with_tool(() => {
+    write_file("roads.txt", "1 LINESTRING (7654000 0, 7655000 0)\n")
+    write_file(
+      "buildings.txt",
+      "10 POINT (7654321 5)\n11 POINT (7654400 6)\n12 POINT (7655003 4)\n",
+    )
+    write_file("export.json", `{"type":"FeatureCollection","features":[]}`)
+    expect output("load db roads roads.txt") == "roads: 1 shape\n"
+    expect output("load db buildings buildings.txt") == "buildings: 3 shapes\n"
+
+    expect run_command("load db buildings export.json --memory 1M")
+      == failure(1, "line 1, column 1: expected an id, which is a whole number of at most 64 bits")
+    cr_endings = "19 POINT (2 2)\n20 POINT (0 0)\r21 POINT (1 1)\r"
+    expect run_command("load db buildings - --memory 1M", cr_endings)
+      == failure(1, "line 2, column 16: expected the end")
+
+    expect output("join db --within 5 --memory 1400K")
+      == "within 5: 2 pairs, 1 unaffected building; 1 tile joined (0 in blocks), 0 split\n"
+    expect output("report db --within 5")
+      == "status,building,road\nnear,10,1\nunaffected,11,\nnear,12,1\n"
+  })
+}
+
 test "the report matches the model, whatever the memory and wherever it pauses" (seed: u32)
     with scenarios {
   var rng = random.new(seed)
