@@ -81,8 +81,10 @@ Proved:
 - **Boxes.** Near shapes have boxes that meet, once the road's is grown by the distance.
 - **Tiles.** The tiles cover the plane with no gap or overlap. Two boxes that meet have exactly one
   owning tile, before and after any split, and both touch it. A box is added once to each tile that
-  it touches, and to no other. That every row's box gets that far, and reads back from the work
-  file, is only tested.
+  it touches, and to no other. A box that's added to a tile stays there: it's held until it's written
+  in a page that's linked to the tile's earlier ones, and a flush writes all that's held. The same
+  goes for the near pairs that are found. That every row's box gets that far, that every tile is
+  flushed, and that pages read back from the work file, is only tested.
 - **The sweep.** Given a block of roads and a block of buildings, it finds each pair whose boxes
   meet once, and no other. That every two blocks are swept, that what's found is handed on, and that
   each pair which the tile owns then has its outlines compared, is only tested.

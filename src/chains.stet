@@ -28,6 +28,13 @@ pub fn Builder.new<T>(chain: Chain, page_items: Int) -> Builder<T> {
 }
 
 pub fn Builder.add<T: Bytes<Anywhere>>(edit self, edit writer: Writer, take item: T) {
+  // The item joins those that are pending, and they're either all kept or all written.
+  claim if succeeds {
+    items = old @pending + [item]
+    (@chain == old @chain and @pending == items)
+      or (@chain.has_new_page<T>(old @chain, items) and @pending.is_empty())
+  }
+
   @added = proof_only(@added + [item])
   @pending.push(item)
   if @pending.size >= @page_items { @chain.add_page(edit writer, replace(edit @pending, [])) }
@@ -35,8 +42,21 @@ pub fn Builder.add<T: Bytes<Anywhere>>(edit self, edit writer: Writer, take item
 
 // Returns the chain, with everything that has been added.
 pub fn Builder.flush<T: Bytes<Anywhere>>(edit self, edit writer: Writer) -> Chain {
+  claim if succeeds { result == @chain and @pending.is_empty() }
+  claim if succeeds {
+    (result == old @chain and (old @pending).is_empty())
+      or result.has_new_page<T>(old @chain, old @pending)
+  }
+
   if not @pending.is_empty() { @chain.add_page(edit writer, replace(edit @pending, [])) }
   @chain
+}
+
+// Whether this is the earlier chain and one more page, which was written with just these items.
+spec fn Chain.has_new_page<T: Bytes<Anywhere>>(self, earlier: Chain, items: [T]) -> Bool {
+  @size == earlier.size + items.size and any records.add_value<Page<T>>(_, page) returned at {
+    @last_page == at and page.previous == earlier.last_page and page.items == items
+  }
 }
 
 fn Chain.add_page<T: Bytes<Anywhere>>(edit self, edit writer: Writer, take items: List<T>) {
