@@ -86,8 +86,9 @@ Proved:
   goes for the near pairs that are found. That every row's box gets that far, that every tile is
   flushed, and that pages read back from the work file, is only tested.
 - **The sweep.** Given a block of roads and a block of buildings, it finds each pair whose boxes
-  meet once, and no other. That every two blocks are swept, that what's found is handed on, and that
-  each pair which the tile owns then has its outlines compared, is only tested.
+  meet once, and no other. Every pair that it finds is handed on, once and unchanged. That every two
+  blocks are swept, and that each pair which the tile owns then has its outlines compared, is only
+  tested.
 - **The result.** Of the pairs and buildings that the sorter gives, each pair is listed once, and
   each building is either in a pair or listed once as unaffected, never both. Sorting, saving those
   lines and printing them are only tested.

@@ -57,6 +57,16 @@ fn pass_on<E>(road: Entry, building: Entry, visit: fn(Entry, Entry) fails E) {
   visit(road, building)
 }
 
+// Only the prover uses this. A claim can't name the calls of `visit`, but it can read what one
+// collects, and `pass_on` can't tell this closure from any other.
+fn pairs_passed_on(road: Entry, building: Entry) -> List<(Entry, Entry)> {
+  claim result == [(road, building)]
+
+  var pairs = List<(Entry, Entry)>()
+  pass_on(road, building, (first, second) => pairs.push((first, second)))
+  pairs
+}
+
 spec fn is_in_order(entries: [Entry], axis: Axis) -> Bool {
   every j in 0..entries.size {
     every i in 0..j { entries[i].bounds.low(axis) <= entries[j].bounds.low(axis) }
