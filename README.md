@@ -86,9 +86,9 @@ Proved:
   goes for the near pairs that are found. That every row's box gets that far, that every tile is
   flushed, and that pages read back from the work file, is only tested.
 - **The sweep.** Given a block of roads and a block of buildings, it finds each pair whose boxes
-  meet once, and no other. Every pair that it finds is handed on, once and unchanged. That every two
-  blocks are swept, and that each pair which the tile owns then has its outlines compared, is only
-  tested.
+  meet once, and no other. Every pair that it finds is handed on, once and unchanged. It stops looking
+  for a box's partners as soon as it's past that box. That every two blocks are swept, and that each
+  pair which the tile owns then has its outlines compared, is only tested.
 - **The result.** Of the pairs and buildings that the sorter gives, each pair is listed once, and
   each building is either in a pair or listed once as unaffected, never both. Sorting, saving those
   lines and printing them are only tested.
@@ -121,7 +121,8 @@ Only tested:
 - That a line which is bad in its first 65,536 bytes is refused in small memory, and that a good one
   of any length is taken.
 - That damaged files and joins of older tables are refused.
-- Speed. Scripts join a city, and a road of 250,000 pieces that come in no order.
+- Speed. Scripts join a city, a road of 250,000 pieces that come in no order, and a row of a million
+  roads and buildings in one tile.
 - Memory in bytes. Tests join a crowded tile, and fill the sorter, under a limit. slow/memory.sh
   measures the built program on millions of shapes. The gate doesn't run it, so run it by hand after
   changing how data is held.

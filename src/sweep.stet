@@ -84,6 +84,11 @@ fn pair_with_ahead<E>(
   proved require is_in_order(ahead, axis)
   claim if succeeds { has_paired(entry, is_road, ahead) }
 
+  // Once a box is found to begin past the entry's end, no other is looked at.
+  claim before plane.Bounds.low(_, _) {
+    every plane.Bounds.low(_, _) returned low { low <= entry.bounds.high(axis) }
+  } except [visit]
+
   end = entry.bounds.high(axis)
   for at, other in ahead {
     invariant has_paired(entry, is_road, ahead[..at])
