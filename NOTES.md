@@ -12,7 +12,7 @@ None.
 5. A crash never loses or repeats a committed tile, and never leaves half a table.
 6. I'm never given a report that's unfinished, damaged or about older tables as if it were good.
 7. Large files don't need large memory, and the amount of memory never changes the answer.
-8. Every file that an earlier release loaded still loads, and gives the same report.
+8. Every file that loads today goes on loading, and gives the same report.
 9. A large file that's plainly the wrong kind is refused without large memory, and my table stays.
 10. A near building is never called unaffected because its box or its pair was lost on the way.
 

@@ -44,15 +44,17 @@ choose a unit such as millimeters. The distance is a whole number of the same un
 more. On one core, 10 million buildings (1.2 GB) load in about 11 seconds, and are joined with
 200,000 roads in about 35, using under 20 MB.
 
-Lines have no size limit. One whose first 65,536 bytes show that it's bad is refused in small memory,
-however long it is, so a file of the wrong kind does no harm. Any other line may be held whole, and
-has to fit in memory. That includes one that first goes wrong later, or only repeats another's id.
-Any one shape has to fit too, at about 120 bytes a point.
+Lines have no size limit. One whose first 65,536 bytes show that it's bad is refused in a few
+megabytes, however long it is. Any other line may be held whole, and has to fit in memory. That
+includes one that first goes wrong later, or whose only fault is to repeat another line's id. Any
+one shape has to fit too, at about 120 bytes a point.
 
 Each building is compared with every road whose box it meets. So a join is much quicker if long,
-slanting roads are given as short stretches, each in a row of its own. A huge shape may be read again
-for each tile that it touches, so a small `--memory`, which makes more tiles, then makes the join
-slow. With a polygon of 800,000 points, a join that takes 3 seconds at 64M takes over a minute at 1M.
+slanting roads are given as short stretches, each in a row of its own.
+
+A huge shape may be read again for each tile that it touches. A small `--memory` makes more tiles,
+and so makes such a join slow. A polygon of 800,000 points over a million buildings takes a second
+at 64M, and 7 at 1M.
 
 The exit code is 1 for bad input or a refusal, 2 for a wrong command line, and 3 for a file that
 can't be read or written, or is damaged. Lost output is 3 too, or 141 if a pipe was closed. Load a
@@ -81,14 +83,14 @@ Proved:
 - **Boxes.** Near shapes have boxes that meet, once the road's is grown by the distance.
 - **Tiles.** The tiles cover the plane with no gap or overlap. Two boxes that meet have exactly one
   owning tile, before and after any split, and both touch it. A box is added once to each tile that
-  it touches, and to no other. A box that's added to a tile stays there: it's held until it's written
-  in a page that's linked to the tile's earlier ones, and a flush writes all that's held. The same
-  goes for the near pairs that are found. That every row's box gets that far, that every tile is
-  flushed, and that pages read back from the work file, is only tested.
+  it touches, and to no other. A box that's added to a tile stays there: it's held until it's
+  written in a page that's linked to the tile's earlier ones, and a flush writes all that's held.
+  That every row's box gets that far, that every tile is flushed and queued, and that pages read
+  back from the work file, is only tested.
 - **The sweep.** Given a block of roads and a block of buildings, it finds each pair whose boxes
-  meet once, and no other. Every pair that it finds is handed on, once and unchanged. It stops looking
-  for a box's partners as soon as it's past that box. That every two blocks are swept, and that each
-  pair which the tile owns then has its outlines compared, is only tested.
+  meet once, and no other. Every pair that it finds is handed on, once and unchanged. It stops
+  looking for a box's partners as soon as it's past that box. That every two blocks are swept, and
+  that each pair which the tile owns then has its outlines compared, is only tested.
 - **The result.** Of the pairs and buildings that the sorter gives, each pair is listed once, and
   each building is either in a pair or listed once as unaffected, never both. Sorting, saving those
   lines and printing them are only tested.
