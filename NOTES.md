@@ -15,6 +15,10 @@ None.
 8. Every file that loads today goes on loading, and gives the same report.
 9. A large file that's plainly the wrong kind is refused without large memory, and my table stays.
 10. A near building is never called unaffected because its box or its pair was lost on the way.
+11. The schedule has each of the report's pairs exactly once. For any d up to its distance, its lines
+    with a distance of at most d are exactly the pairs of a join within d.
+12. No near building is missing from the stretches, or counted twice on one side of a road.
+13. I'm never given a schedule that mixes old and new tables, or that depends on the memory.
 
 ## Other rules that a user would notice
 - One bad line refuses the whole load, and the old table stays. Blank lines and lines that begin
@@ -45,3 +49,18 @@ None.
   grows with the roads times the buildings.
 - Cuts in a large tile are chosen from a sample, so one that would only just help may be missed.
 - Tiles that lack either roads or buildings are skipped, and aren't counted as joined.
+- A schedule's distance is rounded up, but the closest spot is chosen before any rounding. Of equally
+  close spots it's the first along the road, so a road that starts inside a building gives 0.
+- Chainage adds up the pieces before the spot and the part of a piece up to it, each rounded to the
+  nearest whole number, halves up. It may pass 64 bits. Repeated points make no piece.
+- Side is `both` at distance 0, and at a bend it's the outside. Otherwise it's `left` or `right` if
+  all of the building's closest points are strictly on that side of the piece that reaches the spot
+  (the first piece, at the road's start), and else `both`.
+- A road that turns straight back has no bend there, and nor has the start of one that ends where it
+  began.
+- Only a road that's one line with some length has chainage and side. Any other has one stretch for
+  all of its near buildings.
+- A building joins the stretch before it if it's at most `--gap` past that stretch's last building.
+  One on `both` sides counts on each.
+- `schedule` takes no lock and changes no table or join, but it sorts in the store's folder, so it
+  has to be able to write there. It reads both tables in full, so damage anywhere in them stops it.
