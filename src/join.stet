@@ -152,7 +152,7 @@ fn Checkpoint.do_next_tile(edit self, edit writer: Writer, work: io.File, inputs
 }
 
 fn finish(db: Store, work: io.File, inputs: Inputs, checkpoint: Checkpoint) -> Summary {
-  var links = Sorter.new(db.folder, inputs.budget)
+  var links = Sorter.new<Link>(db.folder, inputs.budget)
   chains.each_item<Pair>(work, checkpoint.pairs, pair => {
     links.add(Link { key: pair.building, value: pair.road })
   })

@@ -20,7 +20,7 @@ pub data Tally { joined: Size = 0, in_blocks: Size = 0, split: Size = 0, pairs: 
 pub data Summary is Bytes { question: Question, tally: Tally, unaffected: Size }
 
 // `links` has every pair, and also a link with no road for every building, near or not.
-pub fn save(path: Path, edit links: Sorter, question: Question, tally: Tally) -> Summary {
+pub fn save(path: Path, edit links: Sorter<Link>, question: Question, tally: Tally) -> Summary {
   var summary = Summary { question, tally, unaffected: 0 }
   file_changes.save_by_writer(path, (edit writer) => {
     var page = List<Link>(), pairs = 0, buildings = 0, last_building: Int? = none
@@ -43,7 +43,7 @@ pub fn save(path: Path, edit links: Sorter, question: Question, tally: Tally) ->
   summary
 }
 
-fn each_listed<E>(edit links: Sorter, visit: fn(Link) fails E | io.Error | records.Damaged) {
+fn each_listed<E>(edit links: Sorter<Link>, visit: fn(Link) fails E | io.Error | records.Damaged) {
   var lines = Listing.new()
   links.each_in_order(link => if lines.add(link) is some(line) { visit(line) })
   if lines.last_line() is some(line) { visit(line) }

@@ -7,7 +7,7 @@ with Fs, Disk, FileInfo, FileControl = FakeDisk.new()
 
 // `lost` is how many more buildings, and how many more pairs, there should have been.
 fn save_pairs(buildings: [Int], pairs: [(Int, Int)], lost: (Int, Int) = (0, 0)) -> Summary {
-  var links = Sorter.new(".", Budget { memory: 1 << 20 })
+  var links = Sorter.new<Link>(".", Budget { memory: 1 << 20 })
   for (building, road) in pairs { links.add(Link { key: building, value: road }) }
   for building in buildings { links.add(Link { key: building, value: none }) }
   stamp = Stamp { rows: buildings.size + lost.0, checksum: 0 }

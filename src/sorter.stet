@@ -1,50 +1,61 @@
-// Sorts more links than fit in memory, by merging sorted runs from a file that has no name.
-import bytes { Bytes }
+// Sorts more items than fit in memory, by merging sorted runs from a file that has no name.
+import bytes { Anywhere, Bytes }
 import file_changes { Writer }
 import io
 import ./budget { Budget }
 import ./chains { Chain }
 import ./records
 
+// An item has to be small and of a fixed size, since memory is counted in items.
+pub trait Sortable: Bytes<Anywhere> + Plain {
+  type Order: Ordered
+  order(self) -> Self.Order
+}
+
 // Links sort by key and then by value, and one with no value comes first.
 pub data Link is Bytes { key: Int, value: Int? }
 
-pub fn Link.order(self) -> (Int, Bool, Int) {
-  match @value {
-    some(value) => (@key, true, value)
-    none => (@key, false, 0)
+pub Link is Sortable {
+  fn order(self) -> (Int, Bool, Int) {
+    match @value {
+      some(value) => (@key, true, value)
+      none => (@key, false, 0)
+    }
   }
 }
 
-// A stretch of the file that holds pages of links, in order.
+// A stretch of the file that holds pages of items, in order.
 data Run is Bytes { start: Size, end: Size }
 
-pub type Sorter {
+pub type Sorter<T: Sortable> {
   budget: Budget,
   file: io.File,
   end: Size = 0,
   runs: Chain = Chain {},  // This stack is in the file too, since it grows with the input.
-  unsorted: List<Link> = [],
+  unsorted: List<T> = [],
 }
   claim @unsorted.size <= @budget.capacity()
 
-pub fn Sorter.new(folder: Path, budget: Budget) -> Sorter {
+pub fn Sorter.new<T: Sortable>(folder: Path, budget: Budget) -> Sorter<T> {
   Sorter { budget, file: file_changes.create_unnamed(folder) }
 }
 
-pub fn Sorter.add(edit self, link: Link) {
+pub fn Sorter.add(edit self, item: T) {
   if @unsorted.size == @budget.capacity() { @spill() }
-  @unsorted.push(link)
+  @unsorted.push(item)
 }
 
-// Passes on every link that was added, in order.
-pub fn Sorter.each_in_order<E>(edit self, visit: fn(Link) fails E | io.Error | records.Damaged) {
+// Passes on every item that was added, in order.
+pub fn Sorter.each_in_order<T: Sortable, E>(
+  edit self,
+  visit: fn(T) fails E | io.Error | records.Damaged,
+) {
   // A merge holds a page of each of its runs.
   claim before merge(_, runs, _) { runs.size <= (old @budget).fanout() }
 
   if @runs.size == 0 {
-    @unsorted.sort_by(link => link.order())
-    for link in @unsorted { visit(link) }
+    @unsorted.sort_by(item => item.order())
+    for item in @unsorted { visit(item) }
     return
   }
 
@@ -53,11 +64,11 @@ pub fn Sorter.each_in_order<E>(edit self, visit: fn(Link) fails E | io.Error | r
   while @runs.size > @budget.fanout() { @merge_pass() }
 
   var last_runs = copy @runs
-  merge(@file, pop_runs(@file, edit last_runs, @budget.fanout()), visit)
+  merge<T>(@file, pop_runs(@file, edit last_runs, @budget.fanout()), visit)
 }
 
 fn Sorter.spill(edit self) {
-  @unsorted.sort_by(link => link.order())
+  @unsorted.sort_by(item => item.order())
   start = @end
   file_changes.write_from(@file, start, (edit writer) => {
     for page in @unsorted.chunks(@budget.page_items()) { add_page(edit writer, page) }
@@ -74,10 +85,10 @@ fn Sorter.merge_pass(edit self) {
   file_changes.write_from(@file, @end, (edit writer) => {
     while @runs.size > 0 {
       start = writer.position()
-      var page = List<Link>()
-      merge(@file, pop_runs(@file, edit @runs, @budget.fanout()), link => {
+      var page = List<T>()
+      merge<T>(@file, pop_runs(@file, edit @runs, @budget.fanout()), item => {
         if page.size == @budget.page_items() { add_page(edit writer, replace(edit page, [])) }
-        page.push(link)
+        page.push(item)
       })
 
       add_page(edit writer, page)
@@ -96,35 +107,41 @@ fn pop_runs(file: io.File, edit stack: Chain, most: Size) -> List<Run> {
   runs
 }
 
-fn add_page(edit writer: Writer, page: [Link]) { _ = records.add_value(edit writer, copy page) }
+fn add_page<T: Sortable>(edit writer: Writer, page: [T]) {
+  _ = records.add_value(edit writer, copy page)
+}
 
-// What's left of a run. The page is reversed, so that the next link is its last.
-type RunReader { rest: Run, page: List<Link> = [] }
+// What's left of a run. The page is reversed, so that the next item is its last.
+type RunReader<T: Sortable> { rest: Run, page: List<T> = [] }
 
-fn RunReader.next(edit self, file: io.File) -> Link? {
+fn RunReader.next(edit self, file: io.File) -> T? {
   if @page.is_empty() and @rest.start < @rest.end {
-    @page = records.decode<List<Link>>(file, records.read(file, edit @rest.start))
+    @page = records.decode<List<T>>(file, records.read(file, edit @rest.start))
     @page.reverse()
   }
 
   @page.pop()
 }
 
-data Head { link: Link, reader: Int }
+data Head<T> { item: T, reader: Int }
 
-fn comes_first(a: Head, b: Head) -> Bool { a.link.order() < b.link.order() }
+fn comes_first<T: Sortable>(a: Head<T>, b: Head<T>) -> Bool { a.item.order() < b.item.order() }
 
-fn merge<E>(file: io.File, runs: [Run], visit: fn(Link) fails E | io.Error | records.Damaged) {
-  var readers = runs.map(run => RunReader { rest: run }), heads = Heap<Head>()
+fn merge<T: Sortable, E>(
+  file: io.File,
+  runs: [Run],
+  visit: fn(T) fails E | io.Error | records.Damaged,
+) {
+  var readers = runs.map(run => RunReader<T> { rest: run }), heads = Heap<Head<T>>()
   for reader in 0..readers.size {
-    if readers[reader].next(file) is some(link) { heads.push(Head { link, reader }, comes_first) }
+    if readers[reader].next(file) is some(item) { heads.push(Head { item, reader }, comes_first) }
   }
 
   while heads.peek() is some(head) {
-    visit(head.link)
+    visit(head.item)
     reader = head.reader
-    if readers[reader].next(file) is some(link) {
-      heads.replace_first(Head { link, reader }, comes_first)
+    if readers[reader].next(file) is some(item) {
+      heads.replace_first(Head { item, reader }, comes_first)
     } else {
       heads.pop(comes_first)
     }

@@ -5,7 +5,7 @@ import tasks
 with Fs, Disk, FileInfo, FileControl = FakeDisk.new()
 
 fn sort(links: [Link], memory: Int) -> List<Link> {
-  var sorter = Sorter.new(".", Budget { memory }), sorted = List<Link>()
+  var sorter = Sorter.new<Link>(".", Budget { memory }), sorted = List<Link>()
   for link in links { sorter.add(link) }
   sorter.each_in_order(link => sorted.push(link))
   sorted
@@ -44,8 +44,24 @@ test "runs are merged in one pass or several, with pages of one link or more" {
 // Merging is left out, since the file's write buffer alone is larger than this limit.
 test "memory doesn't grow with the number of links that are added" {
   tasks.isolated(limits: tasks.Limits { memory: 32 << 10 }, () => {
-    var sorter = Sorter.new(".", Budget { memory: 1024 })
+    var sorter = Sorter.new<Link>(".", Budget { memory: 1024 })
     for key in 0..20_000 { sorter.add(Link { key, value: none }) }
     expect sorter.runs.size == 4999
   })
+}
+
+data Countdown is Bytes { number: i128 }
+
+Countdown is Sortable {
+  fn order(self) -> i128 { -@number }
+}
+
+test "items of another type come back in their own order" {
+  var sorter = Sorter.new<Countdown>(".", Budget { memory: 1024 }), sorted = List<i128>()
+  for i in 0..50 {
+    sorter.add(Countdown { number: i128(i * 7 % 50) * Int.max_value() })
+  }
+
+  sorter.each_in_order(item => sorted.push(item.number))
+  expect sorted == List.filled_by(50, i => i128(49 - i) * Int.max_value())
 }

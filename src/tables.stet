@@ -33,7 +33,7 @@ pub data BadLine { line: Int, column: Int?, problem: Text }
 pub fn save(path: Path, take input: io.Reader, scratch_folder: Path, budget: Budget) -> Stamp {
   var stamp = Stamp { rows: 0, checksum: 0 }
   file_changes.save_by_writer(path, (edit writer) => {
-    var ids = Sorter.new(scratch_folder, budget), hash = Sha256.new(), line_number = 0
+    var ids = Sorter.new<Link>(scratch_folder, budget), hash = Sha256.new(), line_number = 0
     while read_line(edit input, line_number + 1) is some(line) {
       line_number += 1
       var row = parse_line(line, line_number) else continue
@@ -96,7 +96,7 @@ fn add_row(edit writer: Writer, edit hash: Sha256, row: Row) {
 }
 
 // Each link is an id and the number of its line.
-fn check_unique(edit ids: Sorter) {
+fn check_unique(edit ids: Sorter<Link>) {
   var previous: (Int, Int)? = none
   ids.each_in_order(link => {
     line = link.value else panic("every id is added with its line")
