@@ -15,11 +15,11 @@ pub fn Segment.cross(self, point: Point) -> i128 {
 }
 
 // How far along the segment the point lies: 0 at its start, and its squared length at its end.
-fn Segment.dot(self, point: Point) -> i128 {
+pub fn Segment.dot(self, point: Point) -> i128 {
   i128(@to.x - @from.x) * (point.x - @from.x) + i128(@to.y - @from.y) * (point.y - @from.y)
 }
 
-fn squared_distance(a: Point, b: Point) -> i128 {
+pub fn squared_distance(a: Point, b: Point) -> i128 {
   i128(b.x - a.x) * (b.x - a.x) + i128(b.y - a.y) * (b.y - a.y)
 }
 
@@ -71,7 +71,7 @@ pub fn Segment.is_near_point(self, point: Point, distance: Distance) -> Bool {
 }
 
 // Whether the other segment's ends are strictly on opposite sides of this one's line.
-fn Segment.separates(self, other: Segment) -> Bool {
+pub fn Segment.separates(self, other: Segment) -> Bool {
   (first, second) = (@cross(other.from), @cross(other.to))
   first < 0 < second or second < 0 < first
 }
