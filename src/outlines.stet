@@ -1,6 +1,8 @@
-// Decides whether two shapes are truly near each other.
-part outline_proofs, corner_proofs
+// Decides whether two shapes are truly near each other, and finds where they're closest.
+part closest_edges, outline_proofs, corner_proofs
 
+import ./approaches { Approach }
+import ./fractions { Square }
 import ./nearness
 import ./plane { Bounds, Distance, Point, world }
 import ./segments { Segment }

@@ -76,6 +76,15 @@ pub fn Bounds.overlap_corner(self, other: Bounds) -> Point {
   Point { x: max(@left, other.left), y: max(@bottom, other.bottom) }
 }
 
+// The square of the least distance between the boxes.
+pub fn Bounds.squared_gap(self, other: Bounds) -> i128 {
+  across = max(max(other.left - @right, @left - other.right), 0)
+  up = max(max(other.bottom - @top, @bottom - other.top), 0)
+  i128(across) * across + i128(up) * up
+}
+
+pub fn Bounds.longer_side(self) -> Int { max(@right - @left, @top - @bottom) }
+
 pub fn Bounds.union(self, other: Bounds) -> Bounds {
   claim every point: Point {
     if @has(point) or other.has(point) { result.has(point) }
