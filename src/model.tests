@@ -18,7 +18,7 @@ fn is_spot_near_line(spot: Spot, a: Spot, b: Spot, distance: Int) -> Bool {
 }
 
 // Solves a + s(b - a) = c + t(d - c) by Cramer's rule.
-fn do_lines_cross(a: Spot, b: Spot, c: Spot, d: Spot) -> Bool {
+pub fn do_lines_cross(a: Spot, b: Spot, c: Spot, d: Spot) -> Bool {
   whole = (b.0 - a.0) * (d.1 - c.1) - (b.1 - a.1) * (d.0 - c.0)
   s = ((c.0 - a.0) * (d.1 - c.1) - (c.1 - a.1) * (d.0 - c.0)) * whole.sign()
   t = ((c.0 - a.0) * (b.1 - a.1) - (c.1 - a.1) * (b.0 - a.0)) * whole.sign()
@@ -37,7 +37,7 @@ fn ring_lines(ring: [Spot]) -> List<(Spot, Spot)> {
   List.filled_by(ring.size, i => (ring[i], ring[(i + 1) % ring.size]))
 }
 
-fn lines(part: Part) -> List<(Spot, Spot)> {
+pub fn lines(part: Part) -> List<(Spot, Spot)> {
   match part {
     :line(points) => {
       path = spots(points)
@@ -48,7 +48,7 @@ fn lines(part: Part) -> List<(Spot, Spot)> {
 }
 
 // Counts crossings on the way to a far spot, at a slope that passes through no other small spot.
-fn is_inside(spot: Spot, part: Part) -> Bool {
+pub fn is_inside(spot: Spot, part: Part) -> Bool {
   far = (spot.0 + 1, spot.1 + 100_003)
   part is :area(_) and lines(part).count(((a, b)) => do_lines_cross(spot, far, a, b)) % 2 == 1
 }

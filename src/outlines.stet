@@ -66,6 +66,9 @@ pub fn Outline.weight(self) -> Int {
   @edges.size + 8
 }
 
+// Edges come in the order of the shape's points.
+pub fn Outline.segment_at(self, edge: Size) -> Segment? { @edges.get(edge)?.segment }
+
 // Joins `start` to each of the points in turn.
 fn add_edges(edit edges: List<Edge>, points: Points, start: Point, area: Int?) {
   claim edges == old edges + path_edges(nearness.path_from(start, points), area)
@@ -183,7 +186,7 @@ fn Outline.any_edge(self, window: Bounds, passes: fn(Edge) -> Bool) -> Bool {
 }
 
 // Whether one of the areas holds the point. For a point on an edge, it may give either answer.
-fn Outline.covers(self, point: Point) -> Bool {
+pub fn Outline.covers(self, point: Point) -> Bool {
   claim result == nearness.encloses(@shape, point)
 
   proof enclosed_point_is_in_box(@shape, @bounds, point)
@@ -254,7 +257,7 @@ pub fn Outline.is_near(self, other: Outline, distance: Distance) -> Bool {
   are_edges_near or @covers_part_of(other) or other.covers_part_of(self)
 }
 
-fn Outline.covers_part_of(self, other: Outline) -> Bool {
+pub fn Outline.covers_part_of(self, other: Outline) -> Bool {
   claim result == encloses_start(@shape, other.edges)
 
   prove every edge in other.edges {
