@@ -14,6 +14,7 @@ import ./records
 import ./results { Question, Summary, Tally }
 import ./sorter { Link, Sorter }
 import ./store { Store }
+import ./tables { Table }
 import ./tile_join { Inputs, Pair, Tile }
 
 pub data Checkpoint is Bytes {
@@ -221,4 +222,26 @@ pub fn question_at(db: Store, distance: Distance) -> Question {
 
   roads = db.loaded_table(:roads).stamp
   Question { distance, roads, buildings: db.loaded_table(:buildings).stamp }
+}
+
+// A result, with the tables that it's a join of. Their files are open, so a load or a drop that
+// comes later doesn't change what's read from them.
+pub type Finished {
+  pub readonly roads: Table,
+  pub readonly buildings: Table,
+  pub readonly pairs: results.Result,
+}
+  claim @pairs.summary.question.roads == @roads.stamp
+  claim @pairs.summary.question.buildings == @buildings.stamp
+
+pub fn Finished.distance(self) -> Distance { @pairs.summary.question.distance }
+
+// Fails unless the present tables have a finished join at this distance.
+pub fn open_finished(db: Store, distance: Distance) -> Finished {
+  claim if succeeds { result.distance() == distance }
+
+  (roads, buildings) = (db.loaded_table(:roads), db.loaded_table(:buildings))
+  question = Question { distance, roads: roads.stamp, buildings: buildings.stamp }
+  pairs = current_result(db, question) else fail store.Refusal.not_joined(distance)
+  Finished { roads, buildings, pairs }
 }

@@ -58,6 +58,17 @@ pub fn open(path: Path) -> Result? {
   Result { file, end, summary }
 }
 
+// Passes on the ids of each near building and its road.
+pub fn Result.each_pair<E>(self, visit: fn(Int, Int) fails E | io.Error | records.Damaged) {
+  records.each_before(@file, @end, (_, page) => {
+    for link in records.decode<List<Link>>(@file, page) {
+      if link.value is some(road) { visit(link.key, road) }
+    }
+  })
+}
+
+pub fn Result.damaged(self) -> records.Damaged { records.damaged(@file) }
+
 // Writes nothing if the file is damaged, since part of a report could pass for all of it.
 pub fn Result.write_csv(self, add: fn([u8]) fails io.Error) {
   records.each_before(@file, @end, (_, _) => {})

@@ -117,13 +117,25 @@ pub fn open(path: Path) -> Table? {
 
 // Passes on each row's offset and heading.
 pub fn Table.scan<E>(self, visit: fn(Size, Heading) fails E | io.Error | records.Damaged) {
+  records.each_before(@file, @end, (offset, contents) => visit(offset, @heading_in(contents)))
+}
+
+// Where a row is, and how many bytes it has.
+pub data Extent { offset: Size, size: Size }
+
+// Passes on each row's id and extent.
+pub fn Table.scan_extents<E>(self, visit: fn(Int, Extent) fails E | io.Error | records.Damaged) {
   records.each_before(@file, @end, (offset, contents) => {
-    var at = 0
-    visit(offset, bytes.try_decode_at<Heading>(contents, edit at) else fail records.damaged(@file))
+    visit(@heading_in(contents).id, Extent { offset, size: contents.size })
   })
 }
 
-// The offset comes from `scan`.
+fn Table.heading_in(self, contents: [u8]) -> Heading {
+  var at = 0
+  bytes.try_decode_at<Heading>(contents, edit at) else fail records.damaged(@file)
+}
+
+// The offset comes from a scan.
 pub fn Table.row_at(self, offset: Size) -> Row {
   var next = offset, at = 0
   contents = records.read(@file, edit next)
