@@ -8,6 +8,7 @@ import ./partition
 import ./plane { Distance }
 import ./records
 import ./results
+import ./schedule
 import ./sorter
 import ./store { Side, Store }
 import ./tables { Stamp }
@@ -18,6 +19,7 @@ type Command =
   | load(store: cli.File, side: Side, file: cli.FileOrDash, Load)  // replace the roads or buildings
   | join(store: cli.File, Join)  // find the near pairs, or carry on finding them
   | report(store: cli.File, Within)  // print a finished join as CSV
+  | schedule(store: cli.File, Schedule)  // list the near buildings along each road, as CSV
   | status(store: cli.File)  // describe the tables and joins
   | drop(store: cli.File, Within)  // remove a join
 
@@ -35,9 +37,15 @@ data Within {
   within: Distance,  // the distance that was given to join
 }
 
+data Schedule {
+  within: Distance,                 // the distance that was given to join
+  memory: Budget = default_budget,  // keep within about this much memory
+}
+
 Command is cli.Cli
 Load is cli.Cli { memory as "--memory SIZE" }
 Join is cli.Cli { within as "--within DISTANCE", memory as "--memory SIZE" }
+Schedule is cli.Cli { within as "--within DISTANCE", memory as "--memory SIZE" }
 Within is cli.Cli { within as "--within DISTANCE" }
 
 fn table_line(side: Side, stamp: Stamp?) -> Text {
@@ -103,6 +111,11 @@ fn report(folder: Path, distance: Distance) {
   io.with_stdout(add => done.write_csv(add))
 }
 
+fn print_schedule(folder: Path, options: Schedule) {
+  joined = join.open_finished(store.open(folder), options.within)
+  io.with_stdout(add => schedule.write_lines(joined, folder, options.memory, add))
+}
+
 fn progress_at(db: Store, distance: Distance, roads: Stamp?, buildings: Stamp?) -> Progress? {
   join.progress_of(db, results.Question { distance, roads: try roads, buildings: try buildings })
 }
@@ -127,6 +140,7 @@ fn run(command: Command) {
     :load(folder, side, file, options) => load(folder.path(), side, file.path(), options)
     :join(folder, options) => run_join(folder.path(), options)
     :report(folder, options) => report(folder.path(), options.within)
+    :schedule(folder, options) => print_schedule(folder.path(), options)
     :status(folder) => status(folder.path())
     :drop(folder, options) => join.drop(store.open(folder.path()), options.within)
   }

@@ -2,6 +2,7 @@
 import random
 import ./model
 import ./plane { Distance, max_coordinate }
+import ./schedule_model
 import server/scenarios {
   CommandResult, check_all_or_nothing, check_concurrent, power_loss, read_file, read_file_bytes,
   remove_file, run_command, write_file,
@@ -540,5 +541,109 @@ test "a join and another command at once act as if one ran after the other" with
     other = each(BesideJoin.all).arguments
     (first, second) = each((BesideJoin.join.arguments, other), (other, BesideJoin.join.arguments))
     check_concurrent(first, second, reads: ["report db --within 5", "status db"], busy: ["is busy"])
+  })
+}
+
+// Road 4 crosses the world five times, so its chainage passes 64 bits.
+const winding_roads = """
+  1 LINESTRING (0 0, 100 0, 100 0, 20 60)
+  2 LINESTRING (1000 0, 1001 1, 1002 2, 1004 4, 1004 50)
+  3 MULTILINESTRING ((0 30, 10 30), (0 20, 10 20))
+  4 LINESTRING (-W 1000, W 1000, W 2000, -W 2000, -W 3000, W 3000, W 4000, -W 4000, -W 5000, W 5000)
+  """
+
+const scattered_buildings = """
+  10 POLYGON ((10 5, 20 5, 20 15, 10 15, 10 5))
+  11 POINT (40 -20)
+  12 POINT (50 -21)
+  13 POINT (110 3)
+  14 POLYGON ((60 -5, 65 5, 70 -5, 60 -5))
+  15 POINT (-3 0)
+  16 POINT (66 38)
+  17 MULTIPOINT ((30 7), (30 -7))
+  18 MULTIPOINT ((25 5), (42 49))
+  19 POINT (1006 24)
+  20 POLYGON ((995 -5, 1002 -5, 1002 5, 995 5, 995 -5))
+  21 POINT (1001 54)
+  22 POINT (999999999999999999 5003)
+  9 POINT (-8 24)
+  """
+
+fn with_winding_roads(scene: fn()) {
+  with_tool(() => {
+    expect output("load db roads -", winding_roads.replace("W", "{max_coordinate}"))
+      == "roads: 4 shapes\n"
+    expect output("load db buildings -", scattered_buildings) == "buildings: 14 shapes\n"
+    expect output("join db --within 20")
+      == "within 20: 14 pairs, 1 unaffected building; 1 tile joined (0 in blocks), 0 split\n"
+    scene()
+  })
+}
+
+const schedule_within_20 = """
+  road,chainage,side,distance,building
+  1,0,both,3,15
+  1,10,left,5,10
+  1,30,both,7,17
+  1,40,right,20,11
+  1,63,both,0,14
+  1,100,right,11,13
+  1,150,right,10,16
+  1,176,right,5,18
+  2,0,both,0,20
+  2,25,right,2,19
+  2,51,left,5,21
+  3,,,9,9
+  3,,,5,10
+  4,10000000000000003999,left,3,22
+
+  """
+
+test "the schedule lists each road's near buildings in order along it" with scenarios {
+  with_winding_roads(() => {
+    expect output("schedule db --within 20 {each("", "--memory 1K")}") == schedule_within_20
+  })
+}
+
+test "there's no schedule until these tables have been joined at this distance" with scenarios {
+  with_winding_roads(() => {
+    _ = output("join db --within 5 --max-tiles 0")
+    for distance in [5, 19] {
+      expect run_command("schedule db --within {distance}")
+        == failure(1, "there's no finished join of these tables within {distance}")
+    }
+
+    _ = output("load db {each("roads", "buildings")} -", "1 LINESTRING (0 1, 100 1)\n")
+    expect run_command("schedule db --within 20")
+      == failure(1, "there's no finished join of these tables within 20")
+  })
+}
+
+test "a schedule with no pairs is just its heading" with scenarios {
+  with_tool(() => {
+    _ = output("load db roads -", street)
+    expect run_command("schedule db --within 5") == failure(1, "the buildings haven't been loaded")
+    _ = output("load db buildings -", each("", "1 POINT (0 6)"))
+    _ = output("join db --within 5")
+    expect output("schedule db --within 5") == "road,chainage,side,distance,building\n"
+  })
+}
+
+test "the schedule matches the model, whatever the memory and the scale" (seed: u32)
+    with scenarios {
+  var rng = random.new(seed)
+  var road_rows = model.random_rows(edit rng, rng.below(5), 10)
+  for edit row in road_rows {
+    if rng.chance(0.7) { row.shape = schedule_model.random_road(edit rng, 12) }
+  }
+
+  building_rows = model.random_rows(edit rng, rng.below(12), 10)
+  (distance, scale) = (rng.below(8), [1, 1, max_coordinate / 20][rng.below(3)])
+  with_tool(() => {
+    _ = output("load db roads -", model.input_text(road_rows, scale))
+    _ = output("load db buildings -", model.input_text(building_rows, scale))
+    _ = output("join db --within {distance * scale}")
+    command = "schedule db --within {distance * scale} --memory {1 << rng.below(6)}K"
+    expect output(command) == schedule_model.schedule(road_rows, building_rows, distance, scale)
   })
 }

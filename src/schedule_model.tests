@@ -4,7 +4,7 @@ import big
 import random
 import ./model { Spot }
 import ./plane { Point }
-import ./shapes { Shape }
+import ./shapes { Row, Shape }
 
 // A point is (x / whole, y / whole).
 data Exact { x: i128, y: i128, whole: i128 }
@@ -132,6 +132,33 @@ fn side_from(best: Sight, pieces: [(Spot, Spot)], seen: [Sight]) -> Str {
   closest = seen.filter(s => (s.piece, s.share, s.gap) == (best.piece, best.share, best.gap))
   if closest.all(sight => turn(a, b, sight.point) > 0) { return "left" }
   if closest.all(sight => turn(a, b, sight.point) < 0) { "right" } else { "both" }
+}
+
+data Entry { road: Int, building: Int, reading: Reading }
+
+fn entries(roads: [Row], buildings: [Row], distance: Int, scale: Int) -> List<Entry> {
+  var found = List<Entry>()
+  for road in roads {
+    for building in buildings {
+      if model.are_shapes_near(road.shape, building.shape, distance) {
+        reading = measure(road.shape, building.shape, scale)
+        found.push(Entry { road: road.id, building: building.id, reading })
+      }
+    }
+  }
+
+  found.sorted_by(entry => (entry.road, entry.reading.chainage else 0, entry.building))
+}
+
+fn field(chainage: i128?) -> Text { chainage.map(number => "{number}") else "" }
+
+pub fn schedule(roads: [Row], buildings: [Row], distance: Int, scale: Int) -> Text {
+  var text = "road,chainage,side,distance,building\n"
+  for Entry { road, building, reading } in entries(roads, buildings, distance, scale) {
+    text.add("{road},{field(reading.chainage)},{reading.side},{reading.distance},{building}\n")
+  }
+
+  text
 }
 
 // Makes a line of short steps within 12 of the origin. It often stops, goes straight on, turns back

@@ -13,6 +13,11 @@ import ./tables { Extent, Table }
 
 pub data Line is Bytes { road: Int, building: Int, measure: Measure }
 
+// Either all of a road's lines have a chainage, or none has.
+pub Line is Sortable {
+  fn order(self) -> (Int, i128, Int) { (@road, @measure.place?.chainage else 0, @building) }
+}
+
 // Passes on a line for each of the join's pairs, in no useful order. It sorts in `folder`.
 pub fn each_line<E>(
   joined: Finished,
