@@ -39,13 +39,18 @@ data Within {
 
 data Schedule {
   within: Distance,                 // the distance that was given to join
+  gap: Distance?,                   // list stretches of buildings that are at most this far apart
   memory: Budget = default_budget,  // keep within about this much memory
 }
 
 Command is cli.Cli
 Load is cli.Cli { memory as "--memory SIZE" }
 Join is cli.Cli { within as "--within DISTANCE", memory as "--memory SIZE" }
-Schedule is cli.Cli { within as "--within DISTANCE", memory as "--memory SIZE" }
+
+Schedule is cli.Cli {
+  within as "--within DISTANCE", gap as "--gap DISTANCE", memory as "--memory SIZE"
+}
+
 Within is cli.Cli { within as "--within DISTANCE" }
 
 fn table_line(side: Side, stamp: Stamp?) -> Text {
@@ -113,7 +118,10 @@ fn report(folder: Path, distance: Distance) {
 
 fn print_schedule(folder: Path, options: Schedule) {
   joined = join.open_finished(store.open(folder), options.within)
-  io.with_stdout(add => schedule.write_lines(joined, folder, options.memory, add))
+  io.with_stdout(add => match options.gap {
+    some(gap) => schedule.write_stretches(joined, gap, folder, options.memory, add)
+    none => schedule.write_lines(joined, folder, options.memory, add)
+  })
 }
 
 fn progress_at(db: Store, distance: Distance, roads: Stamp?, buildings: Stamp?) -> Progress? {

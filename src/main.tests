@@ -605,6 +605,40 @@ test "the schedule lists each road's near buildings in order along it" with scen
   })
 }
 
+const stretches_within_20 = """
+  road,side,from,to,buildings,nearest
+  1,left,0,30,3,3
+  1,left,63,63,1,0
+  1,right,0,0,1,3
+  1,right,30,63,3,0
+  1,right,100,100,1,11
+  1,right,150,176,2,5
+  2,left,0,0,1,0
+  2,left,51,51,1,5
+  2,right,0,25,2,0
+  3,,,,2,5
+  4,left,10000000000000003999,10000000000000003999,1,3
+
+  """
+
+test "buildings that are at most the gap apart share a stretch" with scenarios {
+  with_winding_roads(() => {
+    expect output("schedule db --within 20 --gap 26 {each("", "--memory 1K")}")
+      == stretches_within_20
+    expect output("schedule db --within 20 --gap 25").contains("1,right,150,150,1,10\n")
+  })
+}
+
+test "a gap takes the same values as a distance" with scenarios {
+  with_winding_roads(() => {
+    for gap in [0, max_coordinate] { _ = output("schedule db --within 20 --gap {gap}") }
+    for gap in ["2.5", "-1", "1000000000000000001", ""] {
+      result = run_command("schedule db --within 20 --gap {gap}")
+      expect (result.exit_code, result.stdout) == (2, "")
+    }
+  })
+}
+
 test "there's no schedule until these tables have been joined at this distance" with scenarios {
   with_winding_roads(() => {
     _ = output("join db --within 5 --max-tiles 0")
@@ -626,6 +660,7 @@ test "a schedule with no pairs is just its heading" with scenarios {
     _ = output("load db buildings -", each("", "1 POINT (0 6)"))
     _ = output("join db --within 5")
     expect output("schedule db --within 5") == "road,chainage,side,distance,building\n"
+    expect output("schedule db --within 5 --gap 1") == "road,side,from,to,buildings,nearest\n"
   })
 }
 
@@ -645,5 +680,8 @@ test "the schedule matches the model, whatever the memory and the scale" (seed: 
     _ = output("join db --within {distance * scale}")
     command = "schedule db --within {distance * scale} --memory {1 << rng.below(6)}K"
     expect output(command) == schedule_model.schedule(road_rows, building_rows, distance, scale)
+    gap = rng.below(8) * scale
+    expect output("{command} --gap {gap}")
+      == schedule_model.stretches(road_rows, building_rows, distance, gap, scale)
   })
 }

@@ -161,6 +161,32 @@ pub fn schedule(roads: [Row], buildings: [Row], distance: Int, scale: Int) -> Te
   text
 }
 
+pub fn stretches(roads: [Row], buildings: [Row], distance: Int, gap: Int, scale: Int) -> Text {
+  var text = "road,side,from,to,buildings,nearest\n"
+  for of_road in entries(roads, buildings, distance, scale).chunks_by(entry => entry.road) {
+    readings = of_road.map(entry => entry.reading)
+    for side in if readings[0].chainage is none { [""].list() } else { ["left", "right"].list() } {
+      var rest = readings.filter(reading => reading.side == side or reading.side == "both")
+      while not rest.is_empty() {
+        var count = 1
+        while count < rest.size and is_within(rest[count - 1], rest[count], gap) { count += 1 }
+
+        span = "{field(rest[0].chainage)},{field(rest[count - 1].chainage)}"
+        nearest = rest[..count].map(reading => reading.distance).sorted()[0]
+        text.add("{of_road[0].road},{side},{span},{count},{nearest}\n")
+        rest = rest.split_off(count)
+      }
+    }
+  }
+
+  text
+}
+
+fn is_within(before: Reading, after: Reading, gap: Int) -> Bool {
+  (some(from), some(to)) = (before.chainage, after.chainage) else return true
+  to <= from + gap
+}
+
 // Makes a line of short steps within 12 of the origin. It often stops, goes straight on, turns back
 // or meets itself, so that spots tie.
 pub fn random_road(edit rng: random.Rng, max_points: Int) -> Shape {
