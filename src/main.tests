@@ -685,3 +685,59 @@ test "the schedule matches the model, whatever the memory and the scale" (seed: 
       == schedule_model.stretches(road_rows, building_rows, distance, gap, scale)
   })
 }
+
+test "a damaged table or result prints no line of a schedule" with scenarios {
+  path = "db/{each("roads.table", "buildings.table", "within-5.result")}"
+  with_loaded_store(() => {
+    _ = output("join db --within 5")
+    good = read_file_bytes(path) else panic("the join is finished")
+    for at in 0..good.size by 3 {
+      var changed = copy good
+      if at % 5 == 0 { changed.truncate(at) } else { changed[at] ^= 1 }
+      write_file(path, changed)
+      expect run_command("schedule db --within 5 {if at % 2 == 0 { "--gap 9" } else { "" }}")
+        == failure(3, "\"{path}\" is damaged")
+    }
+  })
+}
+
+test "whatever fails, a schedule that succeeds is whole, and the store is unchanged"
+    with scenarios {
+  command = "schedule db --within 5 --memory 1K {each("", "--gap 9")}"
+  paths = ["db/roads.table", "db/buildings.table", "db/within-5.result"]
+  with_loaded_store(() => {
+    _ = output("join db --within 5")
+    (expected, files) = (output(command), paths.map(path => read_file_bytes(path)))
+    simulate(() => {
+      result = run_command(command)
+      expect if result.exit_code == 0 {
+        result.stdout == expected
+      } else {
+        expected.starts_with(result.stdout)
+      }
+    })
+
+    expect (output(command), paths.map(path => read_file_bytes(path))) == (expected, files)
+  })
+}
+
+// The tables that are loaded have the same ids as the old ones, in other places.
+table BesideSchedule | arguments: Str {
+  load_roads         | "load db roads moved_roads"
+  load_buildings     | "load db buildings moved_buildings"
+  join               | "join db --within 6"
+  drop               | "drop db --within 5"
+  schedule           | "schedule db --within 5 --gap 9"
+}
+
+test "a schedule and another command at once act as if one ran after the other" with scenarios {
+  set_time_limit(120s)
+  (ours, other) = ("schedule db --within 5", each(BesideSchedule.all).arguments)
+  (first, second) = each((ours, other), (other, ours))
+  with_loaded_store(() => {
+    write_file("moved_roads", "1 LINESTRING (100 1, 0 1)\n2 LINESTRING (51 50, 51 -50)")
+    write_file("moved_buildings", "10 POINT (1 1)\n12 POINT (49 1)\n14 POINT (2 2)")
+    _ = output("join db --within 5")
+    check_concurrent(first, second, reads: ["status db"])
+  })
+}
