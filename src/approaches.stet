@@ -46,7 +46,7 @@ fn better(one: Approach, other: Approach) -> Approach {
   if by_gap < 0 or (by_gap == 0 and one.share.compare(other.share) <= 0) { one } else { other }
 }
 
-fn to_point(piece: Segment, point: Point) -> Approach {
+pub fn to_point(piece: Segment, point: Point) -> Approach {
   (along, squared_length) = (piece.dot(point), squared_distance(piece.from, piece.to))
   cross = piece.cross(point)
   (gap, share) = if along <= 0 {

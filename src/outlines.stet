@@ -1,8 +1,6 @@
-// Decides whether two shapes are truly near each other, and finds where they're closest.
-part closest_edges, outline_proofs, corner_proofs
+// Decides whether two shapes are truly near each other.
+part outline_proofs, corner_proofs
 
-import ./approaches { Approach }
-import ./fractions { Square }
 import ./nearness
 import ./plane { Bounds, Distance, Point, world }
 import ./segments { Segment }
@@ -10,7 +8,7 @@ import ./shapes { Part, Points, Shape }
 
 const fanout = 8
 
-data Edge {
+pub data Edge {
   segment: Segment,
   area: Int?,      // If the edge borders an area, that area's position among the shape's parts.
   is_first: Bool,  // Whether it begins a line or a ring.
@@ -21,7 +19,7 @@ data Edge {
 pub type Outline {
   pub readonly shape: ProofOnly<Shape>,
   bounds: Bounds,
-  edges: List<Edge>,
+  pub readonly edges: List<Edge>,
   has_area: Bool,
 
   // Each box in the first level holds `fanout` edges, and in a later one as many boxes of the level
@@ -65,9 +63,6 @@ pub fn Outline.weight(self) -> Int {
 
   @edges.size + 8
 }
-
-// Edges come in the order of the shape's points.
-pub fn Outline.segment_at(self, edge: Size) -> Segment? { @edges.get(edge)?.segment }
 
 // Joins `start` to each of the points in turn.
 fn add_edges(edit edges: List<Edge>, points: Points, start: Point, area: Int?) {

@@ -58,42 +58,6 @@ test "outlines agree with the model" (seed: u32) {
   }
 }
 
-fn path(points: [(Int, Int)]) -> Part { :line(points.map(((x, y)) => Point { x, y })) }
-
-test "of equally close edges, the first is the closest" {
-  road = outline([path(List.filled_by(1000, i => (10 * min(i, 999 - i), 0)))])
-  for i in 0..499 {
-    expect road.closest_to(dot(10 * i + 5, 3), 3 + i % 2 * 1_000_000)?.edge == i
-    expect road.closest_to(dot(10 * i + 5, 3), 2) is none
-  }
-}
-
-test "only the closest points to the first spot decide the side" {
-  (x, expected) = each((29, approaches.Side.right), (30, :both), (31, :left))
-  road = outline([path([(0, 0), (100, 0)])])
-  building = outline([path([(30, 7), (60, 7)]), path([(x, -7)])])
-  expect road.closest_to(building, 7)?.approach.side == expected
-}
-
-test "the search finds what comparing every two edges does" (seed: u32) {
-  var rng = random.new(seed)
-  one = Outline.new(model.random_shape(edit rng, 30, [3, 12, 150][rng.below(3)]))
-  other = Outline.new(model.random_shape(edit rng, 30, [3, 12, 90][rng.below(3)]))
-  var expected: Closest? = none
-  for edge, ours in one.edges {
-    for theirs in other.edges {
-      found = Closest { edge, approach: approaches.between(ours.segment, theirs.segment) }
-      expected = (expected else found).merged(found)
-    }
-  }
-
-  best = expected else panic("an outline has an edge")
-  found = one.closest_to(other, 1000) else panic("the shapes are within the limit")
-  expect found.approach.gap.compare(best.approach.gap) == 0 and found.edge == best.edge
-  expect found.approach.share.compare(best.approach.share) == 0
-  expect found.approach.side == best.approach.side
-}
-
 type Pieces = dots | lines | areas | holes
 
 fn shape_of(kind: Pieces, corners: [Point]) -> Shape {

@@ -83,7 +83,7 @@ pub fn Bounds.squared_gap(self, other: Bounds) -> i128 {
   i128(across) * across + i128(up) * up
 }
 
-pub fn Bounds.longer_side(self) -> Int { max(@right - @left, @top - @bottom) }
+pub fn Bounds.shorter_side(self) -> Int { min(@right - @left, @top - @bottom) }
 
 pub fn Bounds.union(self, other: Bounds) -> Bounds {
   claim every point: Point {

@@ -6,7 +6,7 @@ import ./shapes { Part }
 import ./wkt
 
 fn reading(road: Shape, building: Shape) -> Reading {
-  found = Route.new(road).measure(Outline.new(building), max_coordinate) else panic("it's near")
+  found = Route.new(road).measure(Tree.new(building), max_coordinate) else panic("it's near")
   Reading {
     chainage: found.place?.chainage,
     side: found.place?.side.name else "",

@@ -9,6 +9,11 @@ pub data Segment { from: Point, to: Point }
 
 pub fn Segment.bounds(self) -> Bounds { Bounds.around(@from, @to) }
 
+// This is rounded toward the origin.
+pub fn Segment.middle(self) -> Point {
+  Point { x: (@from.x + @to.x) / 2, y: (@from.y + @to.y) / 2 }
+}
+
 // This is positive if the point is to the left of the segment, and 0 if it's in line with it.
 pub fn Segment.cross(self, point: Point) -> i128 {
   i128(@to.x - @from.x) * (point.y - @from.y) - i128(@to.y - @from.y) * (point.x - @from.x)

@@ -3,8 +3,8 @@
 import bytes { Anywhere, Bytes }
 import io
 import ./budget { Budget }
+import ./closest { Tree }
 import ./join { Finished }
-import ./outlines { Outline }
 import ./records
 import ./routes { Measure, Route }
 import ./shapes { Shape }
@@ -26,10 +26,10 @@ pub fn each_line<E>(
   visit: fn(Line) fails E | io.Error | records.Damaged,
 ) {
   var pairs = with_roads(joined, with_buildings(joined, folder, budget), folder, budget)
-  var road: Held<Route>? = none, building: Held<Outline>? = none, count = 0
+  var road: Held<Route>? = none, building: Held<Tree>? = none, count = 0
   pairs.each_in_order(pair => {
     from = hold(edit road, joined.roads, pair.road, shape => Route.new(shape))
-    to = hold(edit building, joined.buildings, pair.building, shape => Outline.new(shape))
+    to = hold(edit building, joined.buildings, pair.building, shape => Tree.new(shape))
     measure = from.shape.measure(to.shape, joined.distance()) else fail joined.pairs.damaged()
     visit(Line { road: from.id, building: to.id, measure })
     count += 1

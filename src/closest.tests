@@ -1,0 +1,58 @@
+import random
+import ./model
+import ./plane { Point }
+import ./shapes { Part }
+
+fn tree(parts: List<Part>) -> Tree { Tree.new(Shape { parts }) }
+fn dot(x: Int, y: Int) -> Tree { tree([path([(x, y)])]) }
+fn path(points: [(Int, Int)]) -> Part { :line(points.map(((x, y)) => Point { x, y })) }
+
+test "of equally close edges, the first is the closest" {
+  road = tree([path(List.filled_by(1000, i => (10 * min(i, 999 - i), 0)))])
+  for i in 0..499 {
+    expect find(road, dot(10 * i + 5, 3), 3 + i % 2 * 1_000_000)?.edge == i
+    expect find(road, dot(10 * i + 5, 3), 2) is none
+  }
+}
+
+test "only the closest points to the first spot decide the side" {
+  (x, expected) = each((29, approaches.Side.right), (30, :both), (31, :left))
+  road = tree([path([(0, 0), (100, 0)])])
+  building = tree([path([(30, 7), (60, 7)]), path([(x, -7)])])
+  expect find(road, building, 7)?.approach.side == expected
+}
+
+// Makes a line that slants, is straight or rough, and may go over the same ground several times.
+fn random_track(edit rng: random.Rng) -> Shape {
+  (dx, dy, roughness) = (rng.between(-3, 3), rng.between(-3, 3), rng.below(3))
+  var points = List<(Int, Int)>()
+  for i in -rng.between(1, 20)..20 { points.push((dx * i + rng.between(0, roughness), dy * i)) }
+  for _ in 0..rng.below(3) {
+    points += if rng.chance(0.5) { points.reversed() } else { copy points }
+  }
+
+  Shape { parts: [path(points)] }
+}
+
+fn random_tree(edit rng: random.Rng) -> Tree {
+  if rng.chance(0.4) { return Tree.new(random_track(edit rng)) }
+  Tree.new(model.random_shape(edit rng, 30, [1, 3, 12, 90][rng.below(4)]))
+}
+
+test "the search finds what comparing every two edges does" (seed: u32) {
+  var rng = random.new(seed)
+  (one, other) = (random_tree(edit rng), random_tree(edit rng))
+  var expected: Closest? = none
+  for edge, ours in one.outline.edges {
+    for theirs in other.outline.edges {
+      found = Closest { edge, approach: approaches.between(ours.segment, theirs.segment) }
+      expected = (expected else found).merged(found)
+    }
+  }
+
+  best = expected else panic("an outline has an edge")
+  found = find(one, other, 1000) else panic("the shapes are within the limit")
+  expect found.approach.gap.compare(best.approach.gap) == 0 and found.edge == best.edge
+  expect found.approach.share.compare(best.approach.share) == 0
+  expect found.approach.side == best.approach.side
+}
