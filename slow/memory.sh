@@ -27,6 +27,8 @@ check_join() {
     within_kb $kb join db --within 5 --memory ${kb}K
     grep "$1" out
     within_kb 0 report db --within 5
+    within_kb $kb schedule db --within 5 --memory ${kb}K
+    within_kb $kb schedule db --within 5 --gap 0 --memory ${kb}K
   done
 }
 

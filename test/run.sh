@@ -36,7 +36,8 @@ expect_text out usage
 
 # Output that can't be written is a failure like that of any other file.
 to_full_disk() { "$PROGRAM" "$@" > /dev/full; }
-for command in 'load db roads roads.txt' 'join db --within 5' 'report db --within 5' 'status db'; do
+for command in 'load db roads roads.txt' 'join db --within 5' 'report db --within 5' 'status db' \
+  'schedule db --within 5'; do
   expect_exit 3 to_full_disk $command
   expect_text err 'the disk is full'
 done
