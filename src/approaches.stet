@@ -28,6 +28,12 @@ pub data Approach { gap: Gap, share: Fraction, side: Side }
 
 // Finds the piece's closest spot to the edge, or the first of them if several are as close.
 pub fn between(piece: Segment, edge: Segment) -> Approach {
+  claim every distance: Int {
+    (result.gap.ceiling <= distance * distance) == piece.comes_within(edge, distance)
+  } by {
+    segments.ends_and_crossing_decide(piece, edge, distance)
+  }
+
   if piece.separates(edge) and edge.separates(piece) {
     (before, after) = (edge.cross(piece.from).abs(), edge.cross(piece.to).abs())
     share = Fraction { top: before, bottom: before + after }
@@ -42,11 +48,17 @@ pub fn between(piece: Segment, edge: Segment) -> Approach {
 }
 
 fn better(one: Approach, other: Approach) -> Approach {
+  claim result.gap.ceiling == min(one.gap.ceiling, other.gap.ceiling)
+
   by_gap = one.gap.compare(other.gap)
   if by_gap < 0 or (by_gap == 0 and one.share.compare(other.share) <= 0) { one } else { other }
 }
 
 pub fn to_point(piece: Segment, point: Point) -> Approach {
+  claim every distance: Int {
+    (result.gap.ceiling <= distance * distance) == piece.nearest_is_within(point, distance)
+  }
+
   (along, squared_length) = (piece.dot(point), squared_distance(piece.from, piece.to))
   cross = piece.cross(point)
   (gap, share) = if along <= 0 {
@@ -57,11 +69,26 @@ pub fn to_point(piece: Segment, point: Point) -> Approach {
     (gap_across(cross, squared_length), Fraction { top: along, bottom: squared_length })
   }
 
+  prove every distance: Int {
+    (gap.ceiling <= distance * distance) == piece.nearest_is_within(point, distance)
+  } by {
+    segments.nearest_by_cases(piece, point, distance)
+    spec limit = distance * distance
+    if 0 < along < squared_length {
+      ceiling_decides(gap.ceiling, cross * cross, squared_length, limit)
+    }
+  }
+
   Approach { gap, share, side: side_of(cross) }
 }
 
 // The gap between a segment's line and a point.
 fn gap_across(cross: i128, squared_length: i128) -> Gap {
+  require squared_length > 0
+  claim every limit: Int {
+    (result.ceiling <= limit) == (cross * cross <= limit * squared_length)
+  }
+
   ceiling = cross.mul_div(cross, squared_length, :ceiling) else panic("the gap is within the world")
 
   // The products may wrap, but their difference is less than the squared length.
@@ -84,4 +111,9 @@ fn from_spot(piece: Segment, share: Fraction, spot: Point, edge: Segment) -> App
   }
 
   Approach { gap: on_edge.gap, share, side }
+}
+
+proof fn ceiling_decides(ceiling: Int, top: Int, bottom: Int, limit: Int) {
+  require bottom > 0, (ceiling - 1) * bottom < top <= ceiling * bottom
+  claim (ceiling <= limit) == (top <= limit * bottom)
 }

@@ -4,6 +4,7 @@
 import ./approaches { Approach, Gap }
 import ./bands { Band }
 import ./fractions { Square }
+import ./nearness
 import ./outlines { Edge, Outline }
 import ./plane { Bounds, Distance }
 import ./segments { Segment }
@@ -16,18 +17,52 @@ data Group { first: Size, bounds: Bounds, band: Band, members: Members }
 
 type Members = edges(List<Size>) | halves(Box<Group>, Box<Group>)
 
+spec fn Members.has(self, at: Int) -> Bool {
+  match self {
+    :edges(positions) => any position in positions { position == at }
+    :halves(low, high) => low.members.has(at) or high.members.has(at)
+  }
+}
+
+// Whether each group's box and band hold all of its edges.
+spec fn Members.are_sound(self, edges: [Edge]) -> Bool {
+  match self {
+    :edges(positions) => every at in positions { at < edges.size }
+    :halves(low, high) => low.holds_members(edges)
+      and high.holds_members(edges)
+      and low.members.are_sound(edges)
+      and high.members.are_sound(edges)
+  }
+}
+
+spec fn Group.holds_members(self, edges: [Edge]) -> Bool {
+  every at, edge in edges {
+    if @members.has(at) {
+      @bounds.holds(edge.segment.bounds()) and @band.holds(Band { spine: edge.segment })
+    }
+  }
+}
+
 // An outline's own tree is enough to tell what's near, but not what's nearest. From far off,
 // hundreds of a slanting road's boxes are closer than the road is, and a road may pass one place
 // many times.
 pub type Tree { pub readonly outline: Outline, root: Members }
+  claim @root.are_sound(@outline.edges)
+  claim every at in 0..@outline.edges.size { @root.has(at) }
 
 pub fn Tree.new(shape: Shape) -> Tree {
+  claim result.outline.shape == shape
+
   outline = Outline.new(shape)
   root = members_of(outline.edges, List.filled_by(outline.edges.size, at => at))
   Tree { outline, root }
 }
 
 fn members_of(edges: [Edge], take positions: List<Size>) -> Members {
+  proved require every at in positions { at < edges.size }
+  claim result.are_sound(edges)
+  claim every at in old positions { result.has(at) }
+
   if positions.size <= max_leaf_edges { return :edges(positions) }
 
   sort_by_place(edges, edit positions)
@@ -39,6 +74,8 @@ fn members_of(edges: [Edge], take positions: List<Size>) -> Members {
 
 // Sorts edges by their middles, on the axis where those are more spread out.
 fn sort_by_place(edges: [Edge], edit positions: [Size]) {
+  claim is_permutation(positions, old positions)
+
   start = edges[positions[0]].segment.middle()
   var spread = Bounds.around(start, start)
   for at in positions {
@@ -54,6 +91,9 @@ fn sort_by_place(edges: [Edge], edit positions: [Size]) {
 }
 
 fn group_of(edges: [Edge], take members: Members) -> Group {
+  proved require members.are_sound(edges)
+  claim result.members == old members and result.holds_members(edges)
+
   (first, bounds, band) = match members {
     :edges(positions) => extent_of(edges, positions)
     :halves(low, high) => {
@@ -69,6 +109,10 @@ fn group_of(edges: [Edge], take members: Members) -> Group {
 }
 
 fn extent_of(edges: [Edge], positions: [Size]) -> (Size, Bounds, Band) {
+  claim every at in positions {
+    result.1.holds(edges[at].segment.bounds()) and result.2.holds(Band { spine: edges[at].segment })
+  }
+
   var first = positions[0], bounds = edges[first].segment.bounds()
   for at in positions {
     (first, bounds) = (min(first, at), bounds.union(edges[at].segment.bounds()))
@@ -84,28 +128,97 @@ pub data Closest { edge: Size, approach: Approach }
 // Finds the road's closest spot to the building's edges, or the first if several are as close.
 // Returns none if that's further than the limit.
 pub fn find(road: Tree, building: Tree, limit: Distance) -> Closest? {
+  claim if result is some(found) { found.approach.gap.ceiling <= limit * limit }
+  claim every distance in 0..=limit {
+    is_within(result, distance)
+      == nearness.are_edges_near(road.outline.shape, building.outline.shape, distance)
+  }
+
   var search = Search { squared_limit: i128(limit) * limit }
   is_road_larger = road.outline.edges.size >= building.outline.edges.size
   larger = if is_road_larger { road } else { building }
   smaller = if is_road_larger { building } else { road }
   for at, edge in smaller.outline.edges {
+    invariant every distance in 0..=limit {
+      is_within(search.best, distance) == any done in smaller.outline.edges[..at] {
+        larger.root.come_within(larger.outline.edges, done.segment, distance)
+      }
+    }
+
+    invariant search.squared_limit == limit * limit
+
     probe = Probe { segment: edge.segment, road_edge: if is_road_larger { none } else { at } }
     search.visit(larger.outline.edges, larger.root, probe)
   }
 
+  prove every distance in 0..=limit {
+    nearness.are_edges_near(road.outline.shape, building.outline.shape, distance)
+      == nearness.are_edges_near(larger.outline.shape, smaller.outline.shape, distance)
+  } by {
+    outlines.near_edges_are_mutual(road.outline.shape, building.outline.shape, distance)
+  }
+
   search.best
+}
+
+pub spec fn is_within(found: Closest?, distance: Int) -> Bool {
+  found is some(best) and best.approach.gap.ceiling <= distance * distance
+}
+
+spec fn Members.come_within(self, edges: [Edge], other: Segment, distance: Int) -> Bool {
+  any at, edge in edges { @has(at) and edge.segment.comes_within(other, distance) }
 }
 
 // An edge of the smaller shape, with its position if that's the road.
 data Probe { segment: Segment, road_edge: Size? }
 
 type Search { squared_limit: Square, best: Closest? = none }
+  claim if @best is some(best) { best.approach.gap.ceiling <= @squared_limit }
+
+// Whether the search has kept all that it had found, and added just what the members have.
+spec fn Search.has_added(
+  self,
+  before: Search,
+  edges: [Edge],
+  members: Members,
+  probe: Probe,
+) -> Bool {
+  @squared_limit == before.squared_limit and every distance: Distance {
+    if distance * distance <= @squared_limit {
+      is_within(@best, distance)
+        == (is_within(before.best, distance) or members.come_within(edges, probe.segment, distance))
+    }
+  }
+}
+
+spec fn Group.is_beyond(self, gap: Gap, edges: [Edge], probe: Probe) -> Bool {
+  every distance: Distance {
+    if @members.come_within(edges, probe.segment, distance) { gap.ceiling <= distance * distance }
+  }
+}
 
 fn Search.visit(edit self, edges: [Edge], members: Members, probe: Probe) {
+  proved require members.are_sound(edges)
+  claim @has_added(old self, edges, members, probe)
+
   match members {
-    :edges(positions) => for at in positions { @try_edge(edges[at].segment, at, probe) }
+    :edges(positions) => for done, at in positions {
+      invariant @squared_limit == old @squared_limit
+      invariant every distance: Distance {
+        if distance * distance <= @squared_limit {
+          is_within(@best, distance)
+            == (is_within(old @best, distance) or any tried in positions[..done] {
+              edges[tried].segment.comes_within(probe.segment, distance)
+            })
+        }
+      }
+
+      @try_edge(edges[at].segment, at, probe)
+    }
     :halves(low, high) => {
       (to_low, to_high) = (@least_gap(low, probe), @least_gap(high, probe))
+      proof gap_is_least(low, to_low, edges, probe)
+      proof gap_is_least(high, to_high, edges, probe)
       if (to_low.ceiling, low.first) < (to_high.ceiling, high.first) {
         @enter(edges, low, to_low, probe)
         @enter(edges, high, to_high, probe)
@@ -118,11 +231,38 @@ fn Search.visit(edit self, edges: [Edge], members: Members, probe: Probe) {
 }
 
 fn Search.enter(edit self, edges: [Edge], group: Group, gap: Gap, probe: Probe) {
+  proved require group.members.are_sound(edges), group.is_beyond(gap, edges, probe)
+  claim @has_added(old self, edges, group.members, probe)
+
   if not @rules_out(gap, group.first, probe) { @visit(edges, group.members, probe) }
+}
+
+spec fn Group.allows(self, gap: Gap, probe: Probe) -> Bool {
+  gap.ceiling == @bounds.squared_gap(probe.segment.bounds()) or every distance: Int {
+    if @band.comes_within(probe.segment, distance) { gap.ceiling <= distance * distance }
+  }
+}
+
+proof fn gap_is_least(group: Group, gap: Gap, edges: [Edge], probe: Probe) {
+  require group.holds_members(edges), group.allows(gap, probe)
+  claim group.is_beyond(gap, edges, probe)
+
+  prove every distance: Distance {
+    every at, edge in edges {
+      if group.members.has(at) and edge.segment.comes_within(probe.segment, distance) {
+        gap.ceiling <= distance * distance
+      }
+    }
+  } by {
+    segments.box_is_near(group.bounds, edge.segment, probe.segment, distance)
+    prove Band { spine: edge.segment }.comes_within(probe.segment, distance)
+  }
 }
 
 // None of the group's edges is closer to the probe than this.
 fn Search.least_gap(self, group: Group, probe: Probe) -> Gap {
+  claim group.allows(result, probe)
+
   to_box = Gap { ceiling: group.bounds.squared_gap(probe.segment.bounds()) }
 
   // A band takes longer to measure than a box, so it's only used if it's much thinner.
@@ -135,6 +275,11 @@ fn Search.least_gap(self, group: Group, probe: Probe) -> Gap {
 
 // Whether edges that are at least this far from the probe, from position `first` on, can't matter.
 fn Search.rules_out(self, gap: Gap, first: Size, probe: Probe) -> Bool {
+  claim if result {
+    gap.ceiling > @squared_limit
+      or (@best is some(found) and found.approach.gap.ceiling <= gap.ceiling)
+  }
+
   best = @best else return gap.ceiling > @squared_limit
 
   // A later edge of the road loses a tie. The same one may have an earlier spot, or the other side.
@@ -143,6 +288,17 @@ fn Search.rules_out(self, gap: Gap, first: Size, probe: Probe) -> Bool {
 }
 
 fn Search.try_edge(edit self, segment: Segment, at: Size, probe: Probe) {
+  claim @squared_limit == old @squared_limit
+  claim every distance: Distance {
+    if distance * distance <= @squared_limit {
+      is_within(@best, distance)
+        == (is_within(old @best, distance) or segment.comes_within(probe.segment, distance))
+    }
+  } by {
+    segments.box_is_near(segment.bounds(), segment, probe.segment, distance)
+    segments.nearness_is_mutual(segment, probe.segment, distance)
+  }
+
   box_gap = Gap { ceiling: segment.bounds().squared_gap(probe.segment.bounds()) }
   if @rules_out(box_gap, at, probe) { return }
 
@@ -157,6 +313,8 @@ fn Search.try_edge(edit self, segment: Segment, at: Size, probe: Probe) {
 
 // Keeps the closer spot, or else the earlier one.
 fn Closest.merged(self, other: Closest) -> Closest {
+  claim result.approach.gap.ceiling == min(@approach.gap.ceiling, other.approach.gap.ceiling)
+
   by_gap = @approach.gap.compare(other.approach.gap)
   if by_gap != 0 {
     return if by_gap < 0 { self } else { other }

@@ -129,7 +129,7 @@ proof fn starts_decide(shape: Shape, other: Shape, distance: Distance) {
   }
 }
 
-proof fn near_edges_are_mutual(one: Shape, other: Shape, distance: Distance) {
+pub proof fn near_edges_are_mutual(one: Shape, other: Shape, distance: Distance) {
   claim nearness.are_edges_near(one, other, distance)
     == nearness.are_edges_near(other, one, distance)
 

@@ -54,7 +54,7 @@ proof fn meeting_has_no_gap(vectors: Vectors) {
   claim vectors.meeting().whole > 0 or vectors.meeting().least_room() < 0
 }
 
-spec fn Segment.crosses(self, other: Segment) -> Bool {
+pub spec fn Segment.crosses(self, other: Segment) -> Bool {
   @separates(other) and other.separates(self)
 }
 
@@ -174,7 +174,7 @@ proof fn slide_stops_at_an_end(from: Spots, to: Spots) {
   slide_leaves_room(from, to, 3)
 }
 
-spec fn Segment.is_end_near(self, other: Segment, distance: Int) -> Bool {
+pub spec fn Segment.is_end_near(self, other: Segment, distance: Int) -> Bool {
   @nearest_is_within(other.from, distance)
     or @nearest_is_within(other.to, distance)
     or other.nearest_is_within(@from, distance)
@@ -278,7 +278,7 @@ proof fn near_end_comes_within(one: Segment, other: Segment, distance: Int) {
   }
 }
 
-proof fn ends_and_crossing_decide(one: Segment, other: Segment, distance: Int) {
+pub proof fn ends_and_crossing_decide(one: Segment, other: Segment, distance: Int) {
   claim one.comes_within(other, distance)
     == (one.is_end_near(other, distance) or one.crosses(other))
 

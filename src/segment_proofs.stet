@@ -13,7 +13,7 @@ spec fn is_within(ux: Int, uy: Int, wx: Int, wy: Int, limit: Int) -> Bool {
   (ux * wy - uy * wx) * (ux * wy - uy * wx) <= limit * length
 }
 
-spec fn Segment.nearest_is_within(self, point: Point, distance: Int) -> Bool {
+pub spec fn Segment.nearest_is_within(self, point: Point, distance: Int) -> Bool {
   is_within(
     @to.x - @from.x,
     @to.y - @from.y,

@@ -1,5 +1,5 @@
 // Exact tests on straight segments. Nothing here divides or rounds.
-part segment_proofs, segment_pair_proofs
+part segment_proofs, segment_pair_proofs, segment_bound_proofs
 
 import big
 import ./plane { Bounds, Distance, Point }
