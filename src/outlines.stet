@@ -181,7 +181,7 @@ fn Outline.any_edge(self, window: Bounds, passes: fn(Edge) -> Bool) -> Bool {
 }
 
 // Whether one of the areas holds the point. For a point on an edge, it may give either answer.
-pub fn Outline.covers(self, point: Point) -> Bool {
+fn Outline.covers(self, point: Point) -> Bool {
   claim result == nearness.encloses(@shape, point)
 
   proof enclosed_point_is_in_box(@shape, @bounds, point)
@@ -252,7 +252,38 @@ pub fn Outline.is_near(self, other: Outline, distance: Distance) -> Bool {
   are_edges_near or @covers_part_of(other) or other.covers_part_of(self)
 }
 
-pub fn Outline.covers_part_of(self, other: Outline) -> Bool {
+// Whether a line or ring of one shape begins inside the other, which puts them at distance 0.
+pub fn Outline.is_nested_with(self, other: Outline) -> Bool {
+  claim every distance: Distance {
+    nearness.are_near(@shape, other.shape, distance)
+      == (result or nearness.are_edges_near(@shape, other.shape, distance))
+  } by {
+    near_edges_are_mutual(@shape, other.shape, distance)
+    starts_decide(@shape, other.shape, distance)
+    starts_decide(other.shape, @shape, distance)
+  }
+
+  @covers_part_of(other) or other.covers_part_of(self)
+}
+
+// The same for a shape that's one line, without looking through its edges for other starts.
+pub fn Outline.starts_inside(self, other: Outline) -> Bool {
+  proved require @shape.parts is [:line(_)]
+  claim every distance: Distance {
+    nearness.are_near(@shape, other.shape, distance)
+      == (result or nearness.are_edges_near(@shape, other.shape, distance))
+  } by {
+    near_edges_are_mutual(@shape, other.shape, distance)
+    starts_decide(other.shape, @shape, distance)
+  }
+
+  prove @edges == part_edges(@shape.parts[0], 0)
+  prove encloses_start(other.shape, @edges)
+    == nearness.encloses(other.shape, @edges[0].segment.from)
+  other.covers(@edges[0].segment.from)
+}
+
+fn Outline.covers_part_of(self, other: Outline) -> Bool {
   claim result == encloses_start(@shape, other.edges)
 
   prove every edge in other.edges {

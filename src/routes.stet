@@ -2,7 +2,8 @@
 import ./approaches { Side }
 import ./closest { Closest, Tree }
 import ./fractions
-import ./plane { Distance }
+import ./nearness
+import ./plane { Distance, Point }
 import ./segments { Segment, squared_distance }
 import ./shapes { Points, Shape }
 
@@ -14,6 +15,7 @@ pub data Measure { distance: Distance, place: Place? }
 // A road that's ready to measure from. If it has chainage, its edges are its pieces, and
 // `chainages` says where each begins. Otherwise that's empty.
 pub type Route { tree: Tree, chainages: List<i128> }
+  claim @chainages.is_empty() or @tree.outline.shape.parts is [:line(_)]
 
 pub fn Route.new(shape: Shape) -> Route {
   corners = corners_of(shape) else return Route { tree: Tree.new(shape), chainages: [] }
@@ -29,21 +31,35 @@ pub fn Route.new(shape: Shape) -> Route {
 // The points of a shape that's one line with some length, with none repeated in a row.
 fn corners_of(shape: Shape) -> Points? {
   [:line(points)] = shape.parts else return none
-  var corners: List<plane.Point> = copy points
+  var corners: List<Point> = copy points
   corners.dedup()
   if corners.size > 1 { corners } else { none }
 }
 
 // Returns none if the building is further away than the limit.
 pub fn Route.measure(self, building: Tree, limit: Distance) -> Measure? {
+  // For any distance up to the limit, it's at most that far just if a join within that has the
+  // pair.
+  claim every distance in 0..=limit {
+    (result is some(measured) and measured.distance <= distance)
+      == nearness.are_near(@tree.outline.shape, building.outline.shape, distance)
+  }
+
+  // Either all of a road's buildings have a place or none has, and one that it touches is on both
+  // sides.
+  claim if result is some(measured) {
+    measured.distance <= limit
+      and (measured.place is none) == @chainages.is_empty()
+      and if measured.distance == 0 and measured.place is some(place) { place.side is :both }
+  }
+
   has_chainage = not @chainages.is_empty()
   if has_chainage {
     // A road that starts outside a building has to meet an edge of it to get in.
-    if building.outline.covers(@piece(0).from) {
+    if @tree.outline.starts_inside(building.outline) {
       return Measure { distance: 0, place: Place { chainage: 0, side: :both } }
     }
-  } else if @tree.outline.covers_part_of(building.outline)
-      or building.outline.covers_part_of(@tree.outline) {
+  } else if @tree.outline.is_nested_with(building.outline) {
     return Measure { distance: 0, place: none }
   }
 
