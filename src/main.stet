@@ -1,5 +1,6 @@
 // The command line of shapejoin.
 import cli
+import file_changes
 import io
 import system
 import ./budget { Budget, default_budget }
@@ -11,6 +12,7 @@ import ./results
 import ./schedule
 import ./sorter
 import ./store { Side, Store }
+import ./survey
 import ./tables { Stamp }
 import ./tile_join
 
@@ -117,6 +119,18 @@ fn report(folder: Path, distance: Distance) {
 }
 
 fn print_schedule(folder: Path, options: Schedule) {
+  // What's measured is a join at this distance, and its type says that its tables match its result.
+  claim before survey.each_line(measured, _, _, _) { measured.distance() == options.within }
+  claim before sorter.Sorter.new(_, limit) { limit == options.memory }
+
+  // It takes no lock, and only opens a file for writing if that has no name.
+  claim never uses files except [
+    files.read,
+    file_changes.create_unnamed,
+    file_changes.write_from,
+    file_changes.Writer.add,
+  ]
+
   joined = join.open_finished(store.open(folder), options.within)
   io.with_stdout(add => match options.gap {
     some(gap) => schedule.write_stretches(joined, gap, folder, options.memory, add)
