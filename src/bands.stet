@@ -33,6 +33,7 @@ proof fn still_within(spine: Segment, other: Segment, radius: Int, wider: Int) {
     are_ends_within(spine, other, wider)
   }
 
+  // The same goes for each end.
   if 0 <= radius <= wider {
     segments.nearness_grows(spine, other.from, radius, wider)
     segments.nearness_grows(spine, other.to, radius, wider)
@@ -58,12 +59,6 @@ proof fn wide_enough(outer: Band, inner: Band) {
     still_within(outer.spine, inner.spine, needed, spare)
   }
 
-  prove spare >= 0
-      and outer.spine.nearest_is_within(inner.spine.from, spare)
-      and outer.spine.nearest_is_within(inner.spine.to, spare) by {
-    unfold are_ends_within(outer.spine, inner.spine, spare)
-  }
-
   prove every other: Segment {
     every distance: Int {
       if inner.comes_within(other, distance) { outer.comes_within(other, distance) }
@@ -82,11 +77,7 @@ pub fn around(inner: [Band]) -> Band {
   from = furthest_end(inner, inner[0].spine.from)
   spine = Segment { from, to: furthest_end(inner, from) }
   var radius: i128 = 0
-  for at, band in inner {
-    invariant every done in inner[..at] { has_room(spine, radius, done) }
-
-    radius = max(radius, band.radius + reach(spine, band.spine))
-  }
+  for band in inner { radius = max(radius, band.radius + reach(spine, band.spine)) }
 
   outer = Band { spine, radius }
   prove every band in inner { outer.holds(band) } by { wide_enough(outer, band) }
@@ -107,7 +98,7 @@ fn furthest_end(inner: [Band], from: Point) -> Point {
 
 // How far the segment strays from the spine, rounded up.
 fn reach(spine: Segment, other: Segment) -> Int {
-  claim are_ends_within(spine, other, result) by { unfold are_ends_within(spine, other, result) }
+  claim are_ends_within(spine, other, result)
 
   (first, second) = (approaches.to_point(spine, other.from), approaches.to_point(spine, other.to))
   fractions.root_up(max(first.gap.ceiling, second.gap.ceiling))

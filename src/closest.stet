@@ -203,7 +203,6 @@ fn Search.visit(edit self, edges: [Edge], members: Members, probe: Probe) {
 
   match members {
     :edges(positions) => for done, at in positions {
-      invariant @squared_limit == old @squared_limit
       invariant every distance: Distance {
         if distance * distance <= @squared_limit {
           is_within(@best, distance)
@@ -217,6 +216,8 @@ fn Search.visit(edit self, edges: [Edge], members: Members, probe: Probe) {
     }
     :halves(low, high) => {
       (to_low, to_high) = (@least_gap(low, probe), @least_gap(high, probe))
+
+      // Neither half has an edge that's closer than its gap.
       proof gap_is_least(low, to_low, edges, probe)
       proof gap_is_least(high, to_high, edges, probe)
       if (to_low.ceiling, low.first) < (to_high.ceiling, high.first) {
@@ -255,7 +256,6 @@ proof fn gap_is_least(group: Group, gap: Gap, edges: [Edge], probe: Probe) {
     }
   } by {
     segments.box_is_near(group.bounds, edge.segment, probe.segment, distance)
-    prove Band { spine: edge.segment }.comes_within(probe.segment, distance)
   }
 }
 

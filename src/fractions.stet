@@ -39,6 +39,7 @@ fn root_down(square: i128) -> Int {
   // Newton's method, from a guess that's too high and has about half of the digits right.
   var root = i128(Int(square / (i128(1 << 32) * (1 << 32))).isqrt() + 1) * (1 << 32)
   while root * root > square {
+    // A step never goes below the answer.
     invariant root >= 0 and square < (root + 1) * (root + 1)
 
     root = (root + square / root) / 2
@@ -89,7 +90,4 @@ proof fn halving_rounds(doubled: Int, quotient: Int, top: Int, bottom: Int) {
   require bottom > 0, quotient * bottom <= 4 * top < (quotient + 1) * bottom
   require doubled >= 0, doubled * doubled <= quotient < (doubled + 1) * (doubled + 1)
   claim is_nearest_root((doubled + 1) / 2, top, bottom)
-
-  (low, high) = (max(2 * ((doubled + 1) / 2) - 1, 0), 2 * ((doubled + 1) / 2) + 1)
-  prove low * low <= quotient and quotient + 1 <= high * high
 }

@@ -258,6 +258,7 @@ pub fn Outline.is_nested_with(self, other: Outline) -> Bool {
     nearness.are_near(@shape, other.shape, distance)
       == (result or nearness.are_edges_near(@shape, other.shape, distance))
   } by {
+    // Either shape may be the inner one.
     near_edges_are_mutual(@shape, other.shape, distance)
     starts_decide(@shape, other.shape, distance)
     starts_decide(other.shape, @shape, distance)
@@ -277,9 +278,6 @@ pub fn Outline.starts_inside(self, other: Outline) -> Bool {
     starts_decide(other.shape, @shape, distance)
   }
 
-  prove @edges == part_edges(@shape.parts[0], 0)
-  prove encloses_start(other.shape, @edges)
-    == nearness.encloses(other.shape, @edges[0].segment.from)
   other.covers(@edges[0].segment.from)
 }
 

@@ -8,8 +8,6 @@ spec fn is_no_longer(x: Int, y: Int, length: Int) -> Bool {
 proof fn scaled_vector(x: Int, y: Int, length: Int, factor: Int) {
   require is_no_longer(x, y, length), factor >= 0
   claim is_no_longer(factor * x, factor * y, factor * length)
-
-  product_of_nonnegatives(factor * factor, length * length - x * x - y * y)
 }
 
 // The triangle inequality.
@@ -19,12 +17,11 @@ proof fn added_vectors(a_x: Int, a_y: Int, a: Int, b_x: Int, b_y: Int, b: Int) {
 
   (dot, cross) = (a_x * b_x + a_y * b_y, a_x * b_y - a_y * b_x)
   (first, second) = (a_x * a_x + a_y * a_y, b_x * b_x + b_y * b_y)
+
+  // So the dot product is at most the product of the lengths.
   prove dot * dot + cross * cross == first * second
   square_is_nonnegative(cross)
   product_of_nonnegatives(a * a - first, second)
-  product_of_nonnegatives(a * a, b * b - second)
-  product_of_nonnegatives(a, b)
-  prove dot * dot <= (a * b) * (a * b)
   root_is_bounded(dot, a * b)
 }
 
@@ -81,11 +78,6 @@ proof fn spots_carry(
   (x, y) = (on_first * a_x + on_last * b_x, on_first * a_y + on_last * b_y)
   added_vectors(x, y, on_first * a + on_last * b, both * c_x, both * c_y, both * c)
   prove spine.gap_between(other, carried) == (x + both * c_x, y + both * c_y)
-  prove on_first * a + on_last * b + both * c == (distance + reach) * carried.whole
-  product_of_nonnegatives(on_first, first.whole - first.share)
-  product_of_nonnegatives(on_last, last.whole - last.share)
-  prove 0 <= carried.ours <= carried.whole
-  prove 0 <= carried.theirs <= carried.whole and carried.whole > 0
   short_gap_reaches(spine, other, carried, distance + reach)
 }
 
@@ -108,9 +100,6 @@ proof fn short_gap_reaches(one: Segment, other: Segment, at: Spots, distance: In
     distance * at.whole,
   )
   claim one.comes_within(other, distance)
-
-  prove one.reaches_between(other, at, distance)
-  prove one.comes_within(other, distance) by { unfold one.comes_within(other, distance) }
 }
 
 // If both of a segment's ends are within `reach` of a spine, the spine is at most that much further
@@ -151,9 +140,6 @@ proof fn axis_gap_is_wide(a: Int, b: Int, c: Int, d: Int, at: Spots, apart: Int)
   spec between = at.whole * (c - a) + at.theirs * (d - c) - at.ours * (b - a)
   claim (apart * at.whole) * (apart * at.whole) <= between * between
 
-  prove at.whole * min(a, b) <= at.whole * a + at.ours * (b - a) <= at.whole * max(a, b)
-  prove at.whole * min(c, d) <= at.whole * c + at.theirs * (d - c) <= at.whole * max(c, d)
-  prove apart * at.whole <= between.abs()
   product_of_nonnegatives(between.abs() - apart * at.whole, between.abs() + apart * at.whole)
 }
 
@@ -166,7 +152,6 @@ proof fn box_is_near_spots(box: Bounds, one: Segment, other: Segment, at: Spots,
   up = max(max(theirs.bottom - box.top, box.bottom - theirs.top), 0)
   axis_gap_is_wide(one.from.x, one.to.x, other.from.x, other.to.x, at, across)
   axis_gap_is_wide(one.from.y, one.to.y, other.from.y, other.to.y, at, up)
-  scaling_keeps_order(across * across + up * up, distance * distance, at.whole * at.whole)
 }
 
 pub proof fn box_is_near(box: Bounds, one: Segment, other: Segment, distance: Int) {
@@ -199,8 +184,6 @@ pub proof fn nearness_grows(segment: Segment, point: Point, distance: Int, furth
   require 0 <= distance <= further
   claim if segment.nearest_is_within(point, distance) { segment.nearest_is_within(point, further) }
 
-  nearest_by_cases(segment, point, distance)
-  nearest_by_cases(segment, point, further)
   product_of_nonnegatives(
     further * further - distance * distance,
     squared_distance(segment.from, segment.to),
