@@ -1,7 +1,8 @@
 # shapejoin
 
 Finds every building within a given distance of a road, in tables too large for memory. It lists
-each near pair once, and the buildings that no road affects.
+each near pair once, and the buildings that no road affects. It also schedules the near buildings
+along each road, and groups them into stretches that might share a barrier.
 
 ## Running it
 
@@ -28,11 +29,30 @@ near,10,1
 unaffected,11,
 ```
 
+`shapejoin schedule town --within 5` then says where each near building is, in order of road,
+chainage and building. Chainage is how far along the road its closest spot lies, side is `left`,
+`right` or `both` as you face along it, and the distance is rounded up. NOTES.md has the exact rules.
+
+```text
+road,chainage,side,distance,building
+1,10,left,5,10
+```
+
+With `--gap G`, it prints the stretches on each side of each road, in which no building is more than
+G past the one before. A road that isn't one line with some length has no chainage or side, so those
+fields are empty.
+
+```text
+road,side,from,to,buildings,nearest
+1,left,10,10,1,5
+```
+
 | Command | What it does |
 |-|-|
 | `load STORE roads\|buildings FILE` | Replaces a table, and makes the folder STORE if need be. FILE may be `-` |
 | `join STORE --within D` | Runs the join, or carries on after a kill, a crash or `--max-tiles N` |
 | `report STORE --within D` | Prints a finished join |
+| `schedule STORE --within D [--gap G]` | Measures a finished join's pairs. It may run beside any other command |
 | `status STORE` | Shows the tables and how far each join has got, even while one runs |
 | `drop STORE --within D` | Removes a join |
 
@@ -40,14 +60,15 @@ Each line of input has an id, which is a 64-bit integer, and a WKT `POINT`, `LIN
 or a `MULTI` form of one. Coordinates are whole numbers from -10^18 to 10^18 on a flat plane, so
 choose a unit such as millimeters. The distance is a whole number of the same unit, up to 10^18.
 
-`load` and `join` take `--memory`, which is 64M by default. The program itself takes a few megabytes
-more. On one core, 10 million buildings (1.2 GB) load in about 11 seconds, and are joined with
-200,000 roads in about 35, using under 20 MB.
+`load`, `join` and `schedule` take `--memory`, which is 64M by default. The program itself takes a few
+megabytes more. On one core, 10 million buildings (1.2 GB) load in about 11 seconds, and are joined
+with 200,000 roads in about 35, using under 20 MB.
 
 Lines have no size limit. One whose first 65,536 bytes show that it's bad is refused in a few
 megabytes, however long it is. Any other line may be held whole, and has to fit in memory. That
 includes one that first goes wrong later, or whose only fault is to repeat another line's id. Any
-one shape has to fit too, at about 120 bytes a point.
+one shape has to fit too, at about 120 bytes a point. `schedule` holds one road and one building, at
+about 180.
 
 Each building is compared with every road whose box it meets. So a join is much quicker if long,
 slanting roads are given as short stretches, each in a row of its own.
@@ -55,6 +76,12 @@ slanting roads are given as short stretches, each in a row of its own.
 A huge shape may be read again for each tile that it touches. A small `--memory` makes more tiles,
 and so makes such a join slow. A polygon of 800,000 points over a million buildings takes a second
 at 64M, and 7 at 1M.
+
+A schedule usually takes one to six times as long as its join. A road of 100,000 pieces beside 100,000
+buildings takes about a second, and 3 million pairs on one road take 5. It's slower when many pieces
+are within a few units of being the closest, which the join needn't tell apart. So those buildings
+take about 5 seconds if they're 30,000 pieces' lengths from a slanting road, and 30 if they're all by
+the center of a circular one. Long pieces that cross or lie close together also take several seconds.
 
 The exit code is 1 for bad input or a refusal, 2 for a wrong command line, and 3 for a file that
 can't be read or written, or is damaged. Lost output is 3 too, or 141 if a pipe was closed. Load a
@@ -69,6 +96,9 @@ damaged table again, and drop a damaged join.
    tile that has the bottom left corner of the boxes' overlap, and only there are its true outlines
    compared (src/tile_join.stet).
 4. It commits after each tile (src/join.stet), and at the end sorts the pairs on disk.
+
+A schedule finds each pair's rows by sorting (src/survey.stet), searches the larger shape's edges for
+the closest spot (src/closest.stet), and sorts the measured lines.
 
 ## What's proved, and what's tested
 
@@ -105,6 +135,18 @@ Proved:
 - **Reports.** No result is made while a tile is waiting. A report is only printed from a result that
   has the distance that was asked for and the present tables' stamps. A stamp is a count of rows and
   64 bits of their SHA-256, and that it changes with the table is only tested.
+- **A schedule's distances.** For any d up to D, a building is measured as at most d from a road
+  exactly when the two are near within d, as defined above. Dropping the road's repeated points
+  first, and finding each pair's rows, are only tested. Each piece or part of one is rounded to the
+  nearest whole number, halves up, and distance 0 has the side `both`. Which spot is the closest, the
+  sum that makes its chainage, and every other side are only tested.
+- **Stretches.** A building counts on its own side, on each if it's on both, and once if its road has
+  no sides. Of the buildings that the sorter gives, the stretches on each side of each road count
+  every one once. One joins the stretch before exactly when it's on the same side of the same road and
+  at most the gap further on. Sorting and printing them are only tested.
+- **A schedule's sources.** It's measured from a result at the distance that was asked for, and from
+  open tables that have that result's stamps. It takes no lock, only opens files with no name for
+  writing, and gives each sorter the memory that was asked for.
 
 Checked as it runs:
 - Each record's checksum, as it's read, and that a paused join's work file is its own.
@@ -112,11 +154,16 @@ Checked as it runs:
   is found is only tested.
 - Before a result is saved: that the sorter's output is in order with no repeat, and that it has as
   many pairs as were committed and as many buildings as the table.
+- Before a schedule is printed: that each pair's rows were found and are near, and that it has as
+  many pairs as the join counted.
 
 Only tested:
 - The whole report, against a plain model that compares every building with every road, on generated
   shapes, with different amounts of memory, and with coordinates up to 10^18. A script also joins a
   million buildings.
+- The whole schedule and its stretches, against a plain model in fractions, in the same ways. That
+  damage prints none of it, and that it's never a mix of tables, whichever command runs beside it. A
+  disk that fails while the sorted lines are being printed leaves part of them, and exits with 3.
 - That kills, power cuts and failing disks lose no committed tile, repeat none and leave no half
   table, and that two commands at once act as if one came first. The exception is `status`, which
   may show a join or a drop part of the way through.
@@ -124,7 +171,7 @@ Only tested:
   of any length is taken.
 - That damaged files and joins of older tables are refused.
 - Speed. Scripts join a city, a road of 250,000 pieces that come in no order, and a row of a million
-  roads and buildings in one tile.
+  roads and buildings in one tile. Another schedules long roads, a huge building and 2 million pairs.
 - Memory in bytes. Tests join a crowded tile, and fill the sorter, under a limit. slow/memory.sh
   measures the built program on millions of shapes. The gate doesn't run it, so run it by hand after
   changing how data is held.
