@@ -1,7 +1,10 @@
 # Notes
 
 ## Open questions about the spec
-None.
+- Should `--skip-bad` refuse a file that has bad lines and no good one? Its ticket has the good rows
+  replace the table, but rule 9 says that a large file of the wrong kind is refused. So such a file
+  is refused if it's over 65,536 bytes, and a smaller one empties the table. Refusing those too would
+  be safer.
 
 ## Rules that must always hold
 1. Every building within the distance of a road is listed with that road, and no other is. One
@@ -19,16 +22,24 @@ None.
     with a distance of at most d are exactly the pairs of a join within d.
 12. No near building is missing from the stretches, or counted twice on one side of a road.
 13. I'm never given a schedule that mixes old and new tables, or that depends on the memory.
+14. With `--skip-bad`, no good line is left out, and no bad one is left out without being named and
+    counted.
+15. Skipping gives the same table as loading just the good lines, so a finished join of those stays
+    finished.
 
 ## Other rules that a user would notice
-- One bad line refuses the whole load, and the old table stays. Blank lines and lines that begin
-  with `#` are skipped. Lines end with LF or CR LF, and a comment that goes on after a bare CR is a
-  bad line.
-- A long line with several faults may be refused for any of them. A repeated id is only looked for
+- Without `--skip-bad`, one bad line refuses the whole load, and the old table stays. Blank lines and
+  lines that begin with `#` have line numbers, but aren't bad and aren't counted. Lines end with LF
+  or CR LF, and a comment that goes on after a bare CR is a bad line.
+- A skipped line runs to the next LF, so rows that only a bare CR separates are skipped as one line.
+- Skipped lines are named as they're met, even if the load is then refused. If one can't be written
+  to standard error, the load stops and the old table stays.
+- A long line with several faults may be named for any of them. A repeated id is only looked for
   once every line has been read.
-- Fractions, third coordinates, `EMPTY` and rings that don't close are refused, and never rounded
-  or mended.
-- Two rows of a table may not share an id. A shape in several pieces is one MULTI row.
+- Fractions, third coordinates, `EMPTY` and rings that don't close make a line bad, and are never
+  rounded or mended.
+- Two good lines with one id refuse the whole load, even with `--skip-bad`, but a skipped line doesn't
+  use up its id. A shape in several pieces is one MULTI row.
 - A building is the ground that it covers. A road that lies wholly inside one is at distance 0, and
   one in a courtyard is measured to the courtyard's walls.
 - Either table may hold any kind of shape, and a table may be empty. A polygon that crosses itself
