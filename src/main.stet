@@ -87,8 +87,8 @@ fn load(folder: Path, side: Side, file: Path?, options: Load) {
   claim before sorter.Sorter.new(_, limit) { limit == options.memory }
 
   input = io.reader_or_stdin(file)
-  stamp = store.open_or_create(folder).load(side, input, options.memory)
-  print_line(table_line(side, stamp))
+  loaded = store.open_or_create(folder).load(side, input, options.memory)
+  print_line(table_line(side, loaded.stamp))
 }
 
 spec fn Join.are_in(self, inputs: tile_join.Inputs) -> Bool {

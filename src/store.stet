@@ -6,7 +6,7 @@ import file_changes
 import io
 import ./budget { Budget }
 import ./plane { Distance }
-import ./tables { Stamp, Table }
+import ./tables { BadLine, Loaded, Table }
 
 const marker_text = "shapejoin store, format 1"
 
@@ -63,9 +63,15 @@ pub fn Store.lock(self) -> io.Lock {
 
 fn Store.table_path(self, side: Side) -> Path { "{@folder}/{side.name}.table" }
 
-pub fn Store.load(self, side: Side, take input: io.Reader, budget: Budget) -> Stamp {
+pub fn Store.load(
+  self,
+  side: Side,
+  take input: io.Reader,
+  budget: Budget,
+  on_bad: fn(BadLine) fails BadLine | io.Error = tables.refuse,
+) -> Loaded {
   _lock = @lock()
-  tables.save(@table_path(side), input, @folder, budget)
+  tables.save(@table_path(side), input, @folder, budget, on_bad)
 }
 
 pub fn Store.open_table(self, side: Side) -> Table? { tables.open(@table_path(side)) }

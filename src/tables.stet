@@ -29,18 +29,35 @@ pub type Table { file: io.File, end: Size, pub readonly stamp: Stamp }
 
 pub data BadLine { line: Int, column: Int?, problem: Text }
 
-// Replaces the table at `path` with the input's rows, or leaves it alone if any of them is bad.
-pub fn save(path: Path, take input: io.Reader, scratch_folder: Path, budget: Budget) -> Stamp {
-  var stamp = Stamp { rows: 0, checksum: 0 }
+pub data Loaded { stamp: Stamp, skipped: Size }
+
+// Replaces the table at `path` with the input's rows. A bad line is passed to `on_bad`, and skipped
+// if that returns. If it fails, the table is left alone.
+pub fn save(
+  path: Path,
+  take input: io.Reader,
+  scratch_folder: Path,
+  budget: Budget,
+  on_bad: fn(BadLine) fails BadLine | io.Error = refuse,
+) -> Loaded {
+  var stamp = Stamp { rows: 0, checksum: 0 }, skipped: Size = 0
   file_changes.save_by_writer(path, (edit writer) => {
     var ids = Sorter.new<Link>(scratch_folder, budget), hash = Sha256.new(), line_number = 0
     while read_line(edit input, line_number + 1) is some(line) {
       line_number += 1
-      var row = parse_line(line, line_number) else continue
-      row.shape.sort_pieces()
-      add_row(edit writer, edit hash, row)
-      stamp.rows += 1
-      ids.add(Link { key: row.id, value: line_number })
+      match take line {
+        :row(row) => {
+          add_row(edit writer, edit hash, row)
+          stamp.rows += 1
+          ids.add(Link { key: row.id, value: line_number })
+        }
+        :blank_or_comment => {}
+        :bad(bad, is_unread) => {
+          on_bad(bad)
+          skipped += 1
+          if is_unread { discard_line(edit input) }
+        }
+      }
     }
 
     check_unique(edit ids)
@@ -48,17 +65,35 @@ pub fn save(path: Path, take input: io.Reader, scratch_folder: Path, budget: Bud
     records.seal(edit writer, stamp)
   })
 
-  stamp
+  Loaded { stamp, skipped }
 }
 
+pub fn refuse(bad: BadLine) { fail bad }
+
+// A long line that's bad from its start is left unread, since a refusal has no need of the rest.
+type Line = row(Row) | blank_or_comment | bad(BadLine, is_unread: Bool)
+
 // Returns none at the end of the input.
-fn read_line(edit input: io.Reader, number: Int) -> List<u8>? {
-  input.read_line(long_line_bytes) catch io.Error { reason: :too_large, .. } {
+fn read_line(edit input: io.Reader, number: Int) -> Line? {
+  line = input.read_line(long_line_bytes) catch io.Error { reason: :too_large, .. } {
     _ = input.fill(long_line_bytes)
     var start = input.buffered()
     if number == 1 { start = start.strip_prefix("\u{feff}") else start }
-    check_start(start, number)
+    check_start(start, number) catch bad { return :bad(bad, is_unread: true) }
     input.read_line()
+  }
+
+  parsed = parse_line(try line, number) catch bad { return :bad(bad, is_unread: false) }
+  var row = parsed else return :blank_or_comment
+  row.shape.sort_pieces()
+  :row(row)
+}
+
+// Moves past the next LF, without holding what's before it.
+fn discard_line(edit input: io.Reader) {
+  while input.fill(1) > 0 {
+    if input.buffered().find('\n') is some(end) { return input.skip(end + 1) }
+    input.skip(input.buffered().size)
   }
 }
 

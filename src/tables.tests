@@ -5,7 +5,7 @@ with Fs, Disk, FileInfo, FileControl = FakeDisk.new()
 
 fn load(lines: [Str]) -> Stamp {
   io.save("input", lines.join("\n"))
-  save("table", io.reader("input"), ".", Budget { memory: 1024 })
+  save("table", io.reader("input"), ".", Budget { memory: 1024 }).stamp
 }
 
 test "a table gives back its rows, in the order that they were loaded" {
@@ -88,7 +88,7 @@ const small_memory = 2 << 20
 fn load_huge(start: [u8], filler: Str) -> Stamp {
   io.save("input", concat([start, filler.repeat(2 * small_memory / filler.size)]))
   tasks.isolated(limits: tasks.Limits { memory: small_memory }, () => {
-    save("table", io.reader("input"), ".", Budget { memory: 1024 })
+    save("table", io.reader("input"), ".", Budget { memory: 1024 }).stamp
   })
 }
 
@@ -160,4 +160,41 @@ test "a good line of any length is taken, whichever of its bytes is the 65,536th
   (mark, shift) = (each("", "\u{feff}"), each(-40..=line.size))
   long = "{mark}{" ".repeat(65_536 - shift)}{line}{" ".repeat(1 << 19)}\r"
   expect load([long, "2 POINT (0 0)"]) == load([line, "2 POINT (0 0)"])
+}
+
+// Returns what was loaded, and the lines that were passed on as bad.
+fn load_skipping(input: [u8]) -> (Loaded, List<BadLine>) {
+  io.save("input", input)
+  tasks.isolated(limits: tasks.Limits { memory: small_memory }, () => {
+    var named = List<BadLine>()
+    loaded = save("table", io.reader("input"), ".", Budget { memory: 1024 }, bad => named.push(bad))
+    (loaded, named)
+  })
+}
+
+test "a huge bad line is skipped in small memory, and the lines around it are kept" {
+  (first, last) = ("1 POINT (0 0)", "2 POINT (5 5)")
+  start = each("\{", "1 POLYGON EMPTY", "# Survey\r1")
+  filler = each(" ", "€", "\r3 POINT (0 0)")
+  expected = refusal(() => load([first, "{start}{filler}"])) else panic("the line is bad")
+  huge = "{start}{filler.repeat(2 * small_memory / filler.size)}"
+  rest = each("", "\n", "\n{last}", "\r\n{last}\n")
+
+  stamp = load(if rest.contains(last) { [first, last] } else { [first] })
+  expect load_skipping("{first}\n{huge}{rest}") == (Loaded { stamp, skipped: 1 }, [expected])
+}
+
+test "skipping a long line takes no more and no less, wherever it ends and goes wrong" {
+  size = each(1 << 18, 5 << 16) + each(-3..=2)
+  long = each("x".pad_end(size), "x".pad_start(size))
+  (loaded, named) = load_skipping("{long}\n1 POINT (0 0)\n{long}\n{long}\r\n2 POINT (5 5)\nx")
+  expect loaded == Loaded { stamp: load(["1 POINT (0 0)", "2 POINT (5 5)"]), skipped: 4 }
+  expect named.map(bad => bad.line) == [1, 3, 4, 6]
+}
+
+test "a byte-order mark only belongs at the start, even if the first line is skipped" {
+  first = "{each("", "\u{feff}")}x".pad_end(each(9, 1 << 19))
+  (loaded, named) = load_skipping("{first}\n\u{feff}1 POINT (0 0)\n2 POINT (5 5)")
+  expect loaded == Loaded { stamp: load(["2 POINT (5 5)"]), skipped: 2 }
+  expect named.map(bad => (bad.line, bad.column)) == [(1, 1), (2, 1)]
 }
