@@ -178,6 +178,7 @@ fn main() -> u8 {
   run(command) catch e {
     return match e {
       tables.BadLine(bad) => io.report(1, "shapejoin: {system.unquoted_line(describe_line(bad))}")
+      tables.WrongKind(wrong) => io.report(1, "shapejoin: {wrong}")
       store.Refusal(refusal) => io.report(1, "shapejoin: {refusal}")
       records.Damaged(damage) => io.report(3, "shapejoin: {damage}")
       io.Error(error) => io.report(3, "shapejoin: {error}")

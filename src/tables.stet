@@ -18,6 +18,9 @@ const judged_bytes = 65_536
 // A line up to this size is just read whole, since judging its start means parsing that twice.
 const long_line_bytes = 4 * judged_bytes
 
+// An input of more bytes than this, with bad lines and no good one, is the wrong kind of file.
+const large_input_bytes = 65_536
+
 // Tables with the same stamp are taken to have the same rows. The checksum is the start of their
 // SHA-256, since rows can be chosen to give any CRC.
 pub data Stamp is Bytes { rows: Size, checksum: u64 }
@@ -28,6 +31,12 @@ pub data Heading is Bytes { id: Int, bounds: Bounds }
 pub type Table { file: io.File, end: Size, pub readonly stamp: Stamp }
 
 pub data BadLine { line: Int, column: Int?, problem: Text }
+
+pub data WrongKind {}
+
+pub WrongKind is Shown {
+  fn text(self) -> LogLine { "no line is good, so this looks like the wrong kind of file" }
+}
 
 pub data Loaded { stamp: Stamp, skipped: Size }
 
@@ -58,6 +67,10 @@ pub fn save(
           if is_unread { discard_line(edit input) }
         }
       }
+    }
+
+    if stamp.rows == 0 and skipped > 0 and input.position() > large_input_bytes {
+      fail WrongKind {}
     }
 
     check_unique(edit ids)

@@ -129,7 +129,7 @@ const bad_starts: List<Str> = [
 ]
 
 fn refusal(
-  attempt: fn() -> Stamp fails BadLine | io.Error | records.Damaged | tasks.StopReport,
+  attempt: fn() -> Stamp fails BadLine | WrongKind | io.Error | records.Damaged | tasks.StopReport,
 ) -> BadLine? {
   _ = attempt() catch BadLine(bad) { return bad }
   none
@@ -197,4 +197,20 @@ test "a byte-order mark only belongs at the start, even if the first line is ski
   (loaded, named) = load_skipping("{first}\n\u{feff}1 POINT (0 0)\n2 POINT (5 5)")
   expect loaded == Loaded { stamp: load(["2 POINT (5 5)"]), skipped: 2 }
   expect named.map(bad => (bad.line, bad.column)) == [(1, 1), (2, 1)]
+}
+
+test "a large file of the wrong kind is refused in small memory, even if bad lines are skipped" {
+  stamp = load(["1 POINT (0 0)"])
+  piece = each(`{"type":"Feature"},`, "1 POINT (0 0)\r", "{"1,".repeat(9000)}\n")
+  wrong = "{each("", "# Export\n")}{piece.repeat(2 * small_memory / piece.size)}"
+  expect load_skipping(wrong) fails WrongKind {}
+  expect open("table")?.stamp == stamp
+}
+
+test "a file is only the wrong kind if it's over 65,536 bytes, with a bad line and no good one" {
+  empty = load([])
+  expect load_skipping("x".pad_end(65_537)) fails WrongKind {}
+  expect load_skipping("x".pad_end(65_536)).0 == Loaded { stamp: empty, skipped: 1 }
+  expect load_skipping("#".pad_end(65_537)).0 == Loaded { stamp: empty, skipped: 0 }
+  expect load_skipping("{"x".pad_end(65_537)}\n1 POINT (0 0)").0.stamp.rows == 1
 }
