@@ -3,6 +3,7 @@ import cli
 import file_changes
 import io
 import system
+import unix { Stderr }
 import ./budget { Budget, default_budget }
 import ./join { Progress }
 import ./partition
@@ -27,6 +28,7 @@ type Command =
 
 data Load {
   memory: Budget = default_budget,  // keep within about this much memory
+  skip_bad: Bool,                   // leave out bad lines, and name each on standard error
 }
 
 data Join {
@@ -46,7 +48,7 @@ data Schedule {
 }
 
 Command is cli.Cli
-Load is cli.Cli { memory as "--memory SIZE" }
+Load is cli.Cli { memory as "--memory SIZE", skip_bad as "--skip-bad" }
 Join is cli.Cli { within as "--within DISTANCE", memory as "--memory SIZE" }
 
 Schedule is cli.Cli {
@@ -58,6 +60,12 @@ Within is cli.Cli { within as "--within DISTANCE" }
 fn table_line(side: Side, stamp: Stamp?) -> Text {
   rows = stamp?.rows else return "{side.name}: not loaded"
   "{side.name}: {rows.with_noun("shape", "shapes")}"
+}
+
+fn load_line(side: Side, loaded: tables.Loaded) -> Text {
+  shapes = table_line(side, loaded.stamp)
+  if loaded.skipped == 0 { return shapes }
+  "{shapes}, {loaded.skipped.with_noun("bad line", "bad lines")} skipped"
 }
 
 fn tiles_text(tally: results.Tally) -> Text {
@@ -82,13 +90,23 @@ fn join_line(distance: Distance, progress: Progress) -> Text {
 // Unlike `Console.print`, this fails if the line can't be written, so main chooses the exit code.
 fn print_line(line: Str) { io.with_stdout(add => add("{line}\n")) }
 
+// Unlike `Log.line`, this fails if it can't write, so that no line is skipped without being named.
+fn name_skipped(bad: tables.BadLine) {
+  if Stderr.write("shapejoin: skipped {describe_line(bad)}\n") is :failed(reason) {
+    fail io.Error { path: "standard error", reason }
+  }
+}
+
 fn load(folder: Path, side: Side, file: Path?, options: Load) {
   // The ids are sorted within the memory that was asked for.
   claim before sorter.Sorter.new(_, limit) { limit == options.memory }
 
   input = io.reader_or_stdin(file)
-  loaded = store.open_or_create(folder).load(side, input, options.memory)
-  print_line(table_line(side, loaded.stamp))
+  loaded = store.open_or_create(folder).load(side, input, options.memory, bad => {
+    if options.skip_bad { name_skipped(bad) } else { fail bad }
+  })
+
+  print_line(load_line(side, loaded))
 }
 
 spec fn Join.are_in(self, inputs: tile_join.Inputs) -> Bool {

@@ -69,6 +69,141 @@ test "rows that a bare CR hides in a comment don't empty the table" with scenari
   })
 }
 
+// What a load prints when it succeeds, having skipped these lines.
+fn skipping(summary: Str, skipped: [Text]) -> CommandResult {
+  stderr = skipped.map(line => "shapejoin: skipped {line}\n").join("")
+  CommandResult { exit_code: 0, stdout: "{summary}\n", stderr }
+}
+
+const flawed_buildings = """
+  10 POLYGON ((10 5, 20 5, 20 15, 10 15, 10 5))
+  11 POLYGON EMPTY
+  # surveyed twice
+
+  12 POLYGON ((30 1, 40 1, 40 9, 30 9))
+  12 POINT (30 6)
+  13 POINT (50.5 2)
+  14 POINT (103 4)
+  15 POINT (60 1
+  """
+
+test "bad lines are skipped, named and counted, and a join of the good ones stays finished"
+    with scenarios {
+  with_tool(() => {
+    write_file("roads.txt", "# the scheme\n\n1 LINESTRING (0 0, 100 0)\n")
+    write_file("buildings.txt", flawed_buildings)
+    expect output("load db roads roads.txt --skip-bad") == "roads: 1 shape\n"
+    expect run_command("load db buildings buildings.txt")
+      == failure(1, "line 2, column 12: expected `(`")
+    expect run_command("load db buildings buildings.txt --skip-bad")
+      == skipping("buildings: 3 shapes, 4 bad lines skipped", [
+        "line 2, column 12: expected `(`",
+        "line 5, column 13: a ring needs at least 4 points, and has to end where it starts",
+        "line 7, column 11: expected a whole number from -10^18 to 10^18",
+        "line 9, column 15: expected `)`",
+      ])
+    expect output("join db --within 5")
+      == "within 5: 2 pairs, 1 unaffected building; 1 tile joined (0 in blocks), 0 split\n"
+
+    headed = """
+      id geometry
+      10 POLYGON ((10 5, 20 5, 20 15, 10 15, 10 5))
+      12 POINT (30 6)
+      14 POINT (103 4)
+
+      """
+    expect run_command("load db buildings - --skip-bad --memory 1K", headed)
+      == skipping("buildings: 3 shapes, 1 bad line skipped", [
+        "line 1, column 1: expected an id, which is a whole number of at most 64 bits",
+      ])
+
+    repeated = "2 LINESTRING (0 7, 100 7)\n3 LINESTRING (5 5)\n2 LINESTRING (0 9, 100 9)\n"
+    expect run_command("load db roads - --skip-bad", repeated) == CommandResult {
+      exit_code: 1,
+      stderr: """
+        shapejoin: skipped line 2, column 14: a line needs at least 2 points
+        shapejoin: line 3: id 2 is already used on line 1
+
+        """,
+    }
+
+    expect output("report db --within 5")
+      == "status,building,road\nnear,10,1\nunaffected,12,\nnear,14,1\n"
+  })
+}
+
+// A fault is what follows the line's number in its message. Each ID becomes one digit.
+table Sample | text: Str                       | fault: Str? {
+  point      | "ID POINT (1 2)"                | none
+  pieces     | "ID MULTIPOINT (9 9, 0 0)"      | none
+  blank      | " "                             | none
+  comment    | "# 1 POINT (1 2)"               | none
+  empty      | "ID POLYGON EMPTY"              | ", column 11: expected `(`"
+  cut_short  | "ID POINT (1 2"                 | ", column 13: expected `)`"
+  two_rows   | "ID POINT (1 2)\r7 POINT (0 0)" | ", column 15: expected the end"
+  hidden_row | "# Note\rID POINT (1 2)"        | ": a line has to end with LF or CR LF, and not CR alone"
+}
+
+test "skipping names just the bad lines, and does what loading the others would" (
+  lines: List<(Sample, u8)>,
+  has_cr: Bool,
+) with scenarios {
+  var all = List<Text>(), good = List<Text>(), named = ""
+  for index, (sample, id) in lines {
+    text = sample.text.replace("ID", "{id % 10}")
+    all.push(text)
+    good.push(if sample.fault is none { text } else { "" })
+    if sample.fault is some(fault) { named.add("shapejoin: skipped line {index + 1}{fault}\n") }
+  }
+
+  count = match lines.count(line => line.0.fault is not none) {
+    0 => ""
+    1 => ", 1 bad line skipped"
+    many => ", {many} bad lines skipped"
+  }
+
+  with_tool(() => {
+    for folder in ["db", "plain"] { _ = output("load {folder} roads roads") }
+    plain = run_command("load plain roads -", good.join("\n"))
+    input = all.join(if has_cr { "\r\n" } else { "\n" })
+    expect run_command("load db roads - --skip-bad --memory 1K", input) == CommandResult {
+      exit_code: plain.exit_code,
+      stdout: plain.stdout.replace("\n", "{count}\n"),
+      stderr: "{named}{plain.stderr}",
+    }
+
+    expect read_file_bytes("db/roads.table") == read_file_bytes("plain/roads.table")
+  })
+}
+
+test "skipping every line empties the table, unless the file is large" with scenarios {
+  with_tool(() => {
+    _ = output("load db roads roads")
+    expect run_command("load db roads - --skip-bad", "1 POINT (0 0)\r".repeat(5000))
+      == CommandResult {
+        exit_code: 1,
+        stderr: """
+          shapejoin: skipped line 1, column 15: expected the end
+          shapejoin: no line is good, so this looks like the wrong kind of file
+
+          """,
+      }
+
+    expect output("status db") == "roads: 2 shapes\nbuildings: not loaded\n"
+
+    expect run_command("load db roads - --skip-bad", [0xff])
+      == skipping("roads: 0 shapes, 1 bad line skipped", ["line 1: this isn't UTF-8"])
+  })
+}
+
+test "whatever fails, a load that skips leaves the old table or the new one" with scenarios {
+  with_tool(() => {
+    write_file("flawed", flawed_buildings)
+    _ = output("load db roads roads")
+    check_all_or_nothing("load db roads flawed --skip-bad --memory 1K", reads: ["status db"])
+  })
+}
+
 test "somebody else's folder is left alone" with scenarios {
   with_tool(() => {
     write_file("mine/roads.table", "keep")
@@ -93,6 +228,7 @@ test "a wrong command line exits with 2" with scenarios {
       "load db rivers roads",
       "load db roads roads --memory 12",
       "join db",
+      "join db --within 5 --skip-bad",
       "join db --within -1",
     )
     expect run_command(wrong).exit_code == 2

@@ -41,3 +41,10 @@ for command in 'load db roads roads.txt' 'join db --within 5' 'report db --withi
   expect_exit 3 to_full_disk $command
   expect_text err 'the disk is full'
 done
+
+# A line that can't be named isn't skipped, and the old table stays.
+printf '1 POINT (0 0)\n2 POINT EMPTY\n' > flawed.txt
+errors_to_full_disk() { "$PROGRAM" "$@" 2> /dev/full; }
+expect_exit 3 errors_to_full_disk load db buildings flawed.txt --skip-bad
+expect_exit 0 "$PROGRAM" status db
+expect_text out 'buildings: 2 shapes'
