@@ -56,15 +56,17 @@ awk 'BEGIN {
 }' > roads.txt
 check_join '20,000 pairs, 0 unaffected'
 
-# Loads the file wrong.txt, which has to be refused with this message.
+# Loads the file wrong.txt, which has to be refused with this message, skipping or not.
 check_refusal() {
-  code=0
-  env time -qf %M -o peak "$program" load db roads wrong.txt --memory 1M 2> err || code=$?
-  echo "$(cat peak) KB of 5120: $(cat err)"
-  [ $code = 1 ]
-  [ "$(cat peak)" -le 5120 ]
-  grep -qF "$1" err
-  "$program" status db | grep -q 'roads: 20,000 shapes'
+  for option in '' --skip-bad; do
+    code=0
+    env time -qf %M -o peak "$program" load db roads wrong.txt --memory 1M $option 2> err || code=$?
+    echo "$(cat peak) KB of 5120: $(cat err)"
+    [ $code = 1 ]
+    [ "$(cat peak)" -le 5120 ]
+    grep -qF "$1" err
+    "$program" status db | grep -q 'roads: 20,000 shapes'
+  done
 }
 
 echo 'Files of the wrong kind, which are all one line'
@@ -72,3 +74,8 @@ yes '{"type":"Feature"},' | head -c 300000000 | tr -d '\n' > wrong.txt
 check_refusal 'line 1, column 1:'
 yes '1 POINT (0 0)' | head -c 500000000 | tr '\n' '\r' > wrong.txt
 check_refusal 'line 1, column 15:'
+
+echo 'That line and millions of short bad ones, skipped before a good one'
+{ yes '1 POLYGON EMPTY' | head -n 3000001; echo '1 POINT (0 0)'; } >> wrong.txt
+within_kb 1024 load db roads wrong.txt --skip-bad --memory 1M 2> err
+grep '1 shape, 3,000,001 bad lines skipped' out
