@@ -101,6 +101,18 @@ fn load(folder: Path, side: Side, file: Path?, options: Load) {
   // The ids are sorted within the memory that was asked for.
   claim before sorter.Sorter.new(_, limit) { limit == options.memory }
 
+  // Each bad line is named before the next line is read, and no other is. That takes the option.
+  claim before name_skipped(bad) {
+    options.skip_bad and last tables.read_line returned some(:bad(found, _)) and bad == found
+  }
+
+  claim before tables.read_line(_, _) { name_skipped.calls.size == tables.bad_lines_read() }
+
+  // No table is finished with a bad line that the user wasn't told about.
+  claim before records.seal(_, _) {
+    Stderr.write.calls.size == tables.bad_lines_read() and not Stderr.write returned :failed(_)
+  }
+
   input = io.reader_or_stdin(file)
   loaded = store.open_or_create(folder).load(side, input, options.memory, bad => {
     if options.skip_bad { name_skipped(bad) } else { fail bad }

@@ -49,6 +49,19 @@ pub fn save(
   budget: Budget,
   on_bad: fn(BadLine) fails BadLine | io.Error = refuse,
 ) -> Loaded {
+  // The table is only finished once the input has ended.
+  claim before records.seal(_, _) { last read_line returned none }
+  claim if succeeds { records.seal returned _ }
+
+  // Each good line's row is added before the next line is read, and no other row is.
+  claim before add_row(_, _, row) { last read_line returned some(:row(found)) and row == found }
+  claim before read_line(_, _) { add_row.calls.size == good_lines_read() }
+
+  // Each line is counted as what it is.
+  claim if succeeds {
+    result.stamp.rows == good_lines_read() and result.skipped == bad_lines_read()
+  }
+
   var stamp = Stamp { rows: 0, checksum: 0 }, skipped: Size = 0
   file_changes.save_by_writer(path, (edit writer) => {
     var ids = Sorter.new<Link>(scratch_folder, budget), hash = Sha256.new(), line_number = 0
@@ -79,6 +92,14 @@ pub fn save(
   })
 
   Loaded { stamp, skipped }
+}
+
+spec fn good_lines_read() -> Int {
+  read_line.calls.count(call => call.result is some(some(:row(_))))
+}
+
+pub spec fn bad_lines_read() -> Int {
+  read_line.calls.count(call => call.result is some(some(:bad(_, _))))
 }
 
 pub fn refuse(bad: BadLine) { fail bad }
