@@ -49,7 +49,7 @@ road,side,from,to,buildings,nearest
 
 | Command | What it does |
 |-|-|
-| `load STORE roads\|buildings FILE` | Replaces a table, and makes the folder STORE if need be. FILE may be `-` |
+| `load STORE roads\|buildings FILE [--skip-bad]` | Replaces a table, and makes the folder STORE if need be. FILE may be `-` |
 | `join STORE --within D` | Runs the join, or carries on after a kill, a crash or `--max-tiles N` |
 | `report STORE --within D` | Prints a finished join |
 | `schedule STORE --within D [--gap G]` | Measures a finished join's pairs. It may run beside any other command |
@@ -60,12 +60,25 @@ Each line of input has an id, which is a 64-bit integer, and a WKT `POINT`, `LIN
 or a `MULTI` form of one. Coordinates are whole numbers from -10^18 to 10^18 on a flat plane, so
 choose a unit such as millimeters. The distance is a whole number of the same unit, up to 10^18.
 
+One bad line refuses a load. With `--skip-bad`, each bad line is left out and named on standard
+error, and the good lines replace the table.
+
+```text
+shapejoin: skipped line 2, column 12: expected `(`
+buildings: 3 shapes, 1 bad line skipped
+```
+
+The load is still refused, and the old table stays, if two good lines have one id. So it is if a file
+of over 65,536 bytes has bad lines and no good one, since that's the wrong kind of file. A smaller
+file like that empties the table. If a skipped line can't be named, even because a pipe was closed,
+the load stops with exit code 3.
+
 `load`, `join` and `schedule` take `--memory`, which is 64M by default. The program itself takes a few
 megabytes more. On one core, 10 million buildings (1.2 GB) load in about 11 seconds, and are joined
 with 200,000 roads in about 35, using under 20 MB.
 
-Lines have no size limit. One whose first 65,536 bytes show that it's bad is refused in a few
-megabytes, however long it is. Any other line may be held whole, and has to fit in memory. That
+Lines have no size limit. One whose first 65,536 bytes show that it's bad is refused or skipped in
+a few megabytes, however long it is. Any other line may be held whole, and has to fit in memory. That
 includes one that first goes wrong later, or whose only fault is to repeat another line's id. Any
 one shape has to fit too, at about 120 bytes a point. `schedule` holds one road and one building, at
 about 180.
@@ -106,6 +119,11 @@ Each stage's decisions are proved. Carrying data from one stage to the next, thr
 tested, so no single proof runs from the input to the report.
 
 Proved:
+- **Loading.** A table is only finished once the input has ended. Each line that's found to be good
+  has its row added, and no other row is. Each that's found to be bad is counted, and has had a
+  message written to standard error, in order. Without `--skip-bad`, no table is finished after one.
+  Telling where lines end and which are bad, writing the rows, and the words of the messages and the
+  summary, are only tested.
 - **Nearness.** Two shapes are called near exactly when a spot on an edge of one is within the
   distance of a spot on an edge of the other, ties included, or a corner of one is inside an area of
   the other by the even-odd rule. src/nearness.stet has that definition. Reading shapes from WKT, and
@@ -167,8 +185,10 @@ Only tested:
 - That kills, power cuts and failing disks lose no committed tile, repeat none and leave no half
   table, and that two commands at once act as if one came first. The exception is `status`, which
   may show a join or a drop part of the way through.
-- That a line which is bad in its first 65,536 bytes is refused in small memory, and that a good one
-  of any length is taken.
+- That a line which is bad in its first 65,536 bytes is refused or skipped in small memory, and that
+  a good one of any length is taken.
+- That skipping gives the same table, byte for byte, as loading just the good lines, on generated
+  files and on one of two million lines. That a large file with no good line is refused.
 - That damaged files and joins of older tables are refused.
 - Speed. Scripts join a city, a road of 250,000 pieces that come in no order, and a row of a million
   roads and buildings in one tile. Another schedules long roads, a huge building and 2 million pairs.
