@@ -115,15 +115,15 @@ the closest spot (src/closest.stet), and sorts the measured lines.
 
 ## What's proved, and what's tested
 
-Each stage's decisions are proved. Carrying data from one stage to the next, through files, is only
-tested, so no single proof runs from the input to the report.
+The rules below are proved one at a time, and no single proof runs from the input to the report. What
+connects them is only tested: carrying data from one stage to the next, sorting it, printing it, and
+applying each rule with the `--within` or `--gap` that you gave.
 
 Proved:
-- **Loading.** A table is only finished once the input has ended. Each line that's found to be good
-  has its row added, and no other row is. Each that's found to be bad is counted, and has had a
-  message written to standard error, in order. Without `--skip-bad`, no table is finished after one.
-  Telling where lines end and which are bad, writing the rows, and the words of the messages and the
-  summary, are only tested.
+- **Loading.** A table is only finished once the input has ended. Each good line's row is added, and
+  no other. With `--skip-bad`, each bad line is counted and gets a message on standard error, in order.
+  Without it, a bad line stops the load. Telling where lines end and which are bad, refusing a repeated
+  id, writing the rows, and what the messages and the summary say, are only tested.
 - **Nearness.** Two shapes are called near exactly when a spot on an edge of one is within the
   distance of a spot on an edge of the other, ties included, or a corner of one is inside an area of
   the other by the even-odd rule. src/nearness.stet has that definition. Reading shapes from WKT, and
@@ -131,17 +131,14 @@ Proved:
 - **Boxes.** Near shapes have boxes that meet, once the road's is grown by the distance.
 - **Tiles.** The tiles cover the plane with no gap or overlap. Two boxes that meet have exactly one
   owning tile, before and after any split, and both touch it. A box is added once to each tile that
-  it touches, and to no other. A box that's added to a tile stays there: it's held until it's
-  written in a page that's linked to the tile's earlier ones, and a flush writes all that's held.
-  That every row's box gets that far, that every tile is flushed and queued, and that pages read
-  back from the work file, is only tested.
+  it touches, and to no other, and is kept until it's written with the tile's other boxes. That every
+  shape's box gets that far, and that every tile is written out, read back and joined, is only tested.
 - **The sweep.** Given a block of roads and a block of buildings, it finds each pair whose boxes
   meet once, and no other. Every pair that it finds is handed on, once and unchanged. It stops
   looking for a box's partners as soon as it's past that box. That every two blocks are swept, and
-  that each pair which the tile owns then has its outlines compared, is only tested.
+  that each pair which the tile owns is then compared, and kept if it's near, is only tested.
 - **The result.** Of the pairs and buildings that the sorter gives, each pair is listed once, and
-  each building is either in a pair or listed once as unaffected, never both. Sorting, saving those
-  lines and printing them are only tested.
+  each building is either in a pair or listed once as unaffected, never both.
 - **Memory, counted in items.** `--memory` limits the boxes in a block, the candidates in a batch,
   the edges of the roads that are held (apart from one road), the links waiting to be sorted and the
   runs in a merge. A crowded tile's two blocks fit in that limit together. Laying out, splitting,
@@ -153,18 +150,17 @@ Proved:
 - **Reports.** No result is made while a tile is waiting. A report is only printed from a result that
   has the distance that was asked for and the present tables' stamps. A stamp is a count of rows and
   64 bits of their SHA-256, and that it changes with the table is only tested.
-- **A schedule's distances.** For any d up to D, a building is measured as at most d from a road
-  exactly when the two are near within d, as defined above. Dropping the road's repeated points
-  first, and finding each pair's rows, are only tested. Each piece or part of one is rounded to the
-  nearest whole number, halves up, and distance 0 has the side `both`. Which spot is the closest, the
-  sum that makes its chainage, and every other side are only tested.
+- **A schedule's distances.** For any d up to `--within`, a building is measured as at most d from a
+  road exactly when the two are near within d, as defined above. Distance 0 has the side `both`, if
+  the road has sides. Every other side is only tested, and so is chainage, apart from the arithmetic
+  that rounds a length. So are finding each pair's rows, and dropping a road's repeated points.
 - **Stretches.** A building counts on its own side, on each if it's on both, and once if its road has
   no sides. Of the buildings that the sorter gives, the stretches on each side of each road count
   every one once. One joins the stretch before exactly when it's on the same side of the same road and
-  at most the gap further on. Sorting and printing them are only tested.
+  at most the gap further on. That every near building reaches the sorter is only tested.
 - **A schedule's sources.** It's measured from a result at the distance that was asked for, and from
-  open tables that have that result's stamps. It takes no lock, only opens files with no name for
-  writing, and gives each sorter the memory that was asked for.
+  tables that have that result's stamps. It takes no lock, writes to no file but its own temporary
+  ones, and gives each sorter the memory that was asked for.
 
 Checked as it runs:
 - Each record's checksum, as it's read, and that a paused join's work file is its own.
