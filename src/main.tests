@@ -196,6 +196,65 @@ test "skipping every line empties the table, unless the file is large" with scen
   })
 }
 
+const wrong_kind = "shapejoin: no line is good, so this looks like the wrong kind of file\n"
+
+test "a small wrong file leaves the table and its join, but one good line or none at all loads"
+    with scenarios {
+  with_tool(() => {
+    points = List.filled_by(41, i => "{30 * i} {40 * i}")
+    write_file("roads.txt", "1 LINESTRING ({points.join(", ")})\n")
+    write_file(
+      "buildings.txt",
+      """
+        10 POINT (200 1100)
+        11 POINT (199 1100)
+        12 POLYGON ((715 120, 725 120, 725 110, 715 110, 715 120))
+        13 POINT (1500 2000)
+        """,
+    )
+    expect output("load db roads roads.txt") == "roads: 1 shape\n"
+    expect output("load db buildings buildings.txt") == "buildings: 4 shapes\n"
+    expect output("join db --within 500 --memory 1G")
+      == "within 500: 3 pairs, 1 unaffected building; 1 tile joined (0 in blocks), 0 split\n"
+
+    fraction = "line 1, column 15: expected a whole number from -10^18 to 10^18"
+    expect run_command("load db roads - --skip-bad", "1 LINESTRING (0.5 0, 100.5 0)\n")
+      == CommandResult { exit_code: 1, stderr: "shapejoin: skipped {fraction}\n{wrong_kind}" }
+
+    no_id = "column 1: expected an id, which is a whole number of at most 64 bits"
+    write_file("export.csv", "# an export\n\nid,geometry\n10,\"POINT (200 1100)\"")
+    expect run_command("load db buildings export.csv --skip-bad") == CommandResult {
+      exit_code: 1,
+      stderr: """
+        shapejoin: skipped line 3, {no_id}
+        shapejoin: skipped line 4, column 3: expected POINT, LINESTRING, POLYGON or a MULTI form of one
+        {wrong_kind}
+        """,
+    }
+
+    expect output("schedule db --within 500") == """
+      road,chainage,side,distance,building
+      1,525,right,500,12
+      1,1000,left,500,10
+      1,2000,both,500,13
+
+      """
+
+    mostly_bad = "id,geometry\n9223372036854775808 POINT (1 1)\n0012 POINT (2 2)\n13 POINT (3"
+    expect run_command("load db buildings - --skip-bad", mostly_bad)
+      == skipping("buildings: 1 shape, 3 bad lines skipped", [
+        "line 1, {no_id}",
+        "line 2, {no_id}",
+        "line 4, column 12: expected a whole number from -10^18 to 10^18",
+      ])
+    _ = output("join db --within 500")
+    expect output("report db --within 500") == "status,building,road\nnear,12,1\n"
+
+    expect output("load db buildings - --skip-bad", "# none yet\n\n#1 POINT (1 2)\n")
+      == "buildings: 0 shapes\n"
+  })
+}
+
 test "whatever fails, a load that skips leaves the old table or the new one" with scenarios {
   with_tool(() => {
     write_file("flawed", flawed_buildings)
