@@ -53,6 +53,10 @@ pub fn save(
   claim before records.seal(_, _) { last read_line returned none }
   claim if succeeds { records.seal returned _ }
 
+  // Input with bad lines and no good one never replaces the table. No other is the wrong kind.
+  claim before records.seal(_, _) { good_lines_read() > 0 or bad_lines_read() == 0 }
+  claim if fails WrongKind(_) { good_lines_read() == 0 and bad_lines_read() > 0 }
+
   // Each good line's row is added before the next line is read, and no other row is.
   claim before add_row(_, _, row) { last read_line returned some(:row(found)) and row == found }
   claim before read_line(_, _) { add_row.calls.size == good_lines_read() }
