@@ -1,10 +1,7 @@
 # Notes
 
 ## Open questions about the spec
-- Should `--skip-bad` refuse a file that has bad lines and no good one? Its ticket has the good rows
-  replace the table, but rule 9 says that a large file of the wrong kind is refused. So such a file
-  is refused if it's over 65,536 bytes, and a smaller one empties the table. Refusing those too would
-  be safer.
+None.
 
 ## Rules that must always hold
 1. Every building within the distance of a road is listed with that road, and no other is. One
@@ -26,6 +23,7 @@
     counted.
 15. Skipping gives the same table as loading just the good lines, so a finished join of those stays
     finished.
+16. Input with bad lines and no good one never replaces my table.
 
 ## Other rules that a user would notice
 - Without `--skip-bad`, one bad line refuses the whole load, and the old table stays. Blank lines and

@@ -68,10 +68,16 @@ shapejoin: skipped line 2, column 12: expected `(`
 buildings: 3 shapes, 1 bad line skipped
 ```
 
-The load is still refused, and the old table stays, if two good lines have one id. So it is if a file
-of over 65,536 bytes has bad lines and no good one, since that's the wrong kind of file. A smaller
-file like that empties the table. If a skipped line can't be named, even because a pipe was closed,
-the load stops with exit code 3.
+The load is still refused, and the old table stays, if two good lines have one id. So it is if the
+input has bad lines and no good one, since that's the wrong kind of file. If a skipped line can't be
+named, even because a pipe was closed, the load stops with exit code 3.
+
+Some loads may surprise you:
+- With `--skip-bad`, one good line is enough, so a file that's cut short or mostly bad loads.
+- Empty input, or only comments and blank lines, empties the table.
+- A line that begins with `#` is a comment, even if a row follows on it.
+- Ids are signed 64-bit numbers, and leading zeros aren't kept.
+- A load that exits with 3 leaves either the old table or the whole new one.
 
 `load`, `join` and `schedule` take `--memory`, which is 64M by default. The program itself takes a few
 megabytes more. On one core, 10 million buildings (1.2 GB) load in about 11 seconds, and are joined
@@ -122,8 +128,9 @@ applying each rule with the `--within` or `--gap` that you gave.
 Proved:
 - **Loading.** A table is only finished once the input has ended. Each good line's row is added, and
   no other. With `--skip-bad`, each bad line is counted and gets a message on standard error, in order.
-  Without it, a bad line stops the load. Telling where lines end and which are bad, refusing a repeated
-  id, writing the rows, and what the messages and the summary say, are only tested.
+  Without it, a bad line stops the load. Input with bad lines and no good one never makes a table, and
+  no other input is refused as the wrong kind. Telling where lines end and which are bad, refusing a
+  repeated id, writing the rows, and what the messages and the summary say, are only tested.
 - **Nearness.** Two shapes are called near exactly when a spot on an edge of one is within the
   distance of a spot on an edge of the other, ties included, or a corner of one is inside an area of
   the other by the even-odd rule. src/nearness.stet has that definition. Reading shapes from WKT, and
@@ -184,7 +191,7 @@ Only tested:
 - That a line which is bad in its first 65,536 bytes is refused or skipped in small memory, and that
   a good one of any length is taken.
 - That skipping gives the same table, byte for byte, as loading just the good lines, on generated
-  files and on one of two million lines. That a large file with no good line is refused.
+  files and on one of two million lines.
 - That damaged files and joins of older tables are refused.
 - Speed. Scripts join a city, a road of 250,000 pieces that come in no order, and a row of a million
   roads and buildings in one tile. Another schedules long roads, a huge building and 2 million pairs.

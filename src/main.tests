@@ -75,6 +75,12 @@ fn skipping(summary: Str, skipped: [Text]) -> CommandResult {
   CommandResult { exit_code: 0, stdout: "{summary}\n", stderr }
 }
 
+// What it prints when it has skipped these lines, and found no good one.
+fn wrong_kind(skipped: [Text]) -> CommandResult {
+  refusal = failure(1, "no line is good, so this looks like the wrong kind of file")
+  CommandResult { ..refusal, stderr: "{skipping("", skipped).stderr}{refusal.stderr}" }
+}
+
 const flawed_buildings = """
   10 POLYGON ((10 5, 20 5, 20 15, 10 15, 10 5))
   11 POLYGON EMPTY
@@ -144,7 +150,7 @@ table Sample | text: Str                       | fault: Str? {
   hidden_row | "# Note\rID POINT (1 2)"        | ": a line has to end with LF or CR LF, and not CR alone"
 }
 
-test "skipping names just the bad lines, and does what loading the others would" (
+test "skipping names just the bad lines, and does what loading any others would" (
   lines: List<(Sample, u8)>,
   has_cr: Bool,
 ) with scenarios {
@@ -164,7 +170,13 @@ test "skipping names just the bad lines, and does what loading the others would"
 
   with_tool(() => {
     for folder in ["db", "plain"] { _ = output("load {folder} roads roads") }
-    plain = run_command("load plain roads -", good.join("\n"))
+    has_row = lines.any(line => line.0 is :point | :pieces)
+    plain = if has_row or named.is_empty() {
+      run_command("load plain roads -", good.join("\n"))
+    } else {
+      wrong_kind([])
+    }
+
     input = all.join(if has_cr { "\r\n" } else { "\n" })
     expect run_command("load db roads - --skip-bad --memory 1K", input) == CommandResult {
       exit_code: plain.exit_code,
@@ -176,27 +188,16 @@ test "skipping names just the bad lines, and does what loading the others would"
   })
 }
 
-test "skipping every line empties the table, unless the file is large" with scenarios {
+test "skipping every line is refused, whether the file is large or small" with scenarios {
   with_tool(() => {
     _ = output("load db roads roads")
     expect run_command("load db roads - --skip-bad", "1 POINT (0 0)\r".repeat(5000))
-      == CommandResult {
-        exit_code: 1,
-        stderr: """
-          shapejoin: skipped line 1, column 15: expected the end
-          shapejoin: no line is good, so this looks like the wrong kind of file
-
-          """,
-      }
-
-    expect output("status db") == "roads: 2 shapes\nbuildings: not loaded\n"
-
+      == wrong_kind(["line 1, column 15: expected the end"])
     expect run_command("load db roads - --skip-bad", [0xff])
-      == skipping("roads: 0 shapes, 1 bad line skipped", ["line 1: this isn't UTF-8"])
+      == wrong_kind(["line 1: this isn't UTF-8"])
+    expect output("status db") == "roads: 2 shapes\nbuildings: not loaded\n"
   })
 }
-
-const wrong_kind = "shapejoin: no line is good, so this looks like the wrong kind of file\n"
 
 test "a small wrong file leaves the table and its join, but one good line or none at all loads"
     with scenarios {
@@ -217,20 +218,15 @@ test "a small wrong file leaves the table and its join, but one good line or non
     expect output("join db --within 500 --memory 1G")
       == "within 500: 3 pairs, 1 unaffected building; 1 tile joined (0 in blocks), 0 split\n"
 
-    fraction = "line 1, column 15: expected a whole number from -10^18 to 10^18"
     expect run_command("load db roads - --skip-bad", "1 LINESTRING (0.5 0, 100.5 0)\n")
-      == CommandResult { exit_code: 1, stderr: "shapejoin: skipped {fraction}\n{wrong_kind}" }
+      == wrong_kind(["line 1, column 15: expected a whole number from -10^18 to 10^18"])
 
     no_id = "column 1: expected an id, which is a whole number of at most 64 bits"
     write_file("export.csv", "# an export\n\nid,geometry\n10,\"POINT (200 1100)\"")
-    expect run_command("load db buildings export.csv --skip-bad") == CommandResult {
-      exit_code: 1,
-      stderr: """
-        shapejoin: skipped line 3, {no_id}
-        shapejoin: skipped line 4, column 3: expected POINT, LINESTRING, POLYGON or a MULTI form of one
-        {wrong_kind}
-        """,
-    }
+    expect run_command("load db buildings export.csv --skip-bad") == wrong_kind([
+      "line 3, {no_id}",
+      "line 4, column 3: expected POINT, LINESTRING, POLYGON or a MULTI form of one",
+    ])
 
     expect output("schedule db --within 500") == """
       road,chainage,side,distance,building

@@ -18,9 +18,6 @@ const judged_bytes = 65_536
 // A line up to this size is just read whole, since judging its start means parsing that twice.
 const long_line_bytes = 4 * judged_bytes
 
-// An input of more bytes than this, with bad lines and no good one, is the wrong kind of file.
-const large_input_bytes = 65_536
-
 // Tables with the same stamp are taken to have the same rows. The checksum is the start of their
 // SHA-256, since rows can be chosen to give any CRC.
 pub data Stamp is Bytes { rows: Size, checksum: u64 }
@@ -86,9 +83,7 @@ pub fn save(
       }
     }
 
-    if stamp.rows == 0 and skipped > 0 and input.position() > large_input_bytes {
-      fail WrongKind {}
-    }
+    if stamp.rows == 0 and skipped > 0 { fail WrongKind {} }
 
     check_unique(edit ids)
     stamp.checksum = hash.digest().load_le64(0)

@@ -207,10 +207,9 @@ test "a large file of the wrong kind is refused in small memory, even if bad lin
   expect open("table")?.stamp == stamp
 }
 
-test "a file is only the wrong kind if it's over 65,536 bytes, with a bad line and no good one" {
-  empty = load([])
-  expect load_skipping("x".pad_end(65_537)) fails WrongKind {}
-  expect load_skipping("x".pad_end(65_536)).0 == Loaded { stamp: empty, skipped: 1 }
-  expect load_skipping("#".pad_end(65_537)).0 == Loaded { stamp: empty, skipped: 0 }
-  expect load_skipping("{"x".pad_end(65_537)}\n1 POINT (0 0)").0.stamp.rows == 1
+test "a file of any size is the wrong kind just if it has a bad line and no good one" {
+  size = each(1, 65_536, 65_537)
+  expect load_skipping("x".pad_end(size)) fails WrongKind {}
+  expect load_skipping("#".pad_end(size)).0 == Loaded { stamp: load([]), skipped: 0 }
+  expect load_skipping("{"x".pad_end(size)}\n1 POINT (0 0)").0.stamp.rows == 1
 }
