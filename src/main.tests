@@ -37,6 +37,8 @@ fn failure(exit_code: Int, message: Str) -> CommandResult {
   CommandResult { exit_code, stderr: "shapejoin: {message}\n" }
 }
 
+fn damaged(path: Str) -> CommandResult { failure(3, "\"{path}\" is damaged") }
+
 test "tables are loaded from a file or standard input, and replaced" with scenarios {
   with_tool(() => {
     expect output("load db roads roads") == "roads: 2 shapes\n"
@@ -450,7 +452,7 @@ test "a paused join starts over once either table has changed" with scenarios {
   })
 }
 
-test "a damaged result prints no line of a report" with scenarios {
+test "a damaged result prints no line of a report, and isn't called finished" with scenarios {
   with_loaded_store(() => {
     _ = output("join db --within 5")
     path = "db/within-5.result"
@@ -459,7 +461,9 @@ test "a damaged result prints no line of a report" with scenarios {
       var changed = copy good
       changed[at] ^= 1
       write_file(path, changed)
-      expect run_command("report db --within 5") == failure(3, "\"{path}\" is damaged")
+      for command in ["report", "join"] {
+        expect run_command("{command} db --within 5") == damaged(path)
+      }
     }
   })
 }
@@ -677,6 +681,48 @@ test "whichever file comes from another store, a report is right or refused" (se
       expect output("report db --within 3") == model.report(road_rows, building_rows, 3)
     } else {
       expect result == failure(3, "\"db/within-3.work\" is damaged")
+    }
+  })
+}
+
+fn contents_of(path: Str) -> List<u8> { read_file_bytes(path) else panic("the file was made") }
+
+// Loads a road, and 10,000 buildings along it of which just this one is within 5.
+fn load_row(folder: Str, near: Int) {
+  rows = List.filled_by(10_000, i => "{i + 1} POINT ({100 * (i + 1)} {9 - 4 * Int(i + 1 == near)})")
+  _ = output("load {folder} roads -", "1 LINESTRING (0 0, 1000000 0)")
+  _ = output("load {folder} buildings -", rows.join("\n"))
+}
+
+// Puts the start of the other store's file over ours, as a resumed copy might.
+fn overwrite_start(name: Str, size: Size) {
+  (ours, theirs) = (contents_of("db/{name}"), contents_of("other/{name}"))
+  write_file("db/{name}", theirs[..size] + ours[size..])
+}
+
+test "a table that's part old and part new is damaged, until it's loaded again" with scenarios {
+  with_tool(() => {
+    load_row("other", near: 0)
+    load_row("db", near: 1)
+    overwrite_start("buildings.table", 65_536)
+    expect run_command("join db --within 5") == damaged("db/buildings.table")
+
+    load_row("db", near: 1)
+    _ = output("join db --within 5")
+    expect output("report db --within 5").starts_with("status,building,road\nnear,1,1\n")
+  })
+}
+
+test "a result that's part old and part new is damaged" with scenarios {
+  with_tool(() => {
+    for (folder, near) in [("other", 1), ("db", 2)] {
+      load_row(folder, near)
+      _ = output("join {folder} --within 5")
+    }
+
+    overwrite_start("within-5.result", 16_384)
+    for command in ["report", "schedule", "join"] {
+      expect run_command("{command} db --within 5") == damaged("db/within-5.result")
     }
   })
 }
