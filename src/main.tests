@@ -3,6 +3,7 @@ import random
 import ./model
 import ./plane { Distance, max_coordinate }
 import ./schedule_model
+import ./shapes { Row }
 import server/scenarios {
   CommandResult, check_all_or_nothing, check_concurrent, power_loss, read_file, read_file_bytes,
   remove_file, run_command, write_file,
@@ -724,6 +725,115 @@ test "a result that's part old and part new is damaged" with scenarios {
     for command in ["report", "schedule", "join"] {
       expect run_command("{command} db --within 5") == damaged("db/within-5.result")
     }
+  })
+}
+
+// Takes each record but the last from either version of a file. A record has a header of 16 bytes,
+// which begins with the size of the rest.
+fn mix_of(ours: [u8], theirs: [u8], edit rng: random.Rng) -> List<u8> {
+  var mixed = List<u8>(), is_theirs = rng.chance(0.5)
+  loop {
+    at = mixed.size
+    end = at + 16 + Int(ours.load_le64(at))
+    if ours.size - end < 16 { return mixed + ours[at..] }
+    mixed.extend(if is_theirs and end <= theirs.size { theirs[at..end] } else { ours[at..end] })
+    if rng.chance(0.3) { is_theirs = not is_theirs }
+  }
+}
+
+// Mixes the other store's file into ours, and returns whether that changed it.
+fn mix_in(name: Str, edit rng: random.Rng) -> Bool {
+  ours = contents_of("db/{name}")
+  mixed = mix_of(ours, contents_of("other/{name}"), edit rng)
+  write_file("db/{name}", mixed)
+  mixed != ours
+}
+
+fn load_rows(folder: Str, road_rows: [Row], building_rows: [Row]) {
+  _ = output("load {folder} roads -", model.input_text(road_rows))
+  _ = output("load {folder} buildings -", model.input_text(building_rows))
+}
+
+// Swaps the places of two rows. The records of the two versions are then of much the same sizes, so
+// each record of a mix has a good checksum.
+fn other_version(take rows: List<Row>) -> List<Row> {
+  (rows[0].shape, rows[2].shape) = (rows[2].shape, rows[0].shape)
+  rows
+}
+
+table Stage | max_tiles: Int? {
+  loaded    | none
+  paused    | 0
+  finished  | 99
+}
+
+test "a mixed table is refused at any stage of a join, and leaves no trace in it" (seed: u32)
+    with scenarios {
+  var rng = random.new(seed)
+  (road_rows, building_rows) = (model.random_dots(edit rng, 3), model.random_dots(edit rng, 6))
+  (name, stage) = (each("roads.table", "buildings.table"), each(Stage.all))
+  expected = model.report(road_rows, building_rows, 3)
+  with_tool(() => {
+    load_rows("db", road_rows, building_rows)
+    load_rows("other", other_version(road_rows), other_version(building_rows))
+    if stage.max_tiles is some(tiles) { _ = output("{small_join} --max-tiles {tiles}") }
+    if not mix_in(name, edit rng) { return }
+
+    expect run_command(small_join) == damaged("db/{name}")
+    if stage is :finished {
+      expect run_command("schedule db --within 3") == damaged("db/{name}")
+      expect output("report db --within 3") == expected
+    }
+
+    load_rows("db", road_rows, building_rows)
+    _ = output(small_join)
+    expect output("report db --within 3") == expected
+  })
+}
+
+test "a mixed result is refused, until it's dropped" (seed: u32) with scenarios {
+  var rng = random.new(seed)
+  (road_rows, building_rows) = (model.random_dots(edit rng, 3), model.random_dots(edit rng, 6))
+  with_tool(() => {
+    load_rows("db", road_rows, building_rows)
+    load_rows("other", road_rows, other_version(building_rows))
+    for folder in ["db", "other"] { _ = output("join {folder} --within 3") }
+    if not mix_in("within-3.result", edit rng) { return }
+
+    for command in ["report", "schedule", "join"] {
+      expect run_command("{command} db --within 3") == damaged("db/within-3.result")
+    }
+
+    for command in ["drop", "join"] { _ = output("{command} db --within 3") }
+    expect output("report db --within 3") == model.report(road_rows, building_rows, 3)
+  })
+}
+
+test "a paused join's work is refused if it's mixed with another's, or with a copy's that went on" (
+  seed: u32,
+) with scenarios {
+  var rng = random.new(seed)
+  (road_rows, building_rows) = (model.random_dots(edit rng, 3), model.random_dots(edit rng, 9))
+  is_copy = each(false, true)
+  with_tool(() => {
+    load_rows("db", road_rows, building_rows)
+    _ = output("{small_join} --max-tiles 0")
+    if is_copy {
+      load_rows("other", road_rows, building_rows)
+      for name in ["within-3.checkpoint", "within-3.work"] {
+        write_file("other/{name}", contents_of("db/{name}"))
+      }
+    } else {
+      load_rows("other", road_rows, other_version(building_rows))
+    }
+
+    lines = [("db", "1K"), ("other", if is_copy { "4K" } else { "1K" })].map(((folder, memory)) => {
+      output("join {folder} --within 3 --memory {memory} --max-tiles 1")
+    })
+
+    if not lines.all(line => line.contains("unfinished")) { return }
+    if not mix_in("within-3.work", edit rng) { return }
+    expect run_command(small_join) == damaged("db/within-3.work")
   })
 }
 
