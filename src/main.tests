@@ -538,8 +538,9 @@ fn undisturbed_join() -> (Text, Text) {
   printed
 }
 
+// This is of the join with the greatest distance.
 fn tiles_joined() -> Int {
-  (_, tally) = output("status db").cut_text("; ")
+  (_, tally) = output("status db").cut_last(';')
   (tally?.words().first()?.to_int()) else panic("status shows a join")
 }
 
@@ -834,6 +835,31 @@ test "a paused join's work is refused if it's mixed with another's, or with a co
     if not lines.all(line => line.contains("unfinished")) { return }
     if not mix_in("within-3.work", edit rng) { return }
     expect run_command(small_join) == damaged("db/within-3.work")
+  })
+}
+
+// Earlier releases wrote these for the busy street, with a finished join within 3, and one within 4
+// that's paused after 2 tiles. Neither could notice a mix, and the older one's stamps were CRCs.
+const unmarked_store = embed "old_stores/unmarked/"
+const crc_store = embed "old_stores/crc_stamps/"
+
+fn restore_old_store() {
+  for (name, contents) in each(unmarked_store, crc_store) { write_file("db/{name}", contents) }
+}
+
+test "an earlier release's finished join is finished, and its paused one carries on"
+    with scenarios {
+  with_busy_street(() => {
+    _ = output(small_join)
+    expected = (output("report db --within 3"), output("schedule db --within 3"))
+    restore_old_store()
+    expect output("{small_join} --max-tiles 0").starts_with("within 3: 17 pairs,")
+    expect (output("report db --within 3"), output("schedule db --within 3")) == expected
+
+    _ = output("join db --within 4 --memory 1K --max-tiles 1")
+    expect tiles_joined() == 3
+    _ = output("join db --within 4")
+    expect (output("report db --within 4"), output("schedule db --within 4")) == expected
   })
 }
 

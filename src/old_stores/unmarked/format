@@ -1,0 +1,1 @@
+shapejoin store, format 1
