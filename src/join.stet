@@ -195,8 +195,7 @@ fn current_checkpoint(db: Store, question: Question) -> Checkpoint? {
   claim if succeeds and result is some(saved) { saved.question == question }
 
   path = db.join_path(question.distance, :checkpoint)
-  file = io.open(path) catch io.Error { reason: :missing, .. } { return none }
-  (checkpoint, _) = records.read_seal<Checkpoint>(file)
+  (_, checkpoint, _) = try records.open_sealed<Checkpoint>(path)
   if checkpoint.question == question { checkpoint } else { none }
 }
 
@@ -212,16 +211,15 @@ pub fn current_result(db: Store, question: Question) -> results.Result? {
 pub fn question_at(db: Store, distance: Distance) -> Question {
   claim if succeeds {
     result.distance == distance
-      and (any store.Store.loaded_table(_, side) returned loaded {
-        side is :roads and loaded.stamp == result.roads
+      and (any store.Store.loaded_stamp(_, side) returned stamp {
+        side is :roads and stamp == result.roads
       })
-      and any store.Store.loaded_table(_, side) returned loaded {
-        side is :buildings and loaded.stamp == result.buildings
+      and any store.Store.loaded_stamp(_, side) returned stamp {
+        side is :buildings and stamp == result.buildings
       }
   }
 
-  roads = db.loaded_table(:roads).stamp
-  Question { distance, roads, buildings: db.loaded_table(:buildings).stamp }
+  Question { distance, roads: db.loaded_stamp(:roads), buildings: db.loaded_stamp(:buildings) }
 }
 
 // A result, with the tables that it's a join of. Their files are open, so a load or a drop that

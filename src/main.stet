@@ -176,7 +176,7 @@ fn status(folder: Path) {
   db = store.open(folder)
 
   // Each table is read once, so that a load meanwhile can't make the lines disagree.
-  (roads, buildings) = (db.open_table(:roads)?.stamp, db.open_table(:buildings)?.stamp)
+  (roads, buildings) = (db.stamp(:roads), db.stamp(:buildings))
   print_line(table_line(:roads, roads))
   print_line(table_line(:buildings, buildings))
   for distance in db.join_distances() {

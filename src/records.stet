@@ -107,3 +107,10 @@ pub fn read_seal<T: Bytes<Anywhere> + Owned>(file: io.File) -> (T, Size) {
   if next != footer_at { fail damaged(file) }
   (decode<T>(file, contents), summary_at)
 }
+
+// Returns the file too, or none if it's missing.
+pub fn open_sealed<T: Bytes<Anywhere> + Owned>(path: Path) -> (io.File, T, Size)? {
+  file = io.open(path) catch io.Error { reason: :missing, .. } { return none }
+  (summary, end) = read_seal<T>(file)
+  (file, summary, end)
+}

@@ -53,8 +53,7 @@ pub type Result { file: io.File, end: Size, pub readonly summary: Summary }
 
 // Returns none if there's no such file.
 pub fn open(path: Path) -> Result? {
-  file = io.open(path) catch io.Error { reason: :missing, .. } { return none }
-  (summary, end) = records.read_seal<Summary>(file)
+  (file, summary, end) = try records.open_sealed<Summary>(path)
   Result { file, end, summary }
 }
 

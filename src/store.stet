@@ -6,7 +6,7 @@ import file_changes
 import io
 import ./budget { Budget }
 import ./plane { Distance }
-import ./tables { BadLine, Loaded, Table }
+import ./tables { BadLine, Loaded, Stamp, Table }
 
 const marker_text = "shapejoin store, format 1"
 
@@ -74,10 +74,14 @@ pub fn Store.load(
   tables.save(@table_path(side), input, @folder, budget, on_bad)
 }
 
-pub fn Store.open_table(self, side: Side) -> Table? { tables.open(@table_path(side)) }
+pub fn Store.stamp(self, side: Side) -> Stamp? { tables.read_stamp(@table_path(side)) }
+
+pub fn Store.loaded_stamp(self, side: Side) -> Stamp {
+  @stamp(side) else fail Refusal.not_loaded(side)
+}
 
 pub fn Store.loaded_table(self, side: Side) -> Table {
-  @open_table(side) else fail Refusal.not_loaded(side)
+  tables.open(@table_path(side)) else fail Refusal.not_loaded(side)
 }
 
 // Each distance has a join of its own.

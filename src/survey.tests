@@ -47,13 +47,13 @@ test "a join that's been opened is measured as it was, whatever is loaded or dro
   expect lines_of(joined, 1024) == [Line { road: 1, building: 2, measure }]
 }
 
-// Each record's checksum is still good, and the table's stamp is the one that the result has.
+// The table is changed in place once it's open, and each record's checksum is still good.
 test "a row from another table is damage, if its pair is then unknown or not near" {
   db = joined_store("db", "1 POINT (0 0)", "2 POINT (1 3)", 5)
   _ = joined_store("other", "1 POINT (0 0)", each("3 POINT (1 3)", "2 POINT (1 9)"), 5)
-  (ours, theirs) = (io.read("db/buildings.table"), io.read("other/buildings.table"))
-  seal = Int(ours.load_le64(ours.size - 8))
-  io.save("db/buildings.table", theirs[..seal] + ours[seal..])
   joined = join.open_finished(db, 5)
+  theirs = io.read("other/buildings.table")
+  seal = Int(theirs.load_le64(theirs.size - 8))
+  io.open_to_write("db/buildings.table").write_at(0, theirs[..seal])
   expect lines_of(joined, 1024) fails records.Damaged { file: "db/within-5.result" }
 }

@@ -1,6 +1,7 @@
 // A table is a file with a record for each row, in the order that they were loaded. It has no
 // index.
 import bytes { Bytes }
+import crc
 import file_changes { Writer }
 import io
 import scan
@@ -25,6 +26,7 @@ pub data Stamp is Bytes { rows: Size, checksum: u64 }
 // A row's record begins with this, so that a scan doesn't have to decode its shape.
 pub data Heading is Bytes { id: Int, bounds: Bounds }
 
+// Only `open` makes one, so its rows have been checked against its stamp.
 pub type Table { file: io.File, end: Size, pub readonly stamp: Stamp }
 
 pub data BadLine { line: Int, column: Int?, problem: Text }
@@ -86,7 +88,7 @@ pub fn save(
     if stamp.rows == 0 and skipped > 0 { fail WrongKind {} }
 
     check_unique(edit ids)
-    stamp.checksum = hash.digest().load_le64(0)
+    stamp.checksum = checksum_of(hash)
     records.seal(edit writer, stamp)
   })
 
@@ -176,12 +178,26 @@ fn check_unique(edit ids: Sorter<Link>) {
   })
 }
 
-// Returns none if there's no such table.
+// Returns none if there's no such table. It reads every row, since each record's checksum would be
+// good even in a file that's part one table and part another.
 pub fn open(path: Path) -> Table? {
-  file = io.open(path) catch io.Error { reason: :missing, .. } { return none }
-  (stamp, end) = records.read_seal<Stamp>(file)
+  (file, stamp, end) = try records.open_sealed<Stamp>(path)
+
+  // The first releases made their stamps from a CRC.
+  var hash = Sha256.new(), old_checksum: u64 = 0
+  records.each_before(file, end, (_, contents) => {
+    hash.add(contents)
+    old_checksum = crc.crc64(old_checksum, contents)
+  })
+
+  if not [checksum_of(hash), old_checksum].has(stamp.checksum) { fail records.damaged(file) }
   Table { file, end, stamp }
 }
+
+// The stamp that a table ends with. This doesn't read its rows.
+pub fn read_stamp(path: Path) -> Stamp? { records.open_sealed<Stamp>(path)?.1 }
+
+fn checksum_of(hash: Sha256) -> u64 { hash.digest().load_le64(0) }
 
 // Passes on each row's offset and heading.
 pub fn Table.scan<E>(self, visit: fn(Size, Heading) fails E | io.Error | records.Damaged) {

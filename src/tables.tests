@@ -41,6 +41,23 @@ test "the stamp notices a change to any row, even one that leaves its box alone"
   expect load([second, first]) != stamp
 }
 
+test "a table that's cut over to another version at any byte is damaged, or is one of the two" {
+  versions = ["1 POINT (1 2)\n2 POINT (3 4)", "1 POINT (1 5)\n2 POINT (3 6)"].map(rows => {
+    _ = load([rows])
+    io.read("table")
+  })
+
+  for at in 0..versions[0].size {
+    mixed = versions[0][..at] + versions[1][at..]
+    io.save("table", mixed)
+    if versions.has(mixed) {
+      expect open("table") is not none
+    } else {
+      expect open("table") fails records.Damaged { file: "table" }
+    }
+  }
+}
+
 test "a repeated id is found, however far apart its lines are" {
   lines = List.filled_by(50, i => "{i % 49} POINT (0 0)")
   expect load(lines.map(line => line[..])) fails BadLine {
