@@ -184,10 +184,11 @@ fn remove_work(db: Store, distance: Distance) {
 // Returns none if nothing has been committed for these tables.
 pub fn progress_of(db: Store, question: Question) -> Progress? {
   // A running join saves its result before it removes its checkpoint, so this order finds one.
-  claim before current_result(_, _) { current_checkpoint returned _ }
+  claim before results.read_summary(_) { current_checkpoint returned _ }
 
   checkpoint = current_checkpoint(db, question)
-  if current_result(db, question) is some(done) { return :finished(done.summary) }
+  saved = results.read_summary(db.join_path(question.distance, :result))
+  if saved is some(summary) and summary.question == question { return :finished(summary) }
   :unfinished(try checkpoint)
 }
 
@@ -203,8 +204,7 @@ fn current_checkpoint(db: Store, question: Question) -> Checkpoint? {
 pub fn current_result(db: Store, question: Question) -> results.Result? {
   claim if succeeds and result is some(done) { done.summary.question == question }
 
-  done = try results.open(db.join_path(question.distance, :result))
-  if done.summary.question == question { done } else { none }
+  results.open(db.join_path(question.distance, :result), question)
 }
 
 // The question that a join at this distance would answer now.

@@ -145,6 +145,12 @@ fn report(folder: Path, distance: Distance) {
   db = store.open(folder)
   done = join.current_result(db, join.question_at(db, distance))
     else fail store.Refusal.not_joined(distance)
+
+  // An older release may have joined a mixed table, which can be noticed while that's still here.
+  if not done.summary.has_marked_pages {
+    for side in Side.all { _ = db.loaded_table(side) }
+  }
+
   io.with_stdout(add => done.write_csv(add))
 }
 

@@ -863,6 +863,15 @@ test "an earlier release's finished join is finished, and its paused one carries
   })
 }
 
+test "an earlier release's join gives no report while a table is mixed" with scenarios {
+  with_tool(() => {
+    restore_old_store()
+    _ = output("load other roads -", "1 LINESTRING (0 1, 100000 1)")
+    overwrite_start("roads.table", Int(contents_of("db/roads.table").load_le64(0)) + 16)
+    expect run_command("report db --within 3") == damaged("db/roads.table")
+  })
+}
+
 table Concurrent | arguments: Str {
   load_roads     | "load db roads buildings"
   load_buildings | "load db buildings roads"

@@ -16,7 +16,8 @@ fn save_pairs(buildings: [Int], pairs: [(Int, Int)], lost: (Int, Int) = (0, 0)) 
 }
 
 fn write_to(edit csv: List<u8>) {
-  saved = open("result") else panic("it was just saved")
+  summary = read_summary("result") else panic("it was just saved")
+  saved = open("result", summary.question) else panic("it answers that question")
   saved.write_csv(piece => csv.extend(piece))
 }
 
@@ -47,6 +48,30 @@ test "a result that ends on or beside the end of a page has every line" {
   expect csv.utf8() == "status,building,road\n{lines.join("")}"
 }
 
+test "an older release's summary only takes that release's pages, with its own counts" {
+  summary = Summary { ..save_pairs([1, 2], [(1, 7)]), has_marked_pages: false }
+  (near, alone) = (Link { key: 1, value: 7 }, Link { key: 2, value: none })
+  links: List<Link> = [near, alone]
+  good = bytes.encode(links)
+  page = each(
+    good,
+    bytes.encode(Page { question: summary.question, links }),
+    bytes.encode([near, Link { ..alone, value: 7 }].list()),
+    bytes.encode([Link { ..near, value: none }, alone].list()),
+  )
+
+  file_changes.save_by_writer("result", (edit writer) => {
+    _ = records.add(edit writer, page)
+    records.seal(edit writer, summary)
+  })
+
+  if page == good {
+    expect open("result", summary.question) is not none
+  } else {
+    expect open("result", summary.question) fails records.Damaged { .. }
+  }
+}
+
 type Fault = repeated_pair | lost_pair | lost_building | unknown_building
 
 fn save_with_fault(fault: Fault) -> Summary {
@@ -62,5 +87,5 @@ test "no result is saved if an earlier stage has lost or repeated something" {
   fault = each(Fault.all)
   sim.allow_panics(1)
   expect tasks.isolated(() => save_with_fault(fault)) fails tasks.StopReport { .. }
-  expect open("result") is none
+  expect read_summary("result") is none
 }
