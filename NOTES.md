@@ -24,6 +24,8 @@ None.
 15. Skipping gives the same table as loading just the good lines, so a finished join of those stays
     finished.
 16. Input with bad lines and no good one never replaces my table.
+17. I'm never given a report or a schedule from a file that mixes two versions, within the limit that
+    README.md gives for files that older releases wrote.
 
 ## Other rules that a user would notice
 - Without `--skip-bad`, one bad line refuses the whole load, and the old table stays. Blank lines and
@@ -49,6 +51,9 @@ None.
   loaded by a release whose stamps were CRCs.
 - A table's stamp has 64 bits. It guards against accidents, and not against someone who prepares
   both tables.
+- Each `join` first reads both tables and its own files in full, even if it's paused or finished, so
+  damage anywhere in them stops it. `report` reads all of the result, but only the tables' stamps,
+  unless an older release made the result. `status` only reads how each file ends.
 - A join may be resumed with a different `--memory`, which is at least 1K. One that pauses for
   `--max-tiles` exits with 0, and prints "unfinished".
 - Laying out the tiles is one commit, and so is sorting the result, so a kill repeats that step.

@@ -106,6 +106,15 @@ The exit code is 1 for bad input or a refusal, 2 for a wrong command line, and 3
 can't be read or written, or is damaged. Lost output is 3 too, or 141 if a pipe was closed. Load a
 damaged table again, and drop a damaged join.
 
+A file that's part one version and part another, as a resumed copy can leave, is damaged too. `join`,
+`report` and `schedule` look for that as they open their files, so don't copy over a store while one
+is running. `status` doesn't look.
+
+Stores from older releases still open, and a mix in their tables is noticed. But a mix may not be
+noticed in a result or a paused join that such a release wrote. Nor can a join that it ran on a mixed
+table be told from a good one, once that table has been loaded again. If in doubt, `drop` those joins
+and run them again.
+
 ## How it works
 
 1. It samples both tables and cuts the plane into tiles with even loads (src/layout.stet).
@@ -170,7 +179,9 @@ Proved:
   ones, and gives each sorter the memory that was asked for.
 
 Checked as it runs:
-- Each record's checksum, as it's read, and that a paused join's work file is its own.
+- Each record's checksum, as it's read.
+- As a file is opened: that a table's rows give its stamp, that each page of a result is for the
+  result's own tables and distance, and that a paused join's work has the checksum that was committed.
 - A split is only used if each half has at most two thirds of the tile's boxes. That a helpful cut
   is found is only tested.
 - Before a result is saved: that the sorter's output is in order with no repeat, and that it has as
@@ -192,7 +203,8 @@ Only tested:
   a good one of any length is taken.
 - That skipping gives the same table, byte for byte, as loading just the good lines, on generated
   files and on one of two million lines.
-- That damaged files and joins of older tables are refused.
+- That damaged files, mixed files and joins of older tables are refused, and that two older releases'
+  stores open and carry on.
 - Speed. Scripts join a city, a road of 250,000 pieces that come in no order, and a row of a million
   roads and buildings in one tile. Another schedules long roads, a huge building and 2 million pairs.
 - Memory in bytes. Tests join a crowded tile, and fill the sorter, under a limit. slow/memory.sh

@@ -4,6 +4,7 @@
 // file. A step appends to that file, syncs it, and then replaces a small checkpoint that points
 // into it. What lies past the checkpoint's end was never committed, and the next step cuts it off.
 import bytes { Bytes }
+import crc
 import file_changes { Writer }
 import io
 import ./budget { Budget }
@@ -26,6 +27,9 @@ pub data Checkpoint is Bytes {
 
   // A random number, which the work file begins with too. Older releases saved none.
   work_tag: Int? = none,
+
+  // The CRC-64 of the work, up to its end. Older releases saved none.
+  work_checksum: u64? = none,
 }
 
 pub type Progress = unfinished(Checkpoint) | finished(Summary)
@@ -66,8 +70,10 @@ fn work_through(db: Store, inputs: Inputs, question: Question, max_tiles: Int?) 
   }
 
   work = io.open_to_write(db.join_path(question.distance, :work))
-  var checkpoint = current_checkpoint(db, question) else start(db, work, inputs, question)
-  if not checkpoint.points_into(work) { fail records.damaged(work) }
+  var checkpoint = match current_checkpoint(db, question) {
+    some(saved) => resume(saved, work)
+    none => start(db, work, inputs, question)
+  }
 
   joined_before = checkpoint.tally.joined
   while checkpoint.waiting.size > 0 {
@@ -89,7 +95,7 @@ fn start(db: Store, work: io.File, inputs: Inputs, question: Question) -> Checkp
   io.remove(db.join_path(question.distance, :checkpoint))
 
   tag = Random.below(Int.max_value())
-  var checkpoint = Checkpoint { question, work_tag: tag }
+  var checkpoint = Checkpoint { question, work_tag: tag, work_checksum: 0 }
   commit(db, work, edit checkpoint, (edit writer, edit next) => {
     _ = records.add_value(edit writer, tag)
     next.queue(edit writer, partition.first_tiles(edit writer, inputs))
@@ -98,11 +104,24 @@ fn start(db: Store, work: io.File, inputs: Inputs, question: Question) -> Checkp
   checkpoint
 }
 
-// Every record of another join's work would have a good checksum, so that has to be told apart.
-fn Checkpoint.points_into(self, work: io.File) -> Bool {
-  if work.size() < @work_end { return false }
+// Every record of another join's work would have a good checksum, and so would those of a copy of
+// this one that went on differently. So all that's been committed is checked as a whole.
+fn resume(saved: Checkpoint, work: io.File) -> Checkpoint {
+  if work.size() < saved.work_end { fail records.damaged(work) }
+  if saved.work_tag is some(tag) and tag != records.read_value<Int>(work, 0) {
+    fail records.damaged(work)
+  }
 
-  @work_tag is none or @work_tag == records.read_value<Int>(work, 0)
+  found = checksum_to(saved.work_end, work, 0, 0)
+  if saved.work_checksum is some(expected) and expected != found { fail records.damaged(work) }
+  Checkpoint { ..saved, work_checksum: found }
+}
+
+// The checksum of the work up to `end`, given the one up to `start`.
+fn checksum_to(end: Size, work: io.File, start: Size, earlier: u64) -> u64 {
+  var checksum = earlier
+  work.read_with(start, end - start, chunk => checksum = crc.crc64(checksum, chunk))
+  checksum
 }
 
 // Makes all of a step durable, or none of it.
@@ -112,12 +131,15 @@ fn commit(
   edit checkpoint: Checkpoint,
   step: fn(edit Writer, edit Checkpoint) fails io.Error | records.Damaged,
 ) {
-  file_changes.write_from(work, checkpoint.work_end, (edit writer) => {
+  step_start = checkpoint.work_end
+  file_changes.write_from(work, step_start, (edit writer) => {
     step(edit writer, edit checkpoint)
     writer.sync()
     checkpoint.work_end = writer.position()
   })
 
+  earlier = checkpoint.work_checksum else panic("starting and resuming both give it a checksum")
+  checkpoint.work_checksum = checksum_to(checkpoint.work_end, work, step_start, earlier)
   save_checkpoint(db, checkpoint)
 }
 

@@ -21,7 +21,7 @@ test "a join that was paused by a release with no work tags carries on" {
   for side in store.Side.all { _ = db.load(side, io.reader("rows"), default_budget) }
 
   :unfinished(paused) = run(db, 5, default_budget, 0) else panic("a tile is waiting")
-  save_checkpoint(db, Checkpoint { ..paused, work_tag: none })
+  save_checkpoint(db, Checkpoint { ..paused, work_tag: none, work_checksum: none })
   expect run(db, 5, default_budget, none) is :finished(summary) and summary.tally.pairs == 1
 }
 

@@ -610,25 +610,19 @@ table StoreFile   | path: Str {
   work            | "db/within-3.work"
 }
 
-test "damage is reported, or else was to bytes that are no longer needed" (
+test "damage anywhere in a paused join's files or its tables is reported" (
   file: StoreFile,
   position: u16,
   is_cut: Bool,
 ) with scenarios {
   with_busy_street(() => {
-    expected = undisturbed_join()
     _ = output("{small_join} --max-tiles 2")
     var contents = read_file_bytes(file.path) else panic("the join is paused")
     at = Int(position) * 37 % contents.size
     if is_cut { contents.truncate(at) } else { contents[at] ^= 0x10 }
     write_file(file.path, contents)
 
-    result = run_command(small_join)
-    if result.exit_code == 0 {
-      expect not is_cut and (result.stdout, output("report db --within 3")) == expected
-    } else {
-      expect result == failure(3, "\"{file.path}\" is damaged")
-    }
+    expect run_command(small_join) == damaged(file.path)
   })
 }
 
@@ -860,6 +854,20 @@ test "an earlier release's finished join is finished, and its paused one carries
     expect tiles_joined() == 3
     _ = output("join db --within 4")
     expect (output("report db --within 4"), output("schedule db --within 4")) == expected
+  })
+}
+
+test "an earlier release's work is checked as a whole once it's been resumed" with scenarios {
+  with_tool(() => {
+    restore_old_store()
+    command = "join db --within 4 --memory 1K --max-tiles"
+    _ = output("{command} 1")
+
+    // A run that joins no tile has no other reason to read this byte.
+    var work = contents_of("db/within-4.work")
+    work[50] ^= 1
+    write_file("db/within-4.work", work)
+    expect run_command("{command} 0") == damaged("db/within-4.work")
   })
 }
 
