@@ -89,8 +89,13 @@ includes one that first goes wrong later, or whose only fault is to repeat anoth
 one shape has to fit too, at about 120 bytes a point. `schedule` holds one road and one building, at
 about 180.
 
-Each building is compared with every road whose box it meets. So a join is much quicker if long,
-slanting roads are given as short stretches, each in a row of its own.
+Each building is compared with every road whose box it meets. So a join is much quicker if many
+long, slanting roads are given as short stretches, each in a row of its own.
+
+A finely drawn road costs little more than a plain one. A slanting road of 100,000 pieces is joined
+with a million houses within 2 km in about 2 seconds. The exception is a building that's less than a
+piece's length out of reach, at a vast distance. 100,000 of those take a second if the distance is
+20,000 pieces' lengths, and 45 if it's 20 million.
 
 A huge shape may be read again for each tile that it touches. A small `--memory` makes more tiles,
 and so makes such a join slow. A polygon of 800,000 points over a million buildings takes a second

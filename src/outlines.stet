@@ -2,7 +2,7 @@
 part outline_proofs, corner_proofs
 
 import ./nearness
-import ./plane { Bounds, Distance, Point, world }
+import ./plane { Bounds, Distance, Point, Window, world }
 import ./segments { Segment }
 import ./shapes { Part, Points, Shape }
 
@@ -117,25 +117,25 @@ fn group_boxes(boxes: [Bounds]) -> List<Bounds> {
 }
 
 // Returns the first of a level's boxes, from `start` on, that meets the window.
-fn Outline.next_box(self, level: Size, start: Size, window: Bounds) -> Size? {
+fn Outline.next_box(self, level: Size, start: Size, window: Window) -> Size? {
   proved require level < @levels.size
   decreases @levels.size - level
   claim if result is some(found) { start <= found < @levels[level].size }
   claim every skipped in start..(result else @levels[level].size) {
-    not @levels[level][skipped].meets(window)
+    not window.meets(@levels[level][skipped])
   }
 
   boxes = @levels[level]
   var at = start
   while at < boxes.size {
-    invariant every skipped in start..min(at, boxes.size) { not boxes[skipped].meets(window) }
+    invariant every skipped in start..min(at, boxes.size) { not window.meets(boxes[skipped]) }
 
     // The level above can pass over whole groups.
     if at % fanout == 0 and level + 1 < @levels.size {
       at = fanout * try @next_box(level + 1, at / fanout, window)
     }
 
-    if boxes[at].meets(window) { return at }
+    if window.meets(boxes[at]) { return at }
     at += 1
   }
 
@@ -143,14 +143,14 @@ fn Outline.next_box(self, level: Size, start: Size, window: Bounds) -> Size? {
 }
 
 // Returns the positions of the next few edges, from `start` on, that may meet the window.
-inline fn Outline.next_edges(self, start: Size, window: Bounds) -> (Size, Size)? {
+inline fn Outline.next_edges(self, start: Size, window: Window) -> (Size, Size)? {
   proved require start % fanout == 0 or start == @edges.size
   claim if result is some((first, end)) {
     start <= first < end <= @edges.size and (end % fanout == 0 or end == @edges.size)
   }
 
   claim every skipped in start..(result?.0 else @edges.size) {
-    not @edges[skipped].segment.bounds().meets(window)
+    not window.meets(@edges[skipped].segment.bounds())
   }
 
   if start >= @edges.size { return none }
@@ -161,16 +161,16 @@ inline fn Outline.next_edges(self, start: Size, window: Bounds) -> (Size, Size)?
 }
 
 // Tests, in order, the edges whose boxes meet the window, until one passes.
-fn Outline.any_edge(self, window: Bounds, passes: fn(Edge) -> Bool) -> Bool {
-  claim result == any edge in @edges { edge.segment.bounds().meets(window) and passes(edge) }
+fn Outline.any_edge(self, window: Window, passes: fn(Edge) -> Bool) -> Bool {
+  claim result == any edge in @edges { window.meets(edge.segment.bounds()) and passes(edge) }
 
   var next: Size = 0
   while @next_edges(next, window) is some((first, end)) {
     invariant every i in 0..next {
-      not (@edges[i].segment.bounds().meets(window) and passes(@edges[i]))
+      not (window.meets(@edges[i].segment.bounds()) and passes(@edges[i]))
     }
 
-    if @edges[first..end].any(edge => edge.segment.bounds().meets(window) and passes(edge)) {
+    if @edges[first..end].any(edge => window.meets(edge.segment.bounds()) and passes(edge)) {
       return true
     }
 
@@ -192,7 +192,7 @@ fn Outline.covers(self, point: Point) -> Bool {
 
   // An area's edges come together, so its count of crossings is complete when another's begin.
   var area: Int? = none, is_inside = false, next: Size = 0
-  ray = Bounds.around(point, Point { x: world.right, y: point.y })
+  ray = Window { box: Bounds.around(point, Point { x: world.right, y: point.y }) }
   while @next_edges(next, ray) is some((first, end)) {
     invariant has_counted(@edges, next, point, area, is_inside)
 
@@ -219,17 +219,17 @@ fn Outline.has_edge_near(self, other: Outline, distance: Distance) -> Bool {
   prove every ours in @edges {
     every theirs in other.edges {
       if ours.segment.comes_within(theirs.segment, distance) {
-        ours.segment.bounds().meets(theirs.segment.bounds().grown(distance))
+        Window { box: theirs.segment.bounds(), distance }.meets(ours.segment.bounds())
       }
     }
   } by {
-    segments.near_boxes_meet(ours.segment, theirs.segment, distance)
+    segments.box_is_near(ours.segment.bounds(), ours.segment, theirs.segment, distance)
   }
 
-  if not @any_edge(other.bounds.grown(distance), _ => true) { return false }
+  if not @any_edge(Window { box: other.bounds, distance }, _ => true) { return false }
 
   other.edges.any(theirs => {
-    window = theirs.segment.bounds().grown(distance)
+    window = Window { box: theirs.segment.bounds(), distance }
     @any_edge(window, ours => ours.segment.is_near(theirs.segment, distance))
   })
 }
@@ -290,7 +290,11 @@ fn Outline.covers_part_of(self, other: Outline) -> Bool {
     enclosed_point_is_in_box(@shape, @bounds, edge.segment.from)
   }
 
-  @has_area and other.any_edge(@bounds, edge => edge.is_first and @covers(edge.segment.from))
+  @has_area
+    and other.any_edge(
+      Window { box: @bounds },
+      edge => edge.is_first and @covers(edge.segment.from),
+    )
 }
 
 // No near pair is lost by looking only at shapes whose boxes meet, once the road's is grown.

@@ -116,10 +116,29 @@ pub fn Bounds.grown(self, distance: Distance) -> Bounds {
   }
 }
 
+// All that's within a distance of a box. Unlike a grown box it has round corners, so from far off
+// it doesn't take in a long stretch of a slanting road.
+pub data Window { box: Bounds, distance: Distance = 0 }
+
+pub fn Window.meets(self, other: Bounds) -> Bool {
+  // So a box that it doesn't meet can be passed over, with all that's inside.
+  claim every inner: Bounds {
+    if other.holds(inner) and inner.squared_gap(@box) <= @distance * @distance { result }
+  }
+
+  other.squared_gap(@box) <= i128(@distance) * @distance
+}
+
 test "boxes meet when the gap between them is at most the distance" {
   unit = Bounds { left: 0, bottom: 0, right: 1, top: 1 }
   other = Bounds { left: 4, bottom: 0, right: 5, top: 1 }
   expect unit.grown(3).meets(other)
   expect not unit.grown(2).meets(other)
   expect world.grown(max_coordinate) == world
+}
+
+test "a window has round corners" {
+  window = Window { box: Bounds { left: 0, bottom: 0, right: 1, top: 1 }, distance: 5 }
+  expect window.meets(Bounds { left: 4, bottom: 5, right: 9, top: 9 })
+  expect not window.meets(Bounds { left: 5, bottom: 5, right: 9, top: 9 })
 }
