@@ -1,0 +1,35 @@
+#!/bin/sh
+# More memory mustn't change a join's report, or make it much slower. This draws layouts in which
+# shapes line up both ways, and joins each in small tiles and then in one. Each takes a second or so.
+set -eu
+
+# Prints 400,000 shapes, in $2 legs that are drawn from seed $1. Each leg runs east or north, and its
+# shapes may be long ones that lie across it. They're moved $3 along it, and come in no order.
+layout() {
+  awk -v seed=$1 -v legs=$2 -v shift=$3 'BEGIN {
+    srand(seed)
+    for (leg = 0; leg < legs; leg++) {
+      start[leg] = leg * 3000000 + int(100000 * rand())
+      width[leg] = rand() < 0.5 ? 3 : int(2000000 * rand())
+    }
+    for (id = 0; id < 400000; id++) {
+      at = id * 7919 % 400000; leg = at % legs
+      along = start[leg] + 10 * int(at / legs) + shift
+      from = start[leg] + int(3 * rand()); to = from + width[leg]
+      if (leg % 2) printf "%d LINESTRING (%d %d, %d %d)\n", id, from, along, to, along
+      else printf "%d LINESTRING (%d %d, %d %d)\n", id, along, from, along, to
+    }
+  }'
+}
+
+for seed in 1 2 3; do
+  legs=$((2 * (1 + seed / 3)))
+  layout $seed $legs 0 | "$PROGRAM" load db roads -
+  layout $seed $legs 4 | "$PROGRAM" load db buildings -
+  for memory in 2M 1G; do
+    "$PROGRAM" drop db --within 5
+    timeout 20 "$PROGRAM" join db --within 5 --memory $memory | grep ' 400,000 pairs, 0 unaffected'
+    "$PROGRAM" report db --within 5 > $memory.csv
+  done
+  cmp 2M.csv 1G.csv
+done
