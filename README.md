@@ -125,9 +125,10 @@ and run them again.
 1. It samples both tables and cuts the plane into tiles with even loads (src/layout.stet).
 2. It copies each shape's box into the tiles that it touches, with a road's box grown by the
    distance. A crowded tile is split in two while that reduces its load (src/partition.stet).
-3. It sweeps each tile for boxes that meet, in blocks if it's still crowded. A pair belongs to the
-   tile that has the bottom left corner of the boxes' overlap, and only there are its true outlines
-   compared (src/tile_join.stet).
+3. It sweeps each tile for boxes that meet, in blocks if it's still crowded. A sweep that passes too
+   many that don't is divided in two (src/sweep.stet). A pair belongs to the tile that has the bottom
+   left corner of the boxes' overlap, and only there are its true outlines compared
+   (src/tile_join.stet).
 4. It commits after each tile (src/join.stet), and at the end sorts the pairs on disk.
 
 A schedule finds each pair's rows by sorting (src/survey.stet), searches the larger shape's edges for
@@ -155,9 +156,10 @@ Proved:
   it touches, and to no other, and is kept until it's written with the tile's other boxes. That every
   shape's box gets that far, and that every tile is written out, read back and joined, is only tested.
 - **The sweep.** Given a block of roads and a block of buildings, it finds each pair whose boxes
-  meet once, and no other. Every pair that it finds is handed on, once and unchanged. It stops
-  looking for a box's partners as soon as it's past that box. That every two blocks are swept, and
-  that each pair which the tile owns is then compared, and kept if it's near, is only tested.
+  meet once, and no other, however it's divided. Every pair that it finds is handed on, once and
+  unchanged. It stops looking for a box's partners as soon as it's past that box. That every two blocks
+  are swept, and that each pair which the tile owns is then compared, and kept if it's near, is only
+  tested.
 - **The result.** Of the pairs and buildings that the sorter gives, each pair is listed once, and
   each building is either in a pair or listed once as unaffected, never both.
 - **Memory, counted in items.** `--memory` limits the boxes in a block, the candidates in a batch,

@@ -5,17 +5,38 @@ import ./plane { Axis, Bounds }
 // A shape's box, and the offset of its row in its table. A road's box is grown by the distance.
 pub data Entry is Bytes { bounds: Bounds, offset: Size }
 
+// For each of its boxes, how many pairs that don't meet a sweep may look at.
+type Patience = Int where it >= 1
+
+// Dividing the boxes takes about as long as this.
+const usual_patience: Patience = 128
+
 // Passes on each road and building whose boxes meet, once. It leaves the lists in another order.
 pub fn sweep<E>(edit roads: [Entry], edit buildings: [Entry], visit: fn(Entry, Entry) fails E) {
-  // Each such pair is passed on once, and no other is.
-  claim every road: Entry {
+  claim if succeeds { has_swept(old roads, old buildings) }
+  claim is_permutation(roads, old roads) and is_permutation(buildings, old buildings)
+
+  sweep_or_divide(edit roads, edit buildings, usual_patience, visit)
+}
+
+// Whether each pair whose boxes meet has been passed on once, and no other has.
+spec fn has_swept(roads: [Entry], buildings: [Entry]) -> Bool {
+  every road: Entry {
     every building: Entry {
-      if succeeds {
-        pass_on(road, building).calls.size == pairings(old roads, old buildings, road, building)
-      }
+      pass_on(road, building).calls.size == pairings(roads, buildings, road, building)
     }
   }
+}
 
+// If boxes line up both ways, as along a bend, no axis suits them all. So a sweep that runs out of
+// patience stops, and what's left is swept in two parts.
+fn sweep_or_divide<E>(
+  edit roads: [Entry],
+  edit buildings: [Entry],
+  patience: Patience,
+  visit: fn(Entry, Entry) fails E,
+) {
+  claim if succeeds { has_swept(old roads, old buildings) }
   claim is_permutation(roads, old roads) and is_permutation(buildings, old buildings)
 
   axis = sweep_axis(roads, buildings)
@@ -23,7 +44,7 @@ pub fn sweep<E>(edit roads: [Entry], edit buildings: [Entry], visit: fn(Entry, E
   buildings.sort_by_int(entry => entry.bounds.low(axis))
 
   // Whichever box the line reaches next is paired with those that it hasn't passed yet.
-  var next_road = 0, next_building = 0
+  var next_road = 0, next_building = 0, misses = 0
   while next_road < roads.size and next_building < buildings.size {
     invariant every road: Entry {
       every building: Entry {
@@ -33,14 +54,76 @@ pub fn sweep<E>(edit roads: [Entry], edit buildings: [Entry], visit: fn(Entry, E
       }
     }
 
+    if misses > patience * (roads.size + buildings.size) {
+      return sweep_halves(edit roads[next_road..], edit buildings[next_building..], patience, visit)
+    }
+
     if roads[next_road].bounds.low(axis) <= buildings[next_building].bounds.low(axis) {
-      pair_with_ahead(roads[next_road], true, buildings[next_building..], axis, visit)
+      misses += pair_with_ahead(roads[next_road], true, buildings[next_building..], axis, visit)
       next_road += 1
     } else {
-      pair_with_ahead(buildings[next_building], false, roads[next_road..], axis, visit)
+      misses += pair_with_ahead(buildings[next_building], false, roads[next_road..], axis, visit)
       next_building += 1
     }
   }
+}
+
+// Each building is in just one half, so no pair is found twice.
+fn sweep_halves<E>(
+  edit roads: [Entry],
+  edit buildings: [Entry],
+  patience: Patience,
+  visit: fn(Entry, Entry) fails E,
+) {
+  claim if succeeds { has_swept(old roads, old buildings) }
+  claim is_permutation(roads, old roads) and is_permutation(buildings, old buildings)
+
+  box = box_around(buildings)
+  axis = if box.right - box.left >= box.top - box.bottom { Axis.x } else { Axis.y }
+  buildings.sort_by_int(entry => entry.bounds.low(axis) + entry.bounds.high(axis))
+  half = buildings.size / 2
+  sweep_nearby(edit roads, edit buildings[..half], patience, visit)
+  sweep_nearby(edit roads, edit buildings[half..], patience, visit)
+}
+
+// Sweeps the buildings with just the roads that reach the box around them.
+fn sweep_nearby<E>(
+  edit roads: [Entry],
+  edit buildings: [Entry],
+  patience: Patience,
+  visit: fn(Entry, Entry) fails E,
+) {
+  claim if succeeds { has_swept(old roads, old buildings) }
+  claim is_permutation(roads, old roads) and is_permutation(buildings, old buildings)
+
+  if buildings.is_empty() { return }
+
+  count = move_to_front(edit roads, box_around(buildings))
+  sweep_or_divide(edit roads[..count], edit buildings, patience, visit)
+}
+
+fn box_around(entries: [Entry]) -> Bounds {
+  claim every entry in entries { result.holds(entry.bounds) }
+
+  var box = entries[0].bounds
+  for entry in entries { box = box.union(entry.bounds) }
+  box
+}
+
+// Moves the entries that meet the box to the front, and returns how many there are.
+fn move_to_front(edit entries: [Entry], box: Bounds) -> Size {
+  claim is_permutation(entries, old entries) and result <= entries.size
+  claim every entry in entries[result..] { not entry.bounds.meets(box) }
+
+  var count: Size = 0
+  for at in 0..entries.size {
+    if entries[at].bounds.meets(box) {
+      entries.swap(count, at)
+      count += 1
+    }
+  }
+
+  count
 }
 
 // How often a pair should be found. If no list has an entry twice, that's once or not at all.
@@ -73,14 +156,15 @@ spec fn is_in_order(entries: [Entry], axis: Axis) -> Bool {
   }
 }
 
-// Pairs a road with the buildings ahead of it, or a building with the roads.
+// Pairs a road with the buildings ahead of it, or a building with the roads. Returns how many it
+// looked at that it doesn't meet.
 fn pair_with_ahead<E>(
   entry: Entry,
   is_road: Bool,
   ahead: [Entry],
   axis: Axis,
   visit: fn(Entry, Entry) fails E,
-) {
+) -> Size {
   proved require is_in_order(ahead, axis)
   claim if succeeds { has_paired(entry, is_road, ahead) }
 
@@ -90,13 +174,21 @@ fn pair_with_ahead<E>(
   } except [visit]
 
   end = entry.bounds.high(axis)
+  var misses: Size = 0
   for at, other in ahead {
     invariant has_paired(entry, is_road, ahead[..at])
 
-    if other.bounds.low(axis) > end { return }
-    if not other.bounds.meets(entry.bounds) { continue }
-    if is_road { pass_on(entry, other, visit) } else { pass_on(other, entry, visit) }
+    if other.bounds.low(axis) > end { break }
+    if not other.bounds.meets(entry.bounds) {
+      misses += 1
+    } else if is_road {
+      pass_on(entry, other, visit)
+    } else {
+      pass_on(other, entry, visit)
+    }
   }
+
+  misses
 }
 
 spec fn has_paired(entry: Entry, is_road: Bool, others: [Entry]) -> Bool {

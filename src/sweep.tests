@@ -1,3 +1,5 @@
+import random
+
 type Small = Int where 0 <= it <= 6
 
 fn entries(sizes: [(Small, Small, Small, Small)]) -> List<Entry> {
@@ -7,20 +9,53 @@ fn entries(sizes: [(Small, Small, Small, Small)]) -> List<Entry> {
   })
 }
 
+fn meeting_pairs(roads: [Entry], buildings: [Entry]) -> List<(Int, Int)> {
+  var pairs = List<(Int, Int)>()
+  for road in roads {
+    for building in buildings {
+      if road.bounds.meets(building.bounds) { pairs.push((road.offset, building.offset)) }
+    }
+  }
+
+  pairs
+}
+
 test "a sweep finds what two nested loops find" (
   road_sizes: List<(Small, Small, Small, Small)>,
   building_sizes: List<(Small, Small, Small, Small)>,
 ) {
   var roads = entries(road_sizes), buildings = entries(building_sizes)
-  var expected = List<(Int, Int)>(), found = List<(Int, Int)>()
-  for road in roads {
-    for building in buildings {
-      if road.bounds.meets(building.bounds) { expected.push((road.offset, building.offset)) }
-    }
-  }
-
+  expected = meeting_pairs(roads, buildings)
+  var found = List<(Int, Int)>()
   sweep(edit roads, edit buildings, (road, building) => found.push((road.offset, building.offset)))
   expect found.sorted() == expected
+}
+
+test "a sweep that's divided again and again finds the same" (seed: u32) {
+  var rng = random.new(seed)
+  spread = [5, 30, 300][rng.below(3)]
+  var roads = crossing_rows(edit rng, spread), buildings = crossing_rows(edit rng, spread)
+  expected = meeting_pairs(roads, buildings)
+  var found = List<(Int, Int)>()
+  sweep_or_divide(edit roads, edit buildings, 1, (road, building) => {
+    found.push((road.offset, building.offset))
+  })
+
+  expect found.sorted() == expected
+}
+
+// Boxes along both axes, of which a few are long.
+fn crossing_rows(edit rng: random.Rng, spread: Int) -> List<Entry> {
+  var drawn = List<Entry>()
+  for offset in 0..rng.below(100) {
+    (along, across) = (rng.between(-spread, spread), rng.below(3))
+    (left, bottom) = if rng.chance(0.5) { (along, across) } else { (across, along) }
+    size = if rng.chance(0.05) { spread } else { 2 }
+    (right, top) = (left + rng.below(size), bottom + rng.below(size))
+    drawn.push(Entry { bounds: Bounds { left, bottom, right, top }, offset })
+  }
+
+  drawn
 }
 
 test "the sweep runs along a line of shapes" {
