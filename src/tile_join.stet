@@ -41,32 +41,43 @@ pub fn join_tile<E>(
   }
 
   // Candidates are checked a batch at a time.
-  claim before check_outlines(_, batch, _) { batch.size <= inputs.budget.capacity() }
+  claim before check_outlines(given, batch, _) { batch.size <= given.budget.capacity() }
+  claim before Batch.new(given) { given.budget == inputs.budget }
 
   capacity = inputs.budget.capacity()
   block_items = if tile.is_crowded(inputs.budget) { capacity / 2 } else { capacity }
-  var candidates = List<Candidate>()
+  var batch = Batch.new(inputs)
   chains.each_block<Entry>(work, tile.roads, block_items, (edit roads) => {
-    invariant candidates.size < capacity
-
     chains.each_block<Entry>(work, tile.buildings, block_items, (edit buildings) => {
-      invariant candidates.size < capacity
-
       sweep.sweep(edit roads, edit buildings, (road, building) => {
-        invariant candidates.size < capacity
-
         if not tiles.owns_pair(tile.region, road.bounds, building.bounds) { return }
 
-        candidates.push(Candidate { road: road.offset, building: building.offset })
-        if candidates.size == capacity {
-          check_outlines(inputs, edit candidates, report)
-          candidates.clear()
-        }
+        batch.add(Candidate { road: road.offset, building: building.offset }, report)
       })
     })
   })
 
-  check_outlines(inputs, edit candidates, report)
+  batch.check(report)
+}
+
+// The candidates that haven't been checked yet.
+type Batch { inputs: read Inputs, candidates: List<Candidate> = [] }
+  claim @candidates.size <= @inputs.budget.capacity()
+
+fn Batch.new(inputs: Inputs) -> Batch { Batch { inputs } }
+
+fn Batch.add<E>(
+  edit self,
+  candidate: Candidate,
+  report: fn(Pair) fails E | io.Error | records.Damaged,
+) {
+  if @candidates.size == @inputs.budget.capacity() { @check(report) }
+  @candidates.push(candidate)
+}
+
+fn Batch.check<E>(edit self, report: fn(Pair) fails E | io.Error | records.Damaged) {
+  check_outlines(@inputs, edit @candidates, report)
+  @candidates.clear()
 }
 
 data Road { id: Int, outline: Outline }
