@@ -2,7 +2,7 @@
 // closely than an upright box does.
 import ./approaches { Gap }
 import ./fractions
-import ./plane { Point }
+import ./plane { Bounds, Point }
 import ./segments { Segment, squared_distance }
 
 pub data Band { spine: Segment, radius: i128 = 0 } where radius >= 0
@@ -110,9 +110,89 @@ pub fn Band.least_gap(self, other: Segment) -> Gap {
     if @comes_within(other, distance) { result.ceiling <= distance * distance }
   }
 
-  to_spine = approaches.between(@spine, other).gap
+  @less_radius(approaches.between(@spine, other).gap)
+}
+
+// The same for all that's in a box. This is a little looser, and much quicker.
+pub fn Band.least_gap_to_box(self, box: Bounds) -> Gap {
+  claim every other: Segment {
+    every distance: Int {
+      if box.holds(other.bounds()) and @comes_within(other, distance) {
+        result.ceiling <= distance * distance
+      }
+    }
+  }
+
+  @less_radius(Gap { ceiling: squared_gap_to_box(@spine, box) })
+}
+
+fn Band.less_radius(self, to_spine: Gap) -> Gap {
+  claim every distance: Int {
+    if distance >= 0 and to_spine.ceiling <= (distance + @radius) * (distance + @radius) {
+      result.ceiling <= distance * distance
+    }
+  }
+
   if @radius == 0 { return to_spine }
 
   least = max(fractions.root_up(to_spine.ceiling) - 1 - @radius, 0)
   Gap { ceiling: least * least }
+}
+
+// Measures how far the box is past the spine's ends, and how far to one side of it, as if the plane
+// were turned to make the spine level. It rounds down.
+fn squared_gap_to_box(spine: Segment, box: Bounds) -> i128 {
+  claim result >= 0
+  claim every other: Segment {
+    every distance: Int {
+      if box.holds(other.bounds()) and spine.comes_within(other, distance) {
+        result <= distance * distance
+      }
+    }
+  }
+
+  squared_length = squared_distance(spine.from, spine.to)
+  if squared_length == 0 { return 0 }
+
+  (dx, dy) = (spine.to.x - spine.from.x, spine.to.y - spine.from.y)
+  (least_dot, most_dot) = range_over(box, spine.from, dx, dy)
+  (least_cross, most_cross) = range_over(box, spine.from, -dy, dx)
+  along = max(max(least_dot - squared_length, -most_dot), 0)
+  across = max(max(least_cross, -most_cross), 0)
+  gap = square_over(along, squared_length) + square_over(across, squared_length)
+  prove every other: Segment {
+    every distance: Int {
+      if box.holds(other.bounds()) and spine.comes_within(other, distance) {
+        gap <= distance * distance
+      }
+    }
+  } by {
+    prove box.has(other.from) and box.has(other.to)
+    prove spine.keeps_from(other, along, across)
+    segments.turned_gap_is_least(spine, other, along, across, distance)
+    prove gap * squared_length <= distance * distance * squared_length
+  }
+
+  gap
+}
+
+// The least and the most that `a * x + b * y` is in the box, with x and y measured from the origin.
+fn range_over(box: Bounds, origin: Point, a: Int, b: Int) -> (i128, i128) {
+  claim every point: Point {
+    if box.has(point) {
+      result.0 <= a * (point.x - origin.x) + b * (point.y - origin.y) <= result.1
+    }
+  }
+
+  (left, right) = (i128(a) * (box.left - origin.x), i128(a) * (box.right - origin.x))
+  (bottom, top) = (i128(b) * (box.bottom - origin.y), i128(b) * (box.top - origin.y))
+  (min(left, right) + min(bottom, top), max(left, right) + max(bottom, top))
+}
+
+fn square_over(root: i128, divisor: i128) -> i128 {
+  require divisor > 0
+  claim result >= 0 and result * divisor <= root * root
+
+  if root.checked_mul(root) is some(square) { return square / divisor }
+  root.mul_div(root, divisor, :floor) else panic("the gap is within the world")
 }

@@ -168,6 +168,108 @@ pub proof fn box_is_near(box: Bounds, one: Segment, other: Segment, distance: In
   }
 }
 
+pub proof fn boxes_are_near(
+  ours: Bounds,
+  one: Segment,
+  theirs: Bounds,
+  other: Segment,
+  distance: Int,
+) {
+  claim if ours.holds(one.bounds())
+      and theirs.holds(other.bounds())
+      and one.comes_within(other, distance) {
+    ours.squared_gap(theirs) <= distance * distance
+  }
+
+  box_is_near(ours, one, other, distance)
+}
+
+// Whether both of the other's ends are at least this far past one end of the segment, and this far
+// to one side of it. Both are multiplied by the segment's length.
+pub spec fn Segment.keeps_from(self, other: Segment, along: Int, across: Int) -> Bool {
+  are_outside(@dot(other.from), @dot(other.to), squared_distance(@from, @to), along)
+    and are_outside(@cross(other.from), @cross(other.to), 0, across)
+}
+
+// Whether two numbers are both at least `apart` below 0, or both that far above `end`.
+spec fn are_outside(first: Int, second: Int, end: Int, apart: Int) -> Bool {
+  apart == 0 or (apart > 0 and (max(first, second) <= -apart or end + apart <= min(first, second)))
+}
+
+proof fn turned_axis_is_wide(between: Int, first: Int, last: Int, end: Int, at: Spots, apart: Int) {
+  require 0 <= at.ours <= at.whole, 0 <= at.theirs <= at.whole, end >= 0
+  require are_outside(first, last, end, apart)
+  require between == at.whole * first + at.theirs * (last - first) - at.ours * end
+  claim (apart * at.whole) * (apart * at.whole) <= between * between
+
+  axis_gap_is_wide(0, end, first, last, at, apart)
+}
+
+// This is Pythagoras again, with the plane turned to make the first segment level.
+proof fn turned_spots_are_apart(
+  one: Segment,
+  other: Segment,
+  at: Spots,
+  along: Int,
+  across: Int,
+  distance: Int,
+) {
+  require one.keeps_from(other, along, across), one.reaches_between(other, at, distance)
+
+  spec length = squared_distance(one.from, one.to)
+  claim along * along + across * across <= distance * distance * length
+
+  (dx, dy) = (one.to.x - one.from.x, one.to.y - one.from.y)
+  (x, y) = one.gap_between(other, at)
+  (first, last) = (one.dot(other.from), one.dot(other.to))
+  (near, far) = (one.cross(other.from), one.cross(other.to))
+  turned_axis_is_wide(dx * x + dy * y, first, last, length, at, along)
+  turned_axis_is_wide(dx * y - dy * x, near, far, 0, at, across)
+  turned_vector(dx, dy, x, y, along, across, at.whole, distance)
+}
+
+proof fn turned_vector(
+  dx: Int,
+  dy: Int,
+  x: Int,
+  y: Int,
+  along: Int,
+  across: Int,
+  whole: Int,
+  distance: Int,
+) {
+  require whole > 0, x * x + y * y <= distance * distance * whole * whole
+  require (along * whole) * (along * whole) <= (dx * x + dy * y) * (dx * x + dy * y)
+  require (across * whole) * (across * whole) <= (dx * y - dy * x) * (dx * y - dy * x)
+  claim along * along + across * across <= distance * distance * (dx * dx + dy * dy)
+
+  (dot, cross, length) = (dx * x + dy * y, dx * y - dy * x, dx * dx + dy * dy)
+  prove dot * dot + cross * cross == length * (x * x + y * y)
+  product_of_nonnegatives(length, distance * distance * whole * whole - x * x - y * y)
+  prove (along * along + across * across) * (whole * whole)
+    <= (distance * distance * length) * (whole * whole)
+}
+
+pub proof fn turned_gap_is_least(
+  one: Segment,
+  other: Segment,
+  along: Int,
+  across: Int,
+  distance: Int,
+) {
+  claim if one.keeps_from(other, along, across) and one.comes_within(other, distance) {
+    along * along + across * across <= distance * distance * squared_distance(one.from, one.to)
+  }
+
+  prove every at: Spots {
+    if one.keeps_from(other, along, across) and one.reaches_between(other, at, distance) {
+      along * along + across * across <= distance * distance * squared_distance(one.from, one.to)
+    }
+  } by {
+    turned_spots_are_apart(one, other, at, along, across, distance)
+  }
+}
+
 pub proof fn nearest_by_cases(segment: Segment, point: Point, distance: Int) {
   spec (along, length) = (segment.dot(point), squared_distance(segment.from, segment.to))
   claim segment.nearest_is_within(point, distance)
