@@ -54,7 +54,7 @@ fn better(one: Approach, other: Approach) -> Approach {
   if by_gap < 0 or (by_gap == 0 and one.share.compare(other.share) <= 0) { one } else { other }
 }
 
-pub fn to_point(piece: Segment, point: Point) -> Approach {
+pub inline fn to_point(piece: Segment, point: Point) -> Approach {
   claim every distance: Int {
     (result.gap.ceiling <= distance * distance) == piece.nearest_is_within(point, distance)
   }

@@ -1,11 +1,13 @@
-// Finds where a road's edges come closest to a building's. Each edge of the smaller shape is taken
-// down a tree of the larger's. The nearer half is tried first, and what's found there rules out
-// most others, however large the limit is.
+// Finds where a road's edges come closest to a building's. One shape's edges are taken down a tree
+// of the other's, in runs and then one at a time. The nearer part is tried first, and what's found
+// there rules out most others, however large the limit is.
+part run_search
+
 import ./approaches { Approach, Gap }
 import ./bands { Band }
 import ./fractions { Square }
 import ./nearness
-import ./outlines { Edge, Outline }
+import ./outlines { Edge, Outline, Run }
 import ./plane { Bounds, Distance }
 import ./segments { Segment }
 import ./shapes { Shape }
@@ -50,13 +52,18 @@ pub type Tree { pub readonly outline: Outline, root: Members }
   claim @root.are_sound(@outline.edges)
   claim every at in 0..@outline.edges.size { @root.has(at) }
 
-pub fn Tree.new(shape: Shape) -> Tree {
+// Grouping a shape's edges takes far longer than a search, and only one of two shapes needs it.
+pub fn Tree.new(shape: Shape, is_grouped: Bool = true) -> Tree {
   claim result.outline.shape == shape
 
   outline = Outline.new(shape)
-  root = members_of(outline.edges, List.filled_by(outline.edges.size, at => at))
+  positions: List<Size> = List.filled_by(outline.edges.size, at => at)
+  root = if is_grouped { members_of(outline.edges, positions) } else { Members.edges(positions) }
   Tree { outline, root }
 }
+
+// Of two trees, the one with the greater rank is searched.
+fn Tree.rank(self) -> (Bool, Size) { (@root is :halves(_, _), @outline.edges.size) }
 
 fn members_of(edges: [Edge], take positions: List<Size>) -> Members {
   proved require every at in positions { at < edges.size }
@@ -135,25 +142,29 @@ pub fn find(road: Tree, building: Tree, limit: Distance) -> Closest? {
   }
 
   var search = Search { squared_limit: i128(limit) * limit }
-  is_road_larger = road.outline.edges.size >= building.outline.edges.size
-  larger = if is_road_larger { road } else { building }
-  smaller = if is_road_larger { building } else { road }
-  for at, edge in smaller.outline.edges {
-    invariant every distance in 0..=limit {
-      is_within(search.best, distance) == any done in smaller.outline.edges[..at] {
-        larger.root.come_within(larger.outline.edges, done.segment, distance)
+  is_road_searched = road.rank() >= building.rank()
+  searched = if is_road_searched { road } else { building }
+  probing = if is_road_searched { building } else { road }
+  roles = Roles { searched: searched.outline.edges, probing: probing.outline, is_road_searched }
+  if searched.root is :halves(low, high) and probing.outline.edges.size > 1 {
+    search.enter_halves(roles, low, high, probing.outline.whole())
+  } else {
+    for at in 0..probing.outline.edges.size {
+      invariant every distance in 0..=limit {
+        is_within(search.best, distance) == any done in probing.outline.edges[..at] {
+          searched.root.come_within(roles.searched, done.segment, distance)
+        }
       }
+
+      invariant search.squared_limit == limit * limit
+
+      search.visit(roles.searched, searched.root, roles.probe(at))
     }
-
-    invariant search.squared_limit == limit * limit
-
-    probe = Probe { segment: edge.segment, road_edge: if is_road_larger { none } else { at } }
-    search.visit(larger.outline.edges, larger.root, probe)
   }
 
   prove every distance in 0..=limit {
     nearness.are_edges_near(road.outline.shape, building.outline.shape, distance)
-      == nearness.are_edges_near(larger.outline.shape, smaller.outline.shape, distance)
+      == nearness.are_edges_near(searched.outline.shape, probing.outline.shape, distance)
   } by {
     outlines.near_edges_are_mutual(road.outline.shape, building.outline.shape, distance)
   }
@@ -169,8 +180,18 @@ spec fn Members.come_within(self, edges: [Edge], other: Segment, distance: Int) 
   any at, edge in edges { @has(at) and edge.segment.comes_within(other, distance) }
 }
 
-// An edge of the smaller shape, with its position if that's the road.
+// The edges of the shape whose tree is searched, and the shape that's taken down it.
+data Roles { searched: [Edge], probing: read Outline, is_road_searched: Bool }
+
+// An edge of the probing shape, with its position if that's the road.
 data Probe { segment: Segment, road_edge: Size? }
+
+fn Roles.probe(self, at: Size) -> Probe {
+  Probe {
+    segment: @probing.edges[at].segment,
+    road_edge: if @is_road_searched { none } else { at },
+  }
+}
 
 type Search { squared_limit: Square, best: Closest? = none }
   claim if @best is some(best) { best.approach.gap.ceiling <= @squared_limit }
@@ -235,7 +256,7 @@ fn Search.enter(edit self, edges: [Edge], group: Group, gap: Gap, probe: Probe) 
   proved require group.members.are_sound(edges), group.is_beyond(gap, edges, probe)
   claim @has_added(old self, edges, group.members, probe)
 
-  if not @rules_out(gap, group.first, probe) { @visit(edges, group.members, probe) }
+  if not @rules_out(gap, probe.road_edge else group.first) { @visit(edges, group.members, probe) }
 }
 
 spec fn Group.allows(self, gap: Gap, probe: Probe) -> Bool {
@@ -267,14 +288,14 @@ fn Search.least_gap(self, group: Group, probe: Probe) -> Gap {
 
   // A band takes longer to measure than a box, so it's only used if it's much thinner.
   is_thinner = 2 * group.band.radius < group.bounds.shorter_side()
-  if not is_thinner or @rules_out(to_box, group.first, probe) { return to_box }
+  if not is_thinner or @rules_out(to_box, probe.road_edge else group.first) { return to_box }
 
   to_band = group.band.least_gap(probe.segment)
   if to_band.compare(to_box) > 0 { to_band } else { to_box }
 }
 
-// Whether edges that are at least this far from the probe, from position `first` on, can't matter.
-fn Search.rules_out(self, gap: Gap, first: Size, probe: Probe) -> Bool {
+// Whether edges that are at least this far apart can't matter, if the road's are from `first` on.
+fn Search.rules_out(self, gap: Gap, first: Size) -> Bool {
   claim if result {
     gap.ceiling > @squared_limit
       or (@best is some(found) and found.approach.gap.ceiling <= gap.ceiling)
@@ -284,7 +305,7 @@ fn Search.rules_out(self, gap: Gap, first: Size, probe: Probe) -> Bool {
 
   // A later edge of the road loses a tie. The same one may have an earlier spot, or the other side.
   by_gap = gap.compare(best.approach.gap)
-  by_gap > 0 or (by_gap == 0 and (probe.road_edge else first) > best.edge)
+  by_gap > 0 or (by_gap == 0 and first > best.edge)
 }
 
 fn Search.try_edge(edit self, segment: Segment, at: Size, probe: Probe) {
@@ -300,7 +321,7 @@ fn Search.try_edge(edit self, segment: Segment, at: Size, probe: Probe) {
   }
 
   box_gap = Gap { ceiling: segment.bounds().squared_gap(probe.segment.bounds()) }
-  if @rules_out(box_gap, at, probe) { return }
+  if @rules_out(box_gap, probe.road_edge else at) { return }
 
   found = match probe.road_edge {
     some(edge) => Closest { edge, approach: approaches.between(probe.segment, segment) }

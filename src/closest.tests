@@ -35,13 +35,44 @@ fn random_track(edit rng: random.Rng) -> Shape {
 }
 
 fn random_tree(edit rng: random.Rng) -> Tree {
-  if rng.chance(0.4) { return Tree.new(random_track(edit rng)) }
-  Tree.new(model.random_shape(edit rng, 30, [1, 3, 12, 90][rng.below(4)]))
+  shape = if rng.chance(0.4) {
+    random_track(edit rng)
+  } else {
+    model.random_shape(edit rng, 30, [1, 3, 12, 90][rng.below(4)])
+  }
+
+  Tree.new(shape, is_grouped: rng.chance(0.7))
 }
 
 test "the search finds what comparing every two edges does" (seed: u32) {
   var rng = random.new(seed)
-  (one, other) = (random_tree(edit rng), random_tree(edit rng))
+  expect_closest(random_tree(edit rng), random_tree(edit rng), 1000)
+}
+
+// Makes a smooth line of short steps, which is straight or turns steadily. Two that are scaled
+// alike often have spots that are equally close, or nearly so.
+fn random_curve(edit rng: random.Rng, scale: Int) -> Shape {
+  var x = rng.between(-200, 200), y = rng.between(-200, 200), points = List<(Int, Int)>()
+  (heading, turn) = (F64(rng.below(8)) * 0.785, F64(rng.between(-2, 2)) * 0.04)
+  for step in 0..rng.between(2, 90) {
+    points.push((x * scale, y * scale))
+    angle = heading + turn * F64(step)
+    x += (5.0 * angle.cos()).round().to_int_clamped(-5, 5)
+    y += (5.0 * angle.sin()).round().to_int_clamped(-5, 5)
+  }
+
+  Shape { parts: [path(points)] }
+}
+
+test "so it does for two smooth lines, whichever is searched and at any scale" (seed: u32) {
+  var rng = random.new(seed)
+  scale = [1, 1, 1_000_003, plane.max_coordinate / 2000][rng.below(4)]
+  is_road_grouped = rng.chance(0.5)
+  road = Tree.new(random_curve(edit rng, scale), is_road_grouped)
+  expect_closest(road, Tree.new(random_curve(edit rng, scale), not is_road_grouped), 2000 * scale)
+}
+
+fn expect_closest(one: Tree, other: Tree, limit: Distance) {
   var expected: Closest? = none
   for edge, ours in one.outline.edges {
     for theirs in other.outline.edges {
@@ -51,7 +82,7 @@ test "the search finds what comparing every two edges does" (seed: u32) {
   }
 
   best = expected else panic("an outline has an edge")
-  found = find(one, other, 1000) else panic("the shapes are within the limit")
+  found = find(one, other, limit) else panic("the shapes are within the limit")
   expect found.approach.gap.compare(best.approach.gap) == 0 and found.edge == best.edge
   expect found.approach.share.compare(best.approach.share) == 0
   expect found.approach.side == best.approach.side

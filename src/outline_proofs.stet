@@ -239,3 +239,15 @@ proof fn boxes_of_near_shapes_meet(
     enclosed_point_is_in_box(other, their_box, corner)
   }
 }
+
+proof fn runs_hold_edges(outline: Outline, height: Int) {
+  require 0 <= height <= outline.levels.size
+  claim every at, edge in outline.edges {
+    above = run_above(at, height)
+    height == 0
+      or (0 <= above < outline.levels[height - 1].size
+        and outline.levels[height - 1][above].holds(edge.segment.bounds()))
+  }
+
+  if height > 0 { runs_hold_edges(outline, height - 1) }
+}

@@ -31,6 +31,7 @@ pub type Outline {
   claim every edge in @edges { @bounds.holds(edge.segment.bounds()) }
   claim @has_area == any part in @shape.parts { part is :area(_) }
   claim is_tree_over(@levels, @edges)
+  claim (@levels.last()?.size else @edges.size) <= fanout
 
 pub fn Outline.new(shape: Shape) -> Outline {
   claim result.shape == shape
@@ -90,7 +91,7 @@ spec fn is_tree_over(levels: [List<Bounds>], edges: [Edge]) -> Bool {
 }
 
 fn box_levels(edges: [Edge]) -> List<List<Bounds>> {
-  claim is_tree_over(result, edges)
+  claim is_tree_over(result, edges) and (result.last()?.size else edges.size) <= fanout
 
   if edges.size <= fanout { return [] }
 
@@ -114,6 +115,55 @@ fn group_boxes(boxes: [Bounds]) -> List<Bounds> {
   }
 
   groups
+}
+
+// Some edges that come together, and their box. At height 0 it's one edge, then it's one of a
+// level's boxes, and above the levels it's the whole outline.
+pub data Run { height: Size, at: Size, bounds: Bounds }
+
+// Where its edges begin.
+pub fn Run.first(self) -> Size { @at * Int(fanout).pow(@height) }
+
+pub spec fn Run.has(self, edge_at: Int) -> Bool { run_above(edge_at, @height) == @at }
+
+spec fn run_above(edge_at: Int, height: Int) -> Int {
+  if height <= 0 { edge_at } else { run_above(edge_at, height - 1) / fanout }
+}
+
+pub spec fn Outline.has_run(self, run: Run) -> Bool {
+  run.height <= @levels.size + 1
+    and (run.height > 0 or run.at < @edges.size)
+    and every at, edge in @edges {
+      if run.has(at) { run.bounds.holds(edge.segment.bounds()) }
+    }
+}
+
+pub fn Outline.whole(self) -> Run {
+  claim @has_run(result) and result.height > 0
+  claim every at in 0..@edges.size { result.has(at) }
+
+  proof runs_hold_edges(self, @levels.size)
+  Run { height: @levels.size + 1, at: 0, bounds: @bounds }
+}
+
+// The runs that a longer one is made of.
+pub fn Outline.parts_of(self, run: Run) -> List<Run> {
+  proved require @has_run(run), run.height > 0
+  claim every part in result { @has_run(part) }
+  claim every at in 0..@edges.size {
+    run.has(at) == any part in result { part.has(at) }
+  }
+
+  height = run.height - 1
+  proof runs_hold_edges(self, height)
+  count = if height == 0 { @edges.size } else { @levels[height - 1].size }
+  var parts = List<Run>()
+  for at in fanout * run.at..min(fanout * (run.at + 1), count) {
+    bounds = if height == 0 { @edges[at].segment.bounds() } else { @levels[height - 1][at] }
+    parts.push(Run { height, at, bounds })
+  }
+
+  parts
 }
 
 // Returns the first of a level's boxes, from `start` on, that meets the window.

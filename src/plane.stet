@@ -84,6 +84,7 @@ pub fn Bounds.squared_gap(self, other: Bounds) -> i128 {
 }
 
 pub fn Bounds.shorter_side(self) -> Int { min(@right - @left, @top - @bottom) }
+pub fn Bounds.longer_side(self) -> Int { max(@right - @left, @top - @bottom) }
 
 pub fn Bounds.union(self, other: Bounds) -> Bounds {
   claim every point: Point {

@@ -17,15 +17,15 @@ pub data Measure { distance: Distance, place: Place? }
 pub type Route { tree: Tree, chainages: List<i128> }
   claim @chainages.is_empty() or @tree.outline.shape.parts is [:line(_)]
 
-pub fn Route.new(shape: Shape) -> Route {
-  corners = corners_of(shape) else return Route { tree: Tree.new(shape), chainages: [] }
+pub fn Route.new(shape: Shape, is_grouped: Bool = true) -> Route {
+  corners = corners_of(shape) else return Route { tree: Tree.new(shape, is_grouped), chainages: [] }
   var chainages: List<i128> = [0]
   for i in 1..corners.size - 1 {
     length = fractions.nearest_root(squared_distance(corners[i - 1], corners[i]))
     chainages.push(chainages[i - 1] + length)
   }
 
-  Route { tree: Tree.new(Shape { parts: [:line(corners)] }), chainages }
+  Route { tree: Tree.new(Shape { parts: [:line(corners)] }, is_grouped), chainages }
 }
 
 // The points of a shape that's one line with some length, with none repeated in a row.

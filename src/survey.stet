@@ -28,8 +28,9 @@ pub fn each_line<E>(
   var pairs = with_roads(joined, with_buildings(joined, folder, budget), folder, budget)
   var road: Held<Route>? = none, building: Held<Tree>? = none, count = 0
   pairs.each_in_order(pair => {
-    from = hold(edit road, joined.roads, pair.road, shape => Route.new(shape))
-    to = hold(edit building, joined.buildings, pair.building, shape => Tree.new(shape))
+    is_road_larger = pair.is_road_larger()
+    from = hold(edit road, joined.roads, pair.road, is_road_larger, Route.new)
+    to = hold(edit building, joined.buildings, pair.building, not is_road_larger, Tree.new)
     measure = from.shape.measure(to.shape, joined.distance()) else fail joined.pairs.damaged()
     visit(Line { road: from.id, building: to.id, measure })
     count += 1
@@ -38,20 +39,23 @@ pub fn each_line<E>(
   if count != joined.pairs.summary.tally.pairs { fail joined.pairs.damaged() }
 }
 
-// The row that was read last.
-data Held<T> { offset: Size, id: Int, shape: T }
+// The row that was read last. Its edges are only grouped if it's the larger of a pair, since the
+// smaller may be read again for each.
+data Held<T> { offset: Size, is_grouped: Bool, id: Int, shape: T }
 
 fn hold<T: Owned>(
   edit held: Held<T>?,
   rows: Table,
   wanted: Extent,
-  prepare: fn(Shape) -> T,
+  is_grouped: Bool,
+  prepare: fn(Shape, Bool) -> T,
 ) -> edit Held<T> fails io.Error | records.Damaged {
-  if held?.offset != wanted.offset {
+  if held?.offset != wanted.offset or held?.is_grouped != is_grouped {
     // The old shape goes first, so that memory needn't have room for both.
     held = none
     row = rows.row_at(wanted.offset)
-    held = Held { offset: wanted.offset, id: row.id, shape: prepare(row.shape) }
+    shape = prepare(row.shape, is_grouped)
+    held = Held { offset: wanted.offset, is_grouped, id: row.id, shape }
   }
 
   held else panic("it was just read")
@@ -59,11 +63,13 @@ fn hold<T: Owned>(
 
 data RowPair is Bytes { road: Extent, building: Extent }
 
+fn RowPair.is_road_larger(self) -> Bool { @road.size >= @building.size }
+
 // Pairs are grouped by the larger of their rows. So a long road or a huge building is read once for
 // all of the smaller shapes that are near it, whatever the memory.
 RowPair is Sortable {
   fn order(self) -> (Bool, Size, Size) {
-    if @road.size >= @building.size {
+    if @is_road_larger() {
       (false, @road.offset, @building.offset)
     } else {
       (true, @building.offset, @road.offset)

@@ -41,6 +41,14 @@ load buildings 'printf "7 POLYGON ((0 99"
   printf ", %d 99, 0 99))\n", 10 * n'
 check 5 'for (i = 0; i < n; i++) printf "%d,4,left,3,7\n", i'
 
+echo 'The same, after that building has been measured from a road that is larger still'
+load roads 'for (i = 0; i < n; i++) printf "%d LINESTRING (%d 0, %d 0)\n", i, 10 * i, 10 * i + 9
+  printf "%d LINESTRING (0 101", n
+  for (i = 1; i <= 3 * n; i++) printf ", %d 101", 10 * i
+  print ")"'
+check 5 'for (i = 0; i < n; i++) printf "%d,4,left,3,7\n", i
+  printf "%d,0,right,2,7\n", n'
+
 echo 'Two million pairs on one road'
 count=2000000
 load roads 'printf "1 LINESTRING (0 0, %d 0)\n", 3 * n'

@@ -1,0 +1,107 @@
+// Takes a whole run of the probing shape's edges down the tree, so that most of a detailed building
+// is ruled out without trying its edges one by one.
+part of closest
+
+// A group is halved while its band's radius is over this share of the run's size. Until then the
+// band is too loose to tell the run's parts apart.
+const radii_per_run = 32
+
+spec fn Roles.come_within(self, members: Members, run: Run, distance: Int) -> Bool {
+  any at, edge in @probing.edges {
+    run.has(at) and members.come_within(@searched, edge.segment, distance)
+  }
+}
+
+spec fn Roles.can_enter(self, group: Group, run: Run) -> Bool {
+  group.members.are_sound(@searched) and group.holds_members(@searched) and @probing.has_run(run)
+}
+
+spec fn Roles.is_beyond(self, gap: Gap, group: Group, run: Run) -> Bool {
+  every distance: Distance {
+    if @come_within(group.members, run, distance) { gap.ceiling <= distance * distance }
+  }
+}
+
+// None of the group's edges is closer to one of the run's than this.
+fn Roles.least_gap(self, group: Group, run: Run) -> Gap {
+  proved require @can_enter(group, run)
+  claim @is_beyond(result, group, run)
+
+  prove every distance: Distance {
+    every at, ours in @searched {
+      every from, theirs in @probing.edges {
+        if group.members.has(at)
+            and run.has(from)
+            and ours.segment.comes_within(theirs.segment, distance) {
+          group.bounds.squared_gap(run.bounds) <= distance * distance
+            and group.band.comes_within(theirs.segment, distance)
+        }
+      }
+    }
+  } by {
+    segments.boxes_are_near(group.bounds, ours.segment, run.bounds, theirs.segment, distance)
+  }
+
+  to_box = Gap { ceiling: group.bounds.squared_gap(run.bounds) }
+  to_band = group.band.least_gap_to_box(run.bounds)
+  if to_band.ceiling > to_box.ceiling { to_band } else { to_box }
+}
+
+fn Search.enter_halves(edit self, roles: Roles, low: Group, high: Group, run: Run) {
+  proved require roles.can_enter(low, run), roles.can_enter(high, run)
+  claim @squared_limit == old @squared_limit and every distance: Distance {
+    if distance * distance <= @squared_limit {
+      is_within(@best, distance)
+        == (is_within(old @best, distance)
+          or roles.come_within(low.members, run, distance)
+          or roles.come_within(high.members, run, distance))
+    }
+  }
+
+  (to_low, to_high) = (roles.least_gap(low, run), roles.least_gap(high, run))
+  if (to_low.ceiling, low.first) < (to_high.ceiling, high.first) {
+    @enter_run(roles, low, run, to_low)
+    @enter_run(roles, high, run, to_high)
+  } else {
+    @enter_run(roles, high, run, to_high)
+    @enter_run(roles, low, run, to_low)
+  }
+}
+
+fn Search.enter_run(edit self, roles: Roles, group: Group, run: Run, gap: Gap) {
+  proved require roles.can_enter(group, run), roles.is_beyond(gap, group, run)
+  claim @squared_limit == old @squared_limit and every distance: Distance {
+    if distance * distance <= @squared_limit {
+      is_within(@best, distance)
+        == (is_within(old @best, distance) or roles.come_within(group.members, run, distance))
+    }
+  }
+
+  if @rules_out(gap, if roles.is_road_searched { group.first } else { run.first() }) { return }
+
+  if run.height == 0 {
+    probe = roles.probe(run.at)
+    to_edge = @least_gap(group, probe)
+    proof gap_is_least(group, to_edge, roles.searched, probe)
+    return @enter(roles.searched, group, to_edge, probe)
+  }
+
+  if group.members is :halves(low, high)
+      and radii_per_run * group.band.radius > run.bounds.longer_side() {
+    return @enter_halves(roles, low, high, run)
+  }
+
+  var parts = roles.probing.parts_of(run).map(part => (part, roles.least_gap(group, part)))
+  parts.sort_by(((_, to_part)) => to_part.ceiling)
+  for done, (part, to_part) in parts {
+    invariant @squared_limit == old @squared_limit and every distance: Distance {
+      if distance * distance <= @squared_limit {
+        is_within(@best, distance)
+          == (is_within(old @best, distance)
+            or any tried in parts[..done] { roles.come_within(group.members, tried.0, distance) })
+      }
+    }
+
+    @enter_run(roles, group, part, to_part)
+  }
+}
