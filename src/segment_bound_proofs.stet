@@ -244,10 +244,10 @@ proof fn turned_vector(
   claim along * along + across * across <= distance * distance * (dx * dx + dy * dy)
 
   (dot, cross, length) = (dx * x + dy * y, dx * y - dy * x, dx * dx + dy * dy)
+
+  // Turning the plane multiplies every squared length by the same amount.
   prove dot * dot + cross * cross == length * (x * x + y * y)
   product_of_nonnegatives(length, distance * distance * whole * whole - x * x - y * y)
-  prove (along * along + across * across) * (whole * whole)
-    <= (distance * distance * length) * (whole * whole)
 }
 
 pub proof fn turned_gap_is_least(
