@@ -12,7 +12,8 @@ None.
 5. A crash never loses or repeats a committed tile, and never leaves half a table.
 6. I'm never given a report that's unfinished, damaged or about older tables as if it were good.
 7. Large files don't need large memory, and the amount of memory never changes the answer.
-8. Every file that loads today goes on loading, and gives the same report.
+8. Every file that loads today goes on loading, and gives the same report, unless rule 16
+   refuses it.
 9. A large file that's plainly the wrong kind is refused without large memory, and my table stays.
 10. A near building is never called unaffected because its box or its pair was lost on the way.
 11. The schedule has each of the report's pairs exactly once. For any d up to its distance, its lines
@@ -26,6 +27,8 @@ None.
 16. Input with bad lines and no good one never replaces my table.
 17. I'm never given a report or a schedule from a file that mixes two versions, within the limit that
     README.md gives for files that older releases wrote.
+18. An older release's store still opens, with finished joins finished and paused ones resumable. If
+    it's sound, every report and schedule is as before, in the memory that I asked for.
 
 ## Other rules that a user would notice
 - Without `--skip-bad`, one bad line refuses the whole load, and the old table stays. Blank lines and

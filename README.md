@@ -89,8 +89,8 @@ includes one that first goes wrong later, or whose only fault is to repeat anoth
 one shape has to fit too, at about 120 bytes a point. `schedule` holds one road and one building, at
 about 180.
 
-Each building is compared with every road whose box it meets. So a join is much quicker if many
-long, slanting roads are given as short stretches, each in a row of its own.
+Each building is compared with every road whose box it meets. So a join is much quicker if many long,
+slanting roads are given as short stretches, each in a row of its own.
 
 A finely drawn road costs little more than a plain one. A slanting road of 100,000 pieces is joined
 with a million houses within 2 km in about 2 seconds. The exception is a building that's less than a
@@ -102,10 +102,14 @@ and so makes such a join slow. A polygon of 800,000 points over a million buildi
 at 64M, and 7 at 1M.
 
 A schedule usually takes one to six times as long as its join. A road of 100,000 pieces beside 100,000
-buildings takes about a second, and 3 million pairs on one road take 5. It's slower when many pieces
-are within a few units of being the closest, which the join needn't tell apart. So those buildings
-take about 5 seconds if they're 30,000 pieces' lengths from a slanting road, and 30 if they're all by
-the center of a circular one. Long pieces that cross or lie close together also take several seconds.
+buildings takes about a second, and 3 million pairs on one road take 5. The smaller shape of a pair
+may be read again for each, so 3 million pairs of routes of 1,500 pieces and buildings of 100 corners
+take about 20.
+
+A schedule is slower when many pieces are within a few units of being the closest, which the join
+needn't tell apart. So 100,000 buildings take about 5 seconds if they're 30,000 pieces' lengths from
+a slanting road, and 30 if they're all by the center of a circular one. Long pieces that cross or lie
+close together also take several seconds.
 
 The exit code is 1 for bad input or a refusal, 2 for a wrong command line, and 3 for a file that
 can't be read or written, or is damaged. Lost output is 3 too, or 141 if a pipe was closed. Load a
@@ -132,7 +136,8 @@ and run them again.
 4. It commits after each tile (src/join.stet), and at the end sorts the pairs on disk.
 
 A schedule finds each pair's rows by sorting (src/survey.stet), searches the larger shape's edges for
-the closest spot (src/closest.stet), and sorts the measured lines.
+the closest spot (src/closest.stet), taking the smaller's in runs (src/run_search.stet), and sorts the
+measured lines.
 
 ## What's proved, and what's tested
 
@@ -213,7 +218,9 @@ Only tested:
 - That damaged files, mixed files and joins of older tables are refused, and that two older releases'
   stores open and carry on.
 - Speed. Scripts join a city, a road of 250,000 pieces that come in no order, and a row of a million
-  roads and buildings in one tile. Another schedules long roads, a huge building and 2 million pairs.
+  roads and buildings in one tile. Others join finely drawn, slanting roads within a wide distance,
+  and bent routes in one tile. More schedule long roads, a huge building, 2 million pairs, and detailed
+  buildings beside detailed roads.
 - Memory in bytes. Tests join a crowded tile, and fill the sorter, under a limit. slow/memory.sh
   measures the built program on millions of shapes. The gate doesn't run it, so run it by hand after
   changing how data is held.
