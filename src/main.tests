@@ -1019,6 +1019,80 @@ test "buildings that are at most the gap apart share a stretch" with scenarios {
   })
 }
 
+// Road 1 is in a courtyard, 2 is a ring around a building, and 3 is inside one.
+const enclosed_roads = """
+  1 LINESTRING (24 1050, 60 1050)
+  2 LINESTRING (0 2000, 100 2000, 100 2100, 0 2100, 0 2000)
+  3 LINESTRING (40 3050, 60 3050)
+  """
+
+const enclosed_buildings = """
+  101 POLYGON ((0 1000, 100 1000, 100 1100, 0 1100, 0 1000), (20 1020, 80 1020, 80 1080, 20 1080, 20 1020))
+  102 POLYGON ((40 2040, 60 2040, 60 2060, 40 2060, 40 2040))
+  103 POLYGON ((0 3000, 100 3000, 100 3100, 0 3100, 0 3000))
+  """
+
+// Loads those, and 16 highways that cross the world through the same 16 dots, which are 1,000
+// apart.
+fn with_highways(scene: fn()) {
+  highway = "LINESTRING (-{max_coordinate} 0, {max_coordinate} 0)"
+  highways = List.filled_by(16, i => "\n{max_coordinate + i} {highway}").join("")
+  dots = List.filled_by(16, i => "\n{i + 1} POINT ({1000 * i} 0)").join("")
+  with_tool(() => {
+    expect output("load db roads -", "{enclosed_roads}{highways}") == "roads: 19 shapes\n"
+    expect output("load db buildings -", "{enclosed_buildings}{dots}") == "buildings: 19 shapes\n"
+    scene()
+  })
+}
+
+test "stretches are all printed, though they take more than one piece of output" with scenarios {
+  var expected = """
+    road,side,from,to,buildings,nearest
+    1,left,0,0,1,4
+    1,right,0,0,1,4
+    3,left,0,0,1,0
+    3,right,0,0,1,0
+
+    """
+  for road in max_coordinate..max_coordinate + 16 {
+    for side in ["left", "right"] {
+      for dot in 0..16 {
+        chainage = max_coordinate + 1000 * dot
+        expected.add("{road},{side},{chainage},{chainage},1,0\n")
+      }
+    }
+  }
+
+  expect expected.size > schedule.piece_size
+  with_highways(() => {
+    _ = output("join db --within 5")
+    expect output("schedule db --within 5 --gap 999") == expected
+  })
+}
+
+test "a road in a courtyard or inside a building is near it, but a ring road around one isn't"
+    with scenarios {
+  with_highways(() => {
+    _ = output("join db --within 5")
+    expect output("report db --within 5").ends_with("\nnear,101,1\nunaffected,102,\nnear,103,3\n")
+  })
+}
+
+test "a paused join shows in the status, carries on with other memory, and can then be dropped"
+    with scenarios {
+  with_highways(() => {
+    tables_text = "roads: 19 shapes\nbuildings: 19 shapes\n"
+    paused = "within 5: unfinished, 1 waiting; 0 tiles joined (0 in blocks), 0 split\n"
+    expect output("join db --within 5 --max-tiles 0") == paused
+    expect output("status db") == "{tables_text}{paused}"
+    expect output("join db --within 5 --memory 1M")
+      == "within 5: 258 pairs, 1 unaffected building; 1 tile joined (0 in blocks), 0 split\n"
+
+    expect output("drop db --within 5") == ""
+    expect output("status db") == tables_text
+  })
+}
+
 test "a gap takes the same values as a distance" with scenarios {
   with_winding_roads(() => {
     for gap in [0, max_coordinate] { _ = output("schedule db --within 20 --gap {gap}") }

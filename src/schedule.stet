@@ -9,7 +9,7 @@ import ./stretches { Grouper, Mark, Stretch, Verge }
 import ./survey { Line }
 
 // Lines are written in pieces of about this many bytes.
-const piece_size = 1 << 15
+pub const piece_size = 1 << 15
 
 // Writes a line for each near pair. It sorts in `folder`.
 pub fn write_lines(joined: Finished, folder: Path, budget: Budget, add: fn([u8]) fails io.Error) {
