@@ -723,13 +723,33 @@ test "a result that's part old and part new is damaged" with scenarios {
   })
 }
 
-// Takes each record but the last from either version of a file. A record has a header of 16 bytes,
-// which begins with the size of the rest.
+// A record has a header of 16 bytes, which begins with the size of the rest.
+fn record_size(contents: [u8], at: Size) -> Size { 16 + Int(contents.load_le64(at)) }
+
+// The buildings are the same and all near, so both results have the same counts, and only the
+// roads' stamp tells their pages apart.
+test "a result with a page from a join of other roads is damaged" with scenarios {
+  rows = List.filled_by(10_000, i => "{i + 1} POINT ({100 * (i + 1)} 5)").join("\n")
+  with_tool(() => {
+    for (folder, road) in [("other", 1), ("db", 2)] {
+      _ = output("load {folder} roads -", "{road} LINESTRING (0 0, 1000000 0)")
+      _ = output("load {folder} buildings -", rows)
+      _ = output("join {folder} --within 5")
+    }
+
+    size = record_size(contents_of("other/within-5.result"), 0)
+    expect size == record_size(contents_of("db/within-5.result"), 0)
+    overwrite_start("within-5.result", size)
+    expect run_command("report db --within 5") == damaged("db/within-5.result")
+  })
+}
+
+// Takes each record but the last from either version of a file.
 fn mix_of(ours: [u8], theirs: [u8], edit rng: random.Rng) -> List<u8> {
   var mixed = List<u8>(), is_theirs = rng.chance(0.5)
   loop {
     at = mixed.size
-    end = at + 16 + Int(ours.load_le64(at))
+    end = at + record_size(ours, at)
     if ours.size - end < 16 { return mixed + ours[at..] }
     mixed.extend(if is_theirs and end <= theirs.size { theirs[at..end] } else { ours[at..end] })
     if rng.chance(0.3) { is_theirs = not is_theirs }
@@ -875,7 +895,7 @@ test "an earlier release's join gives no report while a table is mixed" with sce
   with_tool(() => {
     restore_old_store()
     _ = output("load other roads -", "1 LINESTRING (0 1, 100000 1)")
-    overwrite_start("roads.table", Int(contents_of("db/roads.table").load_le64(0)) + 16)
+    overwrite_start("roads.table", record_size(contents_of("db/roads.table"), 0))
     expect run_command("report db --within 3") == damaged("db/roads.table")
   })
 }

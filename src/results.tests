@@ -48,6 +48,27 @@ test "a result that ends on or beside the end of a page has every line" {
   expect csv.utf8() == "status,building,road\n{lines.join("")}"
 }
 
+fn save_one_page(page: [u8], summary: Summary) {
+  file_changes.save_by_writer("result", (edit writer) => {
+    _ = records.add(edit writer, page)
+    records.seal(edit writer, summary)
+  })
+}
+
+test "a page is damage if any part of its question isn't the result's" {
+  summary = save_pairs([1], [(1, 7)])
+  ours = summary.question
+  other_stamp = Stamp { ..ours.roads, checksum: 1 }
+  question = each(
+    Question { ..ours, distance: 1 },
+    Question { ..ours, roads: other_stamp },
+    Question { ..ours, buildings: other_stamp },
+  )
+
+  save_one_page(bytes.encode(Page { question, links: [Link { key: 1, value: 7 }] }), summary)
+  expect open("result", ours) fails records.Damaged { .. }
+}
+
 test "an older release's summary only takes that release's pages, with its own counts" {
   summary = Summary { ..save_pairs([1, 2], [(1, 7)]), has_marked_pages: false }
   (near, alone) = (Link { key: 1, value: 7 }, Link { key: 2, value: none })
@@ -60,11 +81,7 @@ test "an older release's summary only takes that release's pages, with its own c
     bytes.encode([Link { ..near, value: none }, alone].list()),
   )
 
-  file_changes.save_by_writer("result", (edit writer) => {
-    _ = records.add(edit writer, page)
-    records.seal(edit writer, summary)
-  })
-
+  save_one_page(page, summary)
   if page == good {
     expect open("result", summary.question) is not none
   } else {
