@@ -105,7 +105,7 @@ fn reach(spine: Segment, other: Segment) -> Int {
 }
 
 // Nothing in the band is closer to the segment than this.
-pub fn Band.least_gap(self, other: Segment) -> Gap {
+pub fn Band.least_gap_to_segment(self, other: Segment) -> Gap {
   claim every distance: Int {
     if @comes_within(other, distance) { result.ceiling <= distance * distance }
   }

@@ -14,7 +14,7 @@ test "a box is never said to be further off than a segment in it is" (
 ) {
   scale = each(1, plane.max_coordinate / 9)
   (band, other) = (Band { spine: segment(spine, scale) }, segment(ends, scale))
-  expect band.least_gap_to_box(other.bounds()).compare(band.least_gap(other)) <= 0
+  expect band.least_gap_to_box(other.bounds()).compare(band.least_gap_to_segment(other)) <= 0
 }
 
 test "a dot's gap is found in full, beside a slanting band or past its end" {

@@ -1,6 +1,8 @@
 // Finds where a road's edges come closest to a building's. One shape's edges are taken down a tree
 // of the other's, in runs and then one at a time. The nearer part is tried first, and what's found
 // there rules out most others, however large the limit is.
+//
+// Each step is named `try_X_on_Y`, where X is a part of the probing shape and Y a part of the tree.
 part run_search
 
 import ./approaches { Approach, Gap }
@@ -147,7 +149,7 @@ pub fn find(road: Tree, building: Tree, limit: Distance) -> Closest? {
   probing = if is_road_searched { building } else { road }
   roles = Roles { searched: searched.outline.edges, probing: probing.outline, is_road_searched }
   if searched.root is :halves(low, high) and probing.outline.edges.size > 1 {
-    search.enter_halves(roles, low, high, probing.outline.whole())
+    search.try_run_on_halves(roles, low, high, probing.outline.whole())
   } else {
     for at in 0..probing.outline.edges.size {
       invariant every distance in 0..=limit {
@@ -158,7 +160,7 @@ pub fn find(road: Tree, building: Tree, limit: Distance) -> Closest? {
 
       invariant search.squared_limit == limit * limit
 
-      search.visit(roles.searched, searched.root, roles.probe(at))
+      search.try_edge_on_members(roles.searched, searched.root, roles.probe(at))
     }
   }
 
@@ -218,7 +220,8 @@ spec fn Group.is_beyond(self, gap: Gap, edges: [Edge], probe: Probe) -> Bool {
   }
 }
 
-fn Search.visit(edit self, edges: [Edge], members: Members, probe: Probe) {
+// Tries each edge of a leaf, or else each half, the nearer first.
+fn Search.try_edge_on_members(edit self, edges: [Edge], members: Members, probe: Probe) {
   proved require members.are_sound(edges)
   claim @has_added(old self, edges, members, probe)
 
@@ -233,30 +236,33 @@ fn Search.visit(edit self, edges: [Edge], members: Members, probe: Probe) {
         }
       }
 
-      @try_edge(edges[at].segment, at, probe)
+      @try_edge_on_edge(edges[at].segment, at, probe)
     }
     :halves(low, high) => {
-      (to_low, to_high) = (@least_gap(low, probe), @least_gap(high, probe))
+      (to_low, to_high) = (@least_gap_to_edge(low, probe), @least_gap_to_edge(high, probe))
 
       // Neither half has an edge that's closer than its gap.
       proof gap_is_least(low, to_low, edges, probe)
       proof gap_is_least(high, to_high, edges, probe)
       if (to_low.ceiling, low.first) < (to_high.ceiling, high.first) {
-        @enter(edges, low, to_low, probe)
-        @enter(edges, high, to_high, probe)
+        @try_edge_on_group(edges, low, to_low, probe)
+        @try_edge_on_group(edges, high, to_high, probe)
       } else {
-        @enter(edges, high, to_high, probe)
-        @enter(edges, low, to_low, probe)
+        @try_edge_on_group(edges, high, to_high, probe)
+        @try_edge_on_group(edges, low, to_low, probe)
       }
     }
   }
 }
 
-fn Search.enter(edit self, edges: [Edge], group: Group, gap: Gap, probe: Probe) {
+// Goes on to the group's members, unless its gap rules them out.
+fn Search.try_edge_on_group(edit self, edges: [Edge], group: Group, gap: Gap, probe: Probe) {
   proved require group.members.are_sound(edges), group.is_beyond(gap, edges, probe)
   claim @has_added(old self, edges, group.members, probe)
 
-  if not @rules_out(gap, probe.road_edge else group.first) { @visit(edges, group.members, probe) }
+  if not @rules_out(gap, probe.road_edge else group.first) {
+    @try_edge_on_members(edges, group.members, probe)
+  }
 }
 
 spec fn Group.allows(self, gap: Gap, probe: Probe) -> Bool {
@@ -281,7 +287,7 @@ proof fn gap_is_least(group: Group, gap: Gap, edges: [Edge], probe: Probe) {
 }
 
 // None of the group's edges is closer to the probe than this.
-fn Search.least_gap(self, group: Group, probe: Probe) -> Gap {
+fn Search.least_gap_to_edge(self, group: Group, probe: Probe) -> Gap {
   claim group.allows(result, probe)
 
   to_box = Gap { ceiling: group.bounds.squared_gap(probe.segment.bounds()) }
@@ -290,7 +296,7 @@ fn Search.least_gap(self, group: Group, probe: Probe) -> Gap {
   is_thinner = 2 * group.band.radius < group.bounds.shorter_side()
   if not is_thinner or @rules_out(to_box, probe.road_edge else group.first) { return to_box }
 
-  to_band = group.band.least_gap(probe.segment)
+  to_band = group.band.least_gap_to_segment(probe.segment)
   if to_band.compare(to_box) > 0 { to_band } else { to_box }
 }
 
@@ -308,7 +314,7 @@ fn Search.rules_out(self, gap: Gap, first: Size) -> Bool {
   by_gap > 0 or (by_gap == 0 and first > best.edge)
 }
 
-fn Search.try_edge(edit self, segment: Segment, at: Size, probe: Probe) {
+fn Search.try_edge_on_edge(edit self, segment: Segment, at: Size, probe: Probe) {
   claim @squared_limit == old @squared_limit
   claim every distance: Distance {
     if distance * distance <= @squared_limit {

@@ -12,7 +12,7 @@ spec fn Roles.come_within(self, members: Members, run: Run, distance: Int) -> Bo
   }
 }
 
-spec fn Roles.can_enter(self, group: Group, run: Run) -> Bool {
+spec fn Roles.can_try(self, group: Group, run: Run) -> Bool {
   group.members.are_sound(@searched) and group.holds_members(@searched) and @probing.has_run(run)
 }
 
@@ -23,8 +23,8 @@ spec fn Roles.is_beyond(self, gap: Gap, group: Group, run: Run) -> Bool {
 }
 
 // None of the group's edges is closer to one of the run's than this.
-fn Roles.least_gap(self, group: Group, run: Run) -> Gap {
-  proved require @can_enter(group, run)
+fn Roles.least_gap_to_run(self, group: Group, run: Run) -> Gap {
+  proved require @can_try(group, run)
   claim @is_beyond(result, group, run)
 
   prove every distance: Distance {
@@ -47,8 +47,9 @@ fn Roles.least_gap(self, group: Group, run: Run) -> Gap {
   if to_band.ceiling > to_box.ceiling { to_band } else { to_box }
 }
 
-fn Search.enter_halves(edit self, roles: Roles, low: Group, high: Group, run: Run) {
-  proved require roles.can_enter(low, run), roles.can_enter(high, run)
+// Tries the nearer half first.
+fn Search.try_run_on_halves(edit self, roles: Roles, low: Group, high: Group, run: Run) {
+  proved require roles.can_try(low, run), roles.can_try(high, run)
   claim @squared_limit == old @squared_limit and every distance: Distance {
     if distance * distance <= @squared_limit {
       is_within(@best, distance)
@@ -58,18 +59,19 @@ fn Search.enter_halves(edit self, roles: Roles, low: Group, high: Group, run: Ru
     }
   }
 
-  (to_low, to_high) = (roles.least_gap(low, run), roles.least_gap(high, run))
+  (to_low, to_high) = (roles.least_gap_to_run(low, run), roles.least_gap_to_run(high, run))
   if (to_low.ceiling, low.first) < (to_high.ceiling, high.first) {
-    @enter_run(roles, low, run, to_low)
-    @enter_run(roles, high, run, to_high)
+    @try_run_on_group(roles, low, run, to_low)
+    @try_run_on_group(roles, high, run, to_high)
   } else {
-    @enter_run(roles, high, run, to_high)
-    @enter_run(roles, low, run, to_low)
+    @try_run_on_group(roles, high, run, to_high)
+    @try_run_on_group(roles, low, run, to_low)
   }
 }
 
-fn Search.enter_run(edit self, roles: Roles, group: Group, run: Run, gap: Gap) {
-  proved require roles.can_enter(group, run), roles.is_beyond(gap, group, run)
+// Unless the gap rules them out, this divides the group or the run, until the run is one edge.
+fn Search.try_run_on_group(edit self, roles: Roles, group: Group, run: Run, gap: Gap) {
+  proved require roles.can_try(group, run), roles.is_beyond(gap, group, run)
   claim @squared_limit == old @squared_limit and every distance: Distance {
     if distance * distance <= @squared_limit {
       is_within(@best, distance)
@@ -81,17 +83,17 @@ fn Search.enter_run(edit self, roles: Roles, group: Group, run: Run, gap: Gap) {
 
   if run.height == 0 {
     probe = roles.probe(run.at)
-    to_edge = @least_gap(group, probe)
+    to_edge = @least_gap_to_edge(group, probe)
     proof gap_is_least(group, to_edge, roles.searched, probe)
-    return @enter(roles.searched, group, to_edge, probe)
+    return @try_edge_on_group(roles.searched, group, to_edge, probe)
   }
 
   if group.members is :halves(low, high)
       and radii_per_run * group.band.radius > run.bounds.longer_side() {
-    return @enter_halves(roles, low, high, run)
+    return @try_run_on_halves(roles, low, high, run)
   }
 
-  var parts = roles.probing.parts_of(run).map(part => (part, roles.least_gap(group, part)))
+  var parts = roles.probing.parts_of(run).map(part => (part, roles.least_gap_to_run(group, part)))
   parts.sort_by(((_, to_part)) => to_part.ceiling)
   for done, (part, to_part) in parts {
     invariant @squared_limit == old @squared_limit and every distance: Distance {
@@ -102,6 +104,6 @@ fn Search.enter_run(edit self, roles: Roles, group: Group, run: Run, gap: Gap) {
       }
     }
 
-    @enter_run(roles, group, part, to_part)
+    @try_run_on_group(roles, group, part, to_part)
   }
 }
