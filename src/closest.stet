@@ -144,6 +144,7 @@ pub fn find(road: Tree, building: Tree, limit: Distance) -> Closest? {
   }
 
   var search = Search { squared_limit: i128(limit) * limit }
+  spec fresh = search
   is_road_searched = road.rank() >= building.rank()
   searched = if is_road_searched { road } else { building }
   probing = if is_road_searched { building } else { road }
@@ -152,13 +153,9 @@ pub fn find(road: Tree, building: Tree, limit: Distance) -> Closest? {
     search.try_run_on_halves(roles, low, high, probing.outline.whole())
   } else {
     for at in 0..probing.outline.edges.size {
-      invariant every distance in 0..=limit {
-        is_within(search.best, distance) == any done in probing.outline.edges[..at] {
-          searched.root.come_within(roles.searched, done.segment, distance)
-        }
-      }
-
-      invariant search.squared_limit == limit * limit
+      invariant search.has_added(fresh, distance => any done in probing.outline.edges[..at] {
+        searched.root.come_within(roles.searched, done.segment, distance)
+      })
 
       search.try_edge_on_members(roles.searched, searched.root, roles.probe(at))
     }
@@ -198,18 +195,12 @@ fn Roles.probe(self, at: Size) -> Probe {
 type Search { squared_limit: Square, best: Closest? = none }
   claim if @best is some(best) { best.approach.gap.ceiling <= @squared_limit }
 
-// Whether the search has kept all that it had found, and added just what the members have.
-spec fn Search.has_added(
-  self,
-  before: Search,
-  edges: [Edge],
-  members: Members,
-  probe: Probe,
-) -> Bool {
+// Whether the search has kept all that it had found, and added just what it has tried since.
+// `is_near` says whether any of that comes within a distance.
+spec fn Search.has_added(self, before: Search, is_near: fn(Distance) -> Bool) -> Bool {
   @squared_limit == before.squared_limit and every distance: Distance {
     if distance * distance <= @squared_limit {
-      is_within(@best, distance)
-        == (is_within(before.best, distance) or members.come_within(edges, probe.segment, distance))
+      is_within(@best, distance) == (is_within(before.best, distance) or is_near(distance))
     }
   }
 }
@@ -223,18 +214,13 @@ spec fn Group.is_beyond(self, gap: Gap, edges: [Edge], probe: Probe) -> Bool {
 // Tries each edge of a leaf, or else each half, the nearer first.
 fn Search.try_edge_on_members(edit self, edges: [Edge], members: Members, probe: Probe) {
   proved require members.are_sound(edges)
-  claim @has_added(old self, edges, members, probe)
+  claim @has_added(old self, distance => members.come_within(edges, probe.segment, distance))
 
   match members {
     :edges(positions) => for done, at in positions {
-      invariant every distance: Distance {
-        if distance * distance <= @squared_limit {
-          is_within(@best, distance)
-            == (is_within(old @best, distance) or any tried in positions[..done] {
-              edges[tried].segment.comes_within(probe.segment, distance)
-            })
-        }
-      }
+      invariant @has_added(old self, distance => any tried in positions[..done] {
+        edges[tried].segment.comes_within(probe.segment, distance)
+      })
 
       @try_edge_on_edge(edges[at].segment, at, probe)
     }
@@ -258,7 +244,7 @@ fn Search.try_edge_on_members(edit self, edges: [Edge], members: Members, probe:
 // Goes on to the group's members, unless its gap rules them out.
 fn Search.try_edge_on_group(edit self, edges: [Edge], group: Group, gap: Gap, probe: Probe) {
   proved require group.members.are_sound(edges), group.is_beyond(gap, edges, probe)
-  claim @has_added(old self, edges, group.members, probe)
+  claim @has_added(old self, distance => group.members.come_within(edges, probe.segment, distance))
 
   if not @rules_out(gap, probe.road_edge else group.first) {
     @try_edge_on_members(edges, group.members, probe)
@@ -315,18 +301,19 @@ fn Search.rules_out(self, gap: Gap, first: Size) -> Bool {
 }
 
 fn Search.try_edge_on_edge(edit self, segment: Segment, at: Size, probe: Probe) {
-  claim @squared_limit == old @squared_limit
-  claim every distance: Distance {
-    if distance * distance <= @squared_limit {
-      is_within(@best, distance)
-        == (is_within(old @best, distance) or segment.comes_within(probe.segment, distance))
-    }
+  claim @has_added(old self, distance => segment.comes_within(probe.segment, distance))
+
+  box_gap = Gap { ceiling: segment.bounds().squared_gap(probe.segment.bounds()) }
+  prove every distance: Distance {
+    segment.comes_within(probe.segment, distance) == probe.segment.comes_within(segment, distance)
+      and if segment.comes_within(probe.segment, distance) {
+        box_gap.ceiling <= distance * distance
+      }
   } by {
     segments.box_is_near(segment.bounds(), segment, probe.segment, distance)
     segments.nearness_is_mutual(segment, probe.segment, distance)
   }
 
-  box_gap = Gap { ceiling: segment.bounds().squared_gap(probe.segment.bounds()) }
   if @rules_out(box_gap, probe.road_edge else at) { return }
 
   found = match probe.road_edge {

@@ -50,14 +50,9 @@ fn Roles.least_gap_to_run(self, group: Group, run: Run) -> Gap {
 // Tries the nearer half first.
 fn Search.try_run_on_halves(edit self, roles: Roles, low: Group, high: Group, run: Run) {
   proved require roles.can_try(low, run), roles.can_try(high, run)
-  claim @squared_limit == old @squared_limit and every distance: Distance {
-    if distance * distance <= @squared_limit {
-      is_within(@best, distance)
-        == (is_within(old @best, distance)
-          or roles.come_within(low.members, run, distance)
-          or roles.come_within(high.members, run, distance))
-    }
-  }
+  claim @has_added(old self, distance => {
+    roles.come_within(low.members, run, distance) or roles.come_within(high.members, run, distance)
+  })
 
   (to_low, to_high) = (roles.least_gap_to_run(low, run), roles.least_gap_to_run(high, run))
   if (to_low.ceiling, low.first) < (to_high.ceiling, high.first) {
@@ -72,12 +67,7 @@ fn Search.try_run_on_halves(edit self, roles: Roles, low: Group, high: Group, ru
 // Unless the gap rules them out, this divides the group or the run, until the run is one edge.
 fn Search.try_run_on_group(edit self, roles: Roles, group: Group, run: Run, gap: Gap) {
   proved require roles.can_try(group, run), roles.is_beyond(gap, group, run)
-  claim @squared_limit == old @squared_limit and every distance: Distance {
-    if distance * distance <= @squared_limit {
-      is_within(@best, distance)
-        == (is_within(old @best, distance) or roles.come_within(group.members, run, distance))
-    }
-  }
+  claim @has_added(old self, distance => roles.come_within(group.members, run, distance))
 
   if @rules_out(gap, if roles.is_road_searched { group.first } else { run.first() }) { return }
 
@@ -96,13 +86,9 @@ fn Search.try_run_on_group(edit self, roles: Roles, group: Group, run: Run, gap:
   var parts = roles.probing.parts_of(run).map(part => (part, roles.least_gap_to_run(group, part)))
   parts.sort_by(((_, to_part)) => to_part.ceiling)
   for done, (part, to_part) in parts {
-    invariant @squared_limit == old @squared_limit and every distance: Distance {
-      if distance * distance <= @squared_limit {
-        is_within(@best, distance)
-          == (is_within(old @best, distance)
-            or any tried in parts[..done] { roles.come_within(group.members, tried.0, distance) })
-      }
-    }
+    invariant @has_added(old self, distance => any tried in parts[..done] {
+      roles.come_within(group.members, tried.0, distance)
+    })
 
     @try_run_on_group(roles, group, part, to_part)
   }
