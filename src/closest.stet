@@ -50,22 +50,18 @@ spec fn Group.holds_members(self, edges: [Edge]) -> Bool {
 // An outline's own tree is enough to tell what's near, but not what's nearest. From far off,
 // hundreds of a slanting road's boxes are closer than the road is, and a road may pass one place
 // many times.
-pub type Tree { pub readonly outline: Outline, root: Members }
-  claim @root.are_sound(@outline.edges)
-  claim every at in 0..@outline.edges.size { @root.has(at) }
+pub type Tree { pub readonly outline: Outline, root: Members? = none }
+  claim if @root is some(root) {
+    root.are_sound(@outline.edges) and every at in 0..@outline.edges.size { root.has(at) }
+  }
 
-// Grouping a shape's edges takes far longer than a search, and only one of two shapes needs it.
-pub fn Tree.new(shape: Shape, is_grouped: Bool = true) -> Tree {
+// Grouping a shape's edges takes far longer than a search, and only one of two shapes needs it. So
+// a tree has no root until it's first searched.
+pub fn Tree.new(shape: Shape) -> Tree {
   claim result.outline.shape == shape
 
-  outline = Outline.new(shape)
-  positions: List<Size> = List.filled_by(outline.edges.size, at => at)
-  root = if is_grouped { members_of(outline.edges, positions) } else { Members.edges(positions) }
-  Tree { outline, root }
+  Tree { outline: Outline.new(shape) }
 }
-
-// Of two trees, the one with the greater rank is searched.
-fn Tree.rank(self) -> (Bool, Size) { (@root is :halves(_, _), @outline.edges.size) }
 
 fn members_of(edges: [Edge], take positions: List<Size>) -> Members {
   proved require every at in positions { at < edges.size }
@@ -134,38 +130,51 @@ fn extent_of(edges: [Edge], positions: [Size]) -> (Size, Bounds, Band) {
 // closest points to the spot.
 pub data Closest { edge: Size, approach: Approach }
 
+pub type Role = road | building
+
 // Finds the road's closest spot to the building's edges, or the first if several are as close.
-// Returns none if that's further than the limit.
-pub fn find(road: Tree, building: Tree, limit: Distance) -> Closest? {
+// Returns none if that's further than the limit. Which shape is searched only affects the speed.
+pub fn find(edit road: Tree, edit building: Tree, searched: Role, limit: Distance) -> Closest? {
+  claim road.outline == old road.outline and building.outline == old building.outline
   claim if result is some(found) { found.approach.gap.ceiling <= limit * limit }
   claim every distance in 0..=limit {
     is_within(result, distance)
       == nearness.are_edges_near(road.outline.shape, building.outline.shape, distance)
-  }
-
-  var search = Search { squared_limit: i128(limit) * limit }
-  spec fresh = search
-  is_road_searched = road.rank() >= building.rank()
-  searched = if is_road_searched { road } else { building }
-  probing = if is_road_searched { building } else { road }
-  roles = Roles { searched: searched.outline.edges, probing: probing.outline, is_road_searched }
-  if searched.root is :halves(low, high) and probing.outline.edges.size > 1 {
-    search.try_run_on_halves(roles, low, high, probing.outline.whole())
-  } else {
-    for at in 0..probing.outline.edges.size {
-      invariant search.has_added(fresh, distance => any done in probing.outline.edges[..at] {
-        searched.root.come_within(roles.searched, done.segment, distance)
-      })
-
-      search.try_edge_on_members(roles.searched, searched.root, roles.probe(at))
-    }
-  }
-
-  prove every distance in 0..=limit {
-    nearness.are_edges_near(road.outline.shape, building.outline.shape, distance)
-      == nearness.are_edges_near(searched.outline.shape, probing.outline.shape, distance)
   } by {
     outlines.near_edges_are_mutual(road.outline.shape, building.outline.shape, distance)
+  }
+
+  match searched {
+    :road => road.search_as(:road, building.outline, limit)
+    :building => building.search_as(:building, road.outline, limit)
+  }
+}
+
+fn Tree.search_as(edit self, role: Role, probing: Outline, limit: Distance) -> Closest? {
+  claim @outline == old @outline
+  claim if result is some(found) { found.approach.gap.ceiling <= limit * limit }
+  claim every distance in 0..=limit {
+    is_within(result, distance) == nearness.are_edges_near(@outline.shape, probing.shape, distance)
+  }
+
+  if @root is none {
+    @root = members_of(@outline.edges, List.filled_by(@outline.edges.size, at => at))
+  }
+
+  root = @root else panic("it was just made")
+  roles = Roles { searched: @outline.edges, searched_role: role, probing }
+  var search = Search { squared_limit: i128(limit) * limit }
+  spec fresh = search
+  if root is :halves(low, high) and probing.edges.size > 1 {
+    search.try_run_on_halves(roles, low, high, probing.whole())
+  } else {
+    for at in 0..probing.edges.size {
+      invariant search.has_added(fresh, distance => any done in probing.edges[..at] {
+        root.come_within(roles.searched, done.segment, distance)
+      })
+
+      search.try_edge_on_members(roles, root, roles.probe(at))
+    }
   }
 
   search.best
@@ -180,17 +189,28 @@ spec fn Members.come_within(self, edges: [Edge], other: Segment, distance: Int) 
 }
 
 // The edges of the shape whose tree is searched, and the shape that's taken down it.
-data Roles { searched: [Edge], probing: read Outline, is_road_searched: Bool }
+data Roles { searched: [Edge], searched_role: Role, probing: read Outline }
 
-// An edge of the probing shape, with its position if that's the road.
-data Probe { segment: Segment, road_edge: Size? }
-
-fn Roles.probe(self, at: Size) -> Probe {
-  Probe {
-    segment: @probing.edges[at].segment,
-    road_edge: if @is_road_searched { none } else { at },
+// Given a position among each shape's edges, returns the road's.
+fn Roles.road_edge(self, searched_at: Size, probing_at: Size) -> Size {
+  match @searched_role {
+    :road => searched_at
+    :building => probing_at
   }
 }
+
+// Given an edge of each shape, finds where the road's comes closest to the building's.
+fn Roles.approach(self, searched: Segment, probing: Segment) -> Approach {
+  match @searched_role {
+    :road => approaches.between(searched, probing)
+    :building => approaches.between(probing, searched)
+  }
+}
+
+// An edge of the probing shape, and its position.
+data Probe { at: Size, segment: Segment }
+
+fn Roles.probe(self, at: Size) -> Probe { Probe { at, segment: @probing.edges[at].segment } }
 
 type Search { squared_limit: Square, best: Closest? = none }
   claim if @best is some(best) { best.approach.gap.ceiling <= @squared_limit }
@@ -212,42 +232,50 @@ spec fn Group.is_beyond(self, gap: Gap, edges: [Edge], probe: Probe) -> Bool {
 }
 
 // Tries each edge of a leaf, or else each half, the nearer first.
-fn Search.try_edge_on_members(edit self, edges: [Edge], members: Members, probe: Probe) {
-  proved require members.are_sound(edges)
-  claim @has_added(old self, distance => members.come_within(edges, probe.segment, distance))
+fn Search.try_edge_on_members(edit self, roles: Roles, members: Members, probe: Probe) {
+  proved require members.are_sound(roles.searched)
+  claim @has_added(
+    old self,
+    distance => members.come_within(roles.searched, probe.segment, distance),
+  )
 
   match members {
     :edges(positions) => for done, at in positions {
       invariant @has_added(old self, distance => any tried in positions[..done] {
-        edges[tried].segment.comes_within(probe.segment, distance)
+        roles.searched[tried].segment.comes_within(probe.segment, distance)
       })
 
-      @try_edge_on_edge(edges[at].segment, at, probe)
+      @try_edge_on_edge(roles, roles.searched[at].segment, at, probe)
     }
     :halves(low, high) => {
-      (to_low, to_high) = (@least_gap_to_edge(low, probe), @least_gap_to_edge(high, probe))
+      (to_low, to_high) =
+        (@least_gap_to_edge(roles, low, probe), @least_gap_to_edge(roles, high, probe))
 
       // Neither half has an edge that's closer than its gap.
-      proof gap_is_least(low, to_low, edges, probe)
-      proof gap_is_least(high, to_high, edges, probe)
+      proof gap_is_least(low, to_low, roles.searched, probe)
+      proof gap_is_least(high, to_high, roles.searched, probe)
       if (to_low.ceiling, low.first) < (to_high.ceiling, high.first) {
-        @try_edge_on_group(edges, low, to_low, probe)
-        @try_edge_on_group(edges, high, to_high, probe)
+        @try_edge_on_group(roles, low, to_low, probe)
+        @try_edge_on_group(roles, high, to_high, probe)
       } else {
-        @try_edge_on_group(edges, high, to_high, probe)
-        @try_edge_on_group(edges, low, to_low, probe)
+        @try_edge_on_group(roles, high, to_high, probe)
+        @try_edge_on_group(roles, low, to_low, probe)
       }
     }
   }
 }
 
 // Goes on to the group's members, unless its gap rules them out.
-fn Search.try_edge_on_group(edit self, edges: [Edge], group: Group, gap: Gap, probe: Probe) {
-  proved require group.members.are_sound(edges), group.is_beyond(gap, edges, probe)
-  claim @has_added(old self, distance => group.members.come_within(edges, probe.segment, distance))
+fn Search.try_edge_on_group(edit self, roles: Roles, group: Group, gap: Gap, probe: Probe) {
+  proved require group.members.are_sound(roles.searched),
+    group.is_beyond(gap, roles.searched, probe)
+  claim @has_added(
+    old self,
+    distance => group.members.come_within(roles.searched, probe.segment, distance),
+  )
 
-  if not @rules_out(gap, probe.road_edge else group.first) {
-    @try_edge_on_members(edges, group.members, probe)
+  if not @rules_out(gap, roles.road_edge(group.first, probe.at)) {
+    @try_edge_on_members(roles, group.members, probe)
   }
 }
 
@@ -273,14 +301,14 @@ proof fn gap_is_least(group: Group, gap: Gap, edges: [Edge], probe: Probe) {
 }
 
 // None of the group's edges is closer to the probe than this.
-fn Search.least_gap_to_edge(self, group: Group, probe: Probe) -> Gap {
+fn Search.least_gap_to_edge(self, roles: Roles, group: Group, probe: Probe) -> Gap {
   claim group.allows(result, probe)
 
   to_box = Gap { ceiling: group.bounds.squared_gap(probe.segment.bounds()) }
 
   // A band takes longer to measure than a box, so it's only used if it's much thinner.
   is_thinner = 2 * group.band.radius < group.bounds.shorter_side()
-  if not is_thinner or @rules_out(to_box, probe.road_edge else group.first) { return to_box }
+  if not is_thinner or @rules_out(to_box, roles.road_edge(group.first, probe.at)) { return to_box }
 
   to_band = group.band.least_gap_to_segment(probe.segment)
   if to_band.compare(to_box) > 0 { to_band } else { to_box }
@@ -300,27 +328,23 @@ fn Search.rules_out(self, gap: Gap, first: Size) -> Bool {
   by_gap > 0 or (by_gap == 0 and first > best.edge)
 }
 
-fn Search.try_edge_on_edge(edit self, segment: Segment, at: Size, probe: Probe) {
+fn Search.try_edge_on_edge(edit self, roles: Roles, segment: Segment, at: Size, probe: Probe) {
   claim @has_added(old self, distance => segment.comes_within(probe.segment, distance))
 
   box_gap = Gap { ceiling: segment.bounds().squared_gap(probe.segment.bounds()) }
   prove every distance: Distance {
-    segment.comes_within(probe.segment, distance) == probe.segment.comes_within(segment, distance)
-      and if segment.comes_within(probe.segment, distance) {
-        box_gap.ceiling <= distance * distance
-      }
+    is_near = segment.comes_within(probe.segment, distance)
+    is_near == probe.segment.comes_within(segment, distance)
+      and if is_near { box_gap.ceiling <= distance * distance }
   } by {
     segments.box_is_near(segment.bounds(), segment, probe.segment, distance)
     segments.nearness_is_mutual(segment, probe.segment, distance)
   }
 
-  if @rules_out(box_gap, probe.road_edge else at) { return }
+  edge = roles.road_edge(at, probe.at)
+  if @rules_out(box_gap, edge) { return }
 
-  found = match probe.road_edge {
-    some(edge) => Closest { edge, approach: approaches.between(probe.segment, segment) }
-    none => Closest { edge: at, approach: approaches.between(segment, probe.segment) }
-  }
-
+  found = Closest { edge, approach: roles.approach(segment, probe.segment) }
   if found.approach.gap.ceiling > @squared_limit { return }
   @best = if @best is some(best) { best.merged(found) } else { found }
 }

@@ -1,6 +1,6 @@
 // Measures buildings from a road: how far away, how far along, and on which side.
 import ./approaches { Side }
-import ./closest { Closest, Tree }
+import ./closest { Closest, Role, Tree }
 import ./fractions
 import ./nearness
 import ./plane { Distance, Point }
@@ -17,15 +17,15 @@ pub data Measure { distance: Distance, place: Place? }
 pub type Route { tree: Tree, chainages: List<i128> }
   claim @chainages.is_empty() or @tree.outline.shape.parts is [:line(_)]
 
-pub fn Route.new(shape: Shape, is_grouped: Bool = true) -> Route {
-  corners = corners_of(shape) else return Route { tree: Tree.new(shape, is_grouped), chainages: [] }
+pub fn Route.new(shape: Shape) -> Route {
+  corners = corners_of(shape) else return Route { tree: Tree.new(shape), chainages: [] }
   var chainages: List<i128> = [0]
   for i in 1..corners.size - 1 {
     length = fractions.nearest_root(squared_distance(corners[i - 1], corners[i]))
     chainages.push(chainages[i - 1] + length)
   }
 
-  Route { tree: Tree.new(Shape { parts: [:line(corners)] }, is_grouped), chainages }
+  Route { tree: Tree.new(Shape { parts: [:line(corners)] }), chainages }
 }
 
 // The points of a shape that's one line with some length, with none repeated in a row.
@@ -36,8 +36,12 @@ fn corners_of(shape: Shape) -> Points? {
   if corners.size > 1 { corners } else { none }
 }
 
-// Returns none if the building is further away than the limit.
-pub fn Route.measure(self, building: Tree, limit: Distance) -> Measure? {
+// Returns none if the building is further away than the limit. The shape that's searched keeps
+// its grouped edges for the next call.
+pub fn Route.measure(edit self, edit building: Tree, searched: Role, limit: Distance) -> Measure? {
+  claim @tree.outline == old @tree.outline and @chainages == old @chainages
+  claim building.outline == old building.outline
+
   // For any distance up to the limit, it's at most that far just if a join within that has the
   // pair.
   claim every distance in 0..=limit {
@@ -63,7 +67,7 @@ pub fn Route.measure(self, building: Tree, limit: Distance) -> Measure? {
     return Measure { distance: 0, place: none }
   }
 
-  found = try closest.find(@tree, building, limit)
+  found = try closest.find(edit @tree, edit building, searched, limit)
   distance = fractions.root_up(found.approach.gap.ceiling)
   if not has_chainage { return Measure { distance, place: none } }
   Measure { distance, place: Place { chainage: @chainage_of(found), side: @side_of(found) } }

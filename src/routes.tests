@@ -5,8 +5,11 @@ import ./schedule_model { Reading }
 import ./shapes { Part }
 import ./wkt
 
+// It has to be the same whichever shape is searched.
 fn reading(road: Shape, building: Shape) -> Reading {
-  found = Route.new(road).measure(Tree.new(building), max_coordinate) else panic("it's near")
+  var route = Route.new(road), tree = Tree.new(building)
+  found = route.measure(edit tree, :road, max_coordinate) else panic("it's near")
+  expect route.measure(edit tree, :building, max_coordinate) == found
   Reading {
     chainage: found.place?.chainage,
     side: found.place?.side.name else "",

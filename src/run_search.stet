@@ -69,13 +69,13 @@ fn Search.try_run_on_group(edit self, roles: Roles, group: Group, run: Run, gap:
   proved require roles.can_try(group, run), roles.is_beyond(gap, group, run)
   claim @has_added(old self, distance => roles.come_within(group.members, run, distance))
 
-  if @rules_out(gap, if roles.is_road_searched { group.first } else { run.first() }) { return }
+  if @rules_out(gap, roles.road_edge(group.first, run.first())) { return }
 
   if run.height == 0 {
     probe = roles.probe(run.at)
-    to_edge = @least_gap_to_edge(group, probe)
+    to_edge = @least_gap_to_edge(roles, group, probe)
     proof gap_is_least(group, to_edge, roles.searched, probe)
-    return @try_edge_on_group(roles.searched, group, to_edge, probe)
+    return @try_edge_on_group(roles, group, to_edge, probe)
   }
 
   if group.members is :halves(low, high)

@@ -3,7 +3,7 @@
 import bytes { Anywhere, Bytes }
 import io
 import ./budget { Budget }
-import ./closest { Tree }
+import ./closest { Role, Tree }
 import ./join { Finished }
 import ./records
 import ./routes { Measure, Route }
@@ -28,10 +28,12 @@ pub fn each_line<E>(
   var pairs = with_roads(joined, with_buildings(joined, folder, budget), folder, budget)
   var road: Held<Route>? = none, building: Held<Tree>? = none, count = 0
   pairs.each_in_order(pair => {
-    is_road_larger = pair.is_road_larger()
-    from = hold(edit road, joined.roads, pair.road, is_road_larger, Route.new)
-    to = hold(edit building, joined.buildings, pair.building, not is_road_larger, Tree.new)
-    measure = from.shape.measure(to.shape, joined.distance()) else fail joined.pairs.damaged()
+    edit from = hold(edit road, joined.roads, pair.road, Route.new)
+    edit to = hold(edit building, joined.buildings, pair.building, Tree.new)
+
+    // The larger shape is the one to search, since the smaller may be read again for each pair.
+    measure = from.shape.measure(edit to.shape, pair.larger(), joined.distance())
+      else fail joined.pairs.damaged()
     visit(Line { road: from.id, building: to.id, measure })
     count += 1
   })
@@ -39,23 +41,20 @@ pub fn each_line<E>(
   if count != joined.pairs.summary.tally.pairs { fail joined.pairs.damaged() }
 }
 
-// The row that was read last. Its edges are only grouped if it's the larger of a pair, since the
-// smaller may be read again for each.
-data Held<T> { offset: Size, is_grouped: Bool, id: Int, shape: T }
+// The row that was read last.
+data Held<T> { offset: Size, id: Int, shape: T }
 
 fn hold<T: Owned>(
   edit held: Held<T>?,
   rows: Table,
   wanted: Extent,
-  is_grouped: Bool,
-  prepare: fn(Shape, Bool) -> T,
+  prepare: fn(Shape) -> T,
 ) -> edit Held<T> fails io.Error | records.Damaged {
-  if held?.offset != wanted.offset or held?.is_grouped != is_grouped {
+  if held?.offset != wanted.offset {
     // The old shape goes first, so that memory needn't have room for both.
     held = none
     row = rows.row_at(wanted.offset)
-    shape = prepare(row.shape, is_grouped)
-    held = Held { offset: wanted.offset, is_grouped, id: row.id, shape }
+    held = Held { offset: wanted.offset, id: row.id, shape: prepare(row.shape) }
   }
 
   held else panic("it was just read")
@@ -63,16 +62,17 @@ fn hold<T: Owned>(
 
 data RowPair is Bytes { road: Extent, building: Extent }
 
-fn RowPair.is_road_larger(self) -> Bool { @road.size >= @building.size }
+fn RowPair.larger(self) -> Role {
+  if @road.size >= @building.size { :road } else { :building }
+}
 
 // Pairs are grouped by the larger of their rows. So a long road or a huge building is read once for
 // all of the smaller shapes that are near it, whatever the memory.
 RowPair is Sortable {
   fn order(self) -> (Bool, Size, Size) {
-    if @is_road_larger() {
-      (false, @road.offset, @building.offset)
-    } else {
-      (true, @building.offset, @road.offset)
+    match @larger() {
+      :road => (false, @road.offset, @building.offset)
+      :building => (true, @building.offset, @road.offset)
     }
   }
 }
