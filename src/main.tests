@@ -1,6 +1,6 @@
 // These tests run the real main on a simulated machine.
 import random
-import ./model
+import ./model { input_text }
 import ./plane { Distance, max_coordinate }
 import ./schedule_model
 import ./shapes { Row }
@@ -39,6 +39,17 @@ fn failure(exit_code: Int, message: Str) -> CommandResult {
 }
 
 fn damaged(path: Str) -> CommandResult { failure(3, "\"{path}\" is damaged") }
+
+fn not_joined(distance: Int) -> CommandResult {
+  failure(1, "there's no finished join of these tables within {distance}")
+}
+
+fn contents_of(path: Str) -> List<u8> { read_file_bytes(path) else panic("the file was made") }
+
+fn load_tables(road_rows: Str, building_rows: Str, folder: Str = "db") {
+  _ = output("load {folder} roads -", road_rows)
+  _ = output("load {folder} buildings -", building_rows)
+}
 
 test "tables are loaded from a file or standard input, and replaced" with scenarios {
   with_tool(() => {
@@ -360,8 +371,8 @@ test "the report matches the model, whatever the memory and wherever it pauses" 
   road_rows = model.random_rows(edit rng, road_count, spread)
   building_rows = model.random_rows(edit rng, building_count, spread)
   with_tool(() => {
-    _ = output("load db roads -", model.input_text(road_rows))
-    _ = output("load db buildings - --memory 2K", model.input_text(building_rows))
+    _ = output("load db roads -", input_text(road_rows))
+    _ = output("load db buildings - --memory 2K", input_text(building_rows))
     for pause in ["--max-tiles {rng.below(3)}", ""] {
       _ = output("join db --within {distance} --memory {1 << rng.below(4)}K {pause}")
     }
@@ -373,18 +384,17 @@ test "the report matches the model, whatever the memory and wherever it pauses" 
 
 const street = "1 LINESTRING (0 0, 100000 0)"
 
-// Loads one road along the x axis, and a small building at each of these positions beside it.
-fn load_street(positions: [Int]) {
+// A small building at each of these positions beside the street.
+fn buildings_at(positions: [Int]) -> Text {
   var rows = ""
   for id, x in positions { rows.add("{id} LINESTRING ({x} 3, {x + 2} 3)\n") }
-  _ = output("load db roads -", street)
-  _ = output("load db buildings -", rows)
+  rows
 }
 
 // With 1K of memory, a tile holds 4 boxes and the first layout has at most 4 tiles.
 test "crowded tiles are split until they fit" with scenarios {
   with_tool(() => {
-    load_street(List.filled_by(32, i => 10 * i))
+    load_tables(street, buildings_at(List.filled_by(32, i => 10 * i)))
     expect output("join db --within 3 --memory 1K")
       == "within 3: 32 pairs, 0 unaffected buildings; 16 tiles joined (0 in blocks), 12 split\n"
   })
@@ -392,7 +402,7 @@ test "crowded tiles are split until they fit" with scenarios {
 
 test "a tile that no split would help is joined in blocks" with scenarios {
   with_tool(() => {
-    load_street(List.filled(32, 10))
+    load_tables(street, buildings_at(List.filled(32, 10)))
     expect output("join db --within 3 --memory 1K")
       == "within 3: 32 pairs, 0 unaffected buildings; 1 tile joined (1 in blocks), 0 split\n"
   })
@@ -400,7 +410,7 @@ test "a tile that no split would help is joined in blocks" with scenarios {
 
 test "splitting goes on only while it helps" with scenarios {
   with_tool(() => {
-    load_street(List.filled_by(80, i => 1000 * (i % 8)))
+    load_tables(street, buildings_at(List.filled_by(80, i => 1000 * (i % 8))))
     expect output("join db --within 3 --memory 1K")
       == "within 3: 80 pairs, 0 unaffected buildings; 8 tiles joined (8 in blocks), 4 split\n"
   })
@@ -409,8 +419,10 @@ test "splitting goes on only while it helps" with scenarios {
 test "a pair that shares every tile is reported once" with scenarios {
   with_tool(() => {
     others = List.filled_by(32, i => "{i + 1} POINT ({10 * i} 900)")
-    _ = output("load db roads -", "0 LINESTRING (0 0, 310 900)\n{others.join("\n")}")
-    _ = output("load db buildings -", "7 LINESTRING (0 0, 310 0, 310 800)")
+    load_tables(
+      "0 LINESTRING (0 0, 310 900)\n{others.join("\n")}",
+      "7 LINESTRING (0 0, 310 0, 310 800)",
+    )
     expect not output("join db --within 3 --memory 2K").contains("1 tile joined")
     expect output("report db --within 3") == "status,building,road\nnear,7,0\n"
   })
@@ -418,7 +430,7 @@ test "a pair that shares every tile is reported once" with scenarios {
 
 test "there's no report until these tables have been joined at this distance" with scenarios {
   with_loaded_store(() => {
-    refusal = failure(1, "there's no finished join of these tables within 5")
+    refusal = not_joined(5)
     _ = output("join db --within 6")
     expect run_command("report db --within 5") == refusal
     _ = output("join db --within 5 --max-tiles 0")
@@ -432,19 +444,16 @@ test "there's no report until these tables have been joined at this distance" wi
 // The far building was placed so that the two tables' rows have the same CRC-64.
 test "a change can't be hidden by moving another building to suit" with scenarios {
   with_tool(() => {
-    _ = output("load db roads -", street)
-    _ = output("load db buildings -", "1 POINT (5 60)\n2 POINT (1099511627776 1099511627776)")
+    load_tables(street, "1 POINT (5 60)\n2 POINT (1099511627776 1099511627776)")
     _ = output("join db --within 5")
     _ = output("load db buildings -", "1 POINT (5 1)\n2 POINT (1841952433573 1099517046385)")
-    expect run_command("report db --within 5")
-      == failure(1, "there's no finished join of these tables within 5")
+    expect run_command("report db --within 5") == not_joined(5)
   })
 }
 
 test "a paused join starts over once either table has changed" with scenarios {
   with_tool(() => {
-    _ = output("load db roads -", each(roads, street))
-    _ = output("load db buildings -", each(buildings, "10 POINT (0 0)"))
+    load_tables(each(roads, street), each(buildings, "10 POINT (0 0)"))
     _ = output("join db --within 5 --memory 1K --max-tiles 0")
     _ = output("load db roads roads")
     _ = output("load db buildings buildings")
@@ -457,7 +466,7 @@ test "a damaged result prints no line of a report, and isn't called finished" wi
   with_loaded_store(() => {
     _ = output("join db --within 5")
     path = "db/within-5.result"
-    good = read_file_bytes(path) else panic("the join is finished")
+    good = contents_of(path)
     for at in 0..good.size {
       var changed = copy good
       changed[at] ^= 1
@@ -505,8 +514,7 @@ test "the report matches the model across the whole range of coordinates" (seed:
   // The shapes reach 20 from the origin, so roads' boxes grow past the edge of the world.
   (distance, scale) = (rng.below(8), max_coordinate / 20)
   with_tool(() => {
-    _ = output("load db roads -", model.input_text(road_rows, scale))
-    _ = output("load db buildings -", model.input_text(building_rows, scale))
+    load_tables(input_text(road_rows, scale), input_text(building_rows, scale))
     _ = output("join db --within {distance * scale} --memory 2K")
     expect output("report db --within {distance * scale}")
       == model.report(road_rows, building_rows, distance)
@@ -525,7 +533,7 @@ const small_join = "join db --within 3 --memory 1K"
 // Joining these takes both splits and blocks.
 fn with_busy_street(scene: fn()) {
   with_tool(() => {
-    load_street([0, 0, 0, 0, 0] + List.filled_by(12, i => 10 * i + 10))
+    load_tables(street, buildings_at([0, 0, 0, 0, 0] + List.filled_by(12, i => 10 * i + 10)))
     scene()
   })
 }
@@ -617,7 +625,7 @@ test "damage anywhere in a paused join's files or its tables is reported" (
 ) with scenarios {
   with_busy_street(() => {
     _ = output("{small_join} --max-tiles 2")
-    var contents = read_file_bytes(file.path) else panic("the join is paused")
+    var contents = contents_of(file.path)
     at = Int(position) * 37 % contents.size
     if is_cut { contents.truncate(at) } else { contents[at] ^= 0x10 }
     write_file(file.path, contents)
@@ -631,7 +639,7 @@ test "a join that has lost its work file can be dropped and run again" with scen
     expected = undisturbed_join()
     _ = output("{small_join} --max-tiles 2")
     remove_file("db/within-3.work")
-    expect run_command(small_join) == failure(3, "\"db/within-3.work\" is damaged")
+    expect run_command(small_join) == damaged("db/within-3.work")
     _ = output("drop db --within 3")
     expect undisturbed_join() == expected
   })
@@ -640,14 +648,13 @@ test "a join that has lost its work file can be dropped and run again" with scen
 test "a join refuses the work file of a join of other tables" with scenarios {
   with_tool(() => {
     for (folder, first, second) in [("other", 1, 60), ("db", 60, 1)] {
-      _ = output("load {folder} roads -", street)
-      _ = output("load {folder} buildings -", "1 POINT (5 {first})\n2 POINT (5 {second})")
+      load_tables(street, "1 POINT (5 {first})\n2 POINT (5 {second})", folder)
       _ = output("join {folder} --within 5 --max-tiles 0")
     }
 
     path = "db/within-5.work"
-    write_file(path, read_file_bytes("other/within-5.work") else panic("the join is paused"))
-    expect run_command("join db --within 5") == failure(3, "\"{path}\" is damaged")
+    write_file(path, contents_of("other/within-5.work"))
+    expect run_command("join db --within 5") == damaged(path)
   })
 }
 
@@ -661,8 +668,7 @@ test "whichever file comes from another store, a report is right or refused" (se
   theirs = if rng.chance(0.3) { ours } else { model.random_dots(edit rng, 4) }
   with_tool(() => {
     for (folder, rows) in [("db", ours), ("other", theirs)] {
-      _ = output("load {folder} roads -", model.input_text(road_rows))
-      _ = output("load {folder} buildings -", model.input_text(rows))
+      load_tables(input_text(road_rows), input_text(rows), folder)
       _ = output(
         "join {folder} --within 3 --memory {1 << rng.below(3)}K --max-tiles {rng.below(3) / 2}"
       )
@@ -676,18 +682,21 @@ test "whichever file comes from another store, a report is right or refused" (se
       building_rows = if name == "buildings.table" { theirs } else { ours }
       expect output("report db --within 3") == model.report(road_rows, building_rows, 3)
     } else {
-      expect result == failure(3, "\"db/within-3.work\" is damaged")
+      expect result == damaged("db/within-3.work")
     }
   })
 }
 
-fn contents_of(path: Str) -> List<u8> { read_file_bytes(path) else panic("the file was made") }
+const avenue = "LINESTRING (0 0, 1000000 0)"
 
-// Loads a road, and 10,000 buildings along it of which just this one is within 5.
-fn load_row(folder: Str, near: Int) {
-  rows = List.filled_by(10_000, i => "{i + 1} POINT ({100 * (i + 1)} {9 - 4 * Int(i + 1 == near)})")
-  _ = output("load {folder} roads -", "1 LINESTRING (0 0, 1000000 0)")
-  _ = output("load {folder} buildings -", rows.join("\n"))
+// 10,000 buildings along the avenue, each either 5 or 9 from it.
+fn avenue_buildings(is_near: fn(Int) -> Bool) -> Text {
+  var rows = ""
+  for id in 1..=10_000 {
+    rows.add("{id} POINT ({100 * id} {if is_near(id) { 5 } else { 9 }})\n")
+  }
+
+  rows
 }
 
 // Puts the start of the other store's file over ours, as a resumed copy might.
@@ -698,12 +707,12 @@ fn overwrite_start(name: Str, size: Size) {
 
 test "a table that's part old and part new is damaged, until it's loaded again" with scenarios {
   with_tool(() => {
-    load_row("other", near: 0)
-    load_row("db", near: 1)
+    load_tables("1 {avenue}", avenue_buildings(_ => false), "other")
+    load_tables("1 {avenue}", avenue_buildings(id => id == 1))
     overwrite_start("buildings.table", 65_536)
     expect run_command("join db --within 5") == damaged("db/buildings.table")
 
-    load_row("db", near: 1)
+    load_tables("1 {avenue}", avenue_buildings(id => id == 1))
     _ = output("join db --within 5")
     expect output("report db --within 5").starts_with("status,building,road\nnear,1,1\n")
   })
@@ -712,7 +721,7 @@ test "a table that's part old and part new is damaged, until it's loaded again" 
 test "a result that's part old and part new is damaged" with scenarios {
   with_tool(() => {
     for (folder, near) in [("other", 1), ("db", 2)] {
-      load_row(folder, near)
+      load_tables("1 {avenue}", avenue_buildings(id => id == near), folder)
       _ = output("join {folder} --within 5")
     }
 
@@ -729,11 +738,9 @@ fn record_size(contents: [u8], at: Size) -> Size { 16 + Int(contents.load_le64(a
 // The buildings are the same and all near, so both results have the same counts, and only the
 // roads' stamp tells their pages apart.
 test "a result with a page from a join of other roads is damaged" with scenarios {
-  rows = List.filled_by(10_000, i => "{i + 1} POINT ({100 * (i + 1)} 5)").join("\n")
   with_tool(() => {
     for (folder, road) in [("other", 1), ("db", 2)] {
-      _ = output("load {folder} roads -", "{road} LINESTRING (0 0, 1000000 0)")
-      _ = output("load {folder} buildings -", rows)
+      load_tables("{road} {avenue}", avenue_buildings(_ => true), folder)
       _ = output("join {folder} --within 5")
     }
 
@@ -764,11 +771,6 @@ fn mix_in(name: Str, edit rng: random.Rng) -> Bool {
   mixed != ours
 }
 
-fn load_rows(folder: Str, road_rows: [Row], building_rows: [Row]) {
-  _ = output("load {folder} roads -", model.input_text(road_rows))
-  _ = output("load {folder} buildings -", model.input_text(building_rows))
-}
-
 // Swaps the places of two rows. The records of the two versions are then of much the same sizes, so
 // each record of a mix has a good checksum.
 fn other_version(take rows: List<Row>) -> List<Row> {
@@ -789,8 +791,12 @@ test "a mixed table is refused at any stage of a join, and leaves no trace in it
   (name, stage) = (each("roads.table", "buildings.table"), each(Stage.all))
   expected = model.report(road_rows, building_rows, 3)
   with_tool(() => {
-    load_rows("db", road_rows, building_rows)
-    load_rows("other", other_version(road_rows), other_version(building_rows))
+    load_tables(input_text(road_rows), input_text(building_rows))
+    load_tables(
+      input_text(other_version(road_rows)),
+      input_text(other_version(building_rows)),
+      "other",
+    )
     if stage.max_tiles is some(tiles) { _ = output("{small_join} --max-tiles {tiles}") }
     if not mix_in(name, edit rng) { return }
 
@@ -800,7 +806,7 @@ test "a mixed table is refused at any stage of a join, and leaves no trace in it
       expect output("report db --within 3") == expected
     }
 
-    load_rows("db", road_rows, building_rows)
+    load_tables(input_text(road_rows), input_text(building_rows))
     _ = output(small_join)
     expect output("report db --within 3") == expected
   })
@@ -810,8 +816,8 @@ test "a mixed result is refused, until it's dropped" (seed: u32) with scenarios 
   var rng = random.new(seed)
   (road_rows, building_rows) = (model.random_dots(edit rng, 3), model.random_dots(edit rng, 6))
   with_tool(() => {
-    load_rows("db", road_rows, building_rows)
-    load_rows("other", road_rows, other_version(building_rows))
+    load_tables(input_text(road_rows), input_text(building_rows))
+    load_tables(input_text(road_rows), input_text(other_version(building_rows)), "other")
     for folder in ["db", "other"] { _ = output("join {folder} --within 3") }
     if not mix_in("within-3.result", edit rng) { return }
 
@@ -831,15 +837,15 @@ test "a paused join's work is refused if it's mixed with another's, or with a co
   (road_rows, building_rows) = (model.random_dots(edit rng, 3), model.random_dots(edit rng, 9))
   is_copy = each(false, true)
   with_tool(() => {
-    load_rows("db", road_rows, building_rows)
+    load_tables(input_text(road_rows), input_text(building_rows))
     _ = output("{small_join} --max-tiles 0")
     if is_copy {
-      load_rows("other", road_rows, building_rows)
+      load_tables(input_text(road_rows), input_text(building_rows), "other")
       for name in ["within-3.checkpoint", "within-3.work"] {
         write_file("other/{name}", contents_of("db/{name}"))
       }
     } else {
-      load_rows("other", road_rows, other_version(building_rows))
+      load_tables(input_text(road_rows), input_text(other_version(building_rows)), "other")
     }
 
     lines = [("db", "1K"), ("other", if is_copy { "4K" } else { "1K" })].map(((folder, memory)) => {
@@ -1127,13 +1133,11 @@ test "there's no schedule until these tables have been joined at this distance" 
   with_winding_roads(() => {
     _ = output("join db --within 5 --max-tiles 0")
     for distance in [5, 19] {
-      expect run_command("schedule db --within {distance}")
-        == failure(1, "there's no finished join of these tables within {distance}")
+      expect run_command("schedule db --within {distance}") == not_joined(distance)
     }
 
     _ = output("load db {each("roads", "buildings")} -", "1 LINESTRING (0 1, 100 1)\n")
-    expect run_command("schedule db --within 20")
-      == failure(1, "there's no finished join of these tables within 20")
+    expect run_command("schedule db --within 20") == not_joined(20)
   })
 }
 
@@ -1159,8 +1163,7 @@ test "the schedule matches the model, whatever the memory and the scale" (seed: 
   building_rows = model.random_rows(edit rng, rng.below(12), 10)
   (distance, scale) = (rng.below(8), [1, 1, max_coordinate / 20][rng.below(3)])
   with_tool(() => {
-    _ = output("load db roads -", model.input_text(road_rows, scale))
-    _ = output("load db buildings -", model.input_text(building_rows, scale))
+    load_tables(input_text(road_rows, scale), input_text(building_rows, scale))
     _ = output("join db --within {distance * scale}")
     command = "schedule db --within {distance * scale} --memory {1 << rng.below(6)}K"
     expect output(command) == schedule_model.schedule(road_rows, building_rows, distance, scale)
@@ -1174,13 +1177,13 @@ test "a damaged table or result prints no line of a schedule" with scenarios {
   path = "db/{each("roads.table", "buildings.table", "within-5.result")}"
   with_loaded_store(() => {
     _ = output("join db --within 5")
-    good = read_file_bytes(path) else panic("the join is finished")
+    good = contents_of(path)
     for at in 0..good.size by 3 {
       var changed = copy good
       if at % 5 == 0 { changed.truncate(at) } else { changed[at] ^= 1 }
       write_file(path, changed)
       expect run_command("schedule db --within 5 {if at % 2 == 0 { "--gap 9" } else { "" }}")
-        == failure(3, "\"{path}\" is damaged")
+        == damaged(path)
     }
   })
 }
