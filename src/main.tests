@@ -44,6 +44,8 @@ fn not_joined(distance: Int) -> CommandResult {
   failure(1, "there's no finished join of these tables within {distance}")
 }
 
+const no_id = "column 1: expected an id, which is a whole number of at most 64 bits"
+
 fn contents_of(path: Str) -> List<u8> { read_file_bytes(path) else panic("the file was made") }
 
 fn load_tables(road_rows: Str, building_rows: Str, folder: Str = "db") {
@@ -107,12 +109,9 @@ const flawed_buildings = """
   15 POINT (60 1
   """
 
-test "bad lines are skipped, named and counted, and a join of the good ones stays finished"
-    with scenarios {
+test "bad lines are skipped, named and counted, but only with the option" with scenarios {
   with_tool(() => {
-    write_file("roads.txt", "# the scheme\n\n1 LINESTRING (0 0, 100 0)\n")
     write_file("buildings.txt", flawed_buildings)
-    expect output("load db roads roads.txt --skip-bad") == "roads: 1 shape\n"
     expect run_command("load db buildings buildings.txt")
       == failure(1, "line 2, column 12: expected `(`")
     expect run_command("load db buildings buildings.txt --skip-bad")
@@ -122,22 +121,46 @@ test "bad lines are skipped, named and counted, and a join of the good ones stay
         "line 7, column 11: expected a whole number from -10^18 to 10^18",
         "line 9, column 15: expected `)`",
       ])
+  })
+}
+
+test "comments and blank lines aren't counted as skipped" with scenarios {
+  with_tool(() => {
+    write_file("roads.txt", "# the scheme\n\n1 LINESTRING (0 0, 100 0)\n")
+    expect output("load db roads roads.txt --skip-bad") == "roads: 1 shape\n"
+  })
+}
+
+// Joins the good lines of the flawed buildings, and expects the scene to leave that join as it is.
+fn expect_join_is_kept(scene: fn()) {
+  with_tool(() => {
+    _ = output("load db roads -", "1 LINESTRING (0 0, 100 0)")
+    expect run_command("load db buildings - --skip-bad", flawed_buildings).exit_code == 0
     expect output("join db --within 5")
       == "within 5: 2 pairs, 1 unaffected building; 1 tile joined (0 in blocks), 0 split\n"
+    scene()
+    expect output("report db --within 5")
+      == "status,building,road\nnear,10,1\nunaffected,12,\nnear,14,1\n"
+  })
+}
 
-    headed = """
-      id geometry
-      10 POLYGON ((10 5, 20 5, 20 15, 10 15, 10 5))
-      12 POINT (30 6)
-      14 POINT (103 4)
+test "a join stays finished if the same good lines are loaded among other bad ones" with scenarios {
+  headed = """
+    id geometry
+    10 POLYGON ((10 5, 20 5, 20 15, 10 15, 10 5))
+    12 POINT (30 6)
+    14 POINT (103 4)
 
-      """
+    """
+  expect_join_is_kept(() => {
     expect run_command("load db buildings - --skip-bad --memory 1K", headed)
-      == skipping("buildings: 3 shapes, 1 bad line skipped", [
-        "line 1, column 1: expected an id, which is a whole number of at most 64 bits",
-      ])
+      == skipping("buildings: 3 shapes, 1 bad line skipped", ["line 1, {no_id}"])
+  })
+}
 
-    repeated = "2 LINESTRING (0 7, 100 7)\n3 LINESTRING (5 5)\n2 LINESTRING (0 9, 100 9)\n"
+test "a repeated id refuses a load that skips, and leaves the table and its join" with scenarios {
+  repeated = "2 LINESTRING (0 7, 100 7)\n3 LINESTRING (5 5)\n2 LINESTRING (0 9, 100 9)\n"
+  expect_join_is_kept(() => {
     expect run_command("load db roads - --skip-bad", repeated) == CommandResult {
       exit_code: 1,
       stderr: """
@@ -146,9 +169,6 @@ test "bad lines are skipped, named and counted, and a join of the good ones stay
 
         """,
     }
-
-    expect output("report db --within 5")
-      == "status,building,road\nnear,10,1\nunaffected,12,\nnear,14,1\n"
   })
 }
 
@@ -213,43 +233,22 @@ test "skipping every line is refused, whether the file is large or small" with s
   })
 }
 
-test "a small wrong file leaves the table and its join, but one good line or none at all loads"
-    with scenarios {
-  with_tool(() => {
-    points = List.filled_by(41, i => "{30 * i} {40 * i}")
-    write_file("roads.txt", "1 LINESTRING ({points.join(", ")})\n")
-    write_file(
-      "buildings.txt",
-      """
-        10 POINT (200 1100)
-        11 POINT (199 1100)
-        12 POLYGON ((715 120, 725 120, 725 110, 715 110, 715 120))
-        13 POINT (1500 2000)
-        """,
-    )
-    expect output("load db roads roads.txt") == "roads: 1 shape\n"
-    expect output("load db buildings buildings.txt") == "buildings: 4 shapes\n"
-    expect output("join db --within 500 --memory 1G")
-      == "within 500: 3 pairs, 1 unaffected building; 1 tile joined (0 in blocks), 0 split\n"
-
+test "a small file with no good line leaves the table and its join" with scenarios {
+  expect_join_is_kept(() => {
     expect run_command("load db roads - --skip-bad", "1 LINESTRING (0.5 0, 100.5 0)\n")
       == wrong_kind(["line 1, column 15: expected a whole number from -10^18 to 10^18"])
 
-    no_id = "column 1: expected an id, which is a whole number of at most 64 bits"
     write_file("export.csv", "# an export\n\nid,geometry\n10,\"POINT (200 1100)\"")
     expect run_command("load db buildings export.csv --skip-bad") == wrong_kind([
       "line 3, {no_id}",
       "line 4, column 3: expected POINT, LINESTRING, POLYGON or a MULTI form of one",
     ])
+  })
+}
 
-    expect output("schedule db --within 500") == """
-      road,chainage,side,distance,building
-      1,525,right,500,12
-      1,1000,left,500,10
-      1,2000,both,500,13
-
-      """
-
+test "one good line is enough to replace a table, and its id loses its leading zeros"
+    with scenarios {
+  with_loaded_store(() => {
     mostly_bad = "id,geometry\n9223372036854775808 POINT (1 1)\n0012 POINT (2 2)\n13 POINT (3"
     expect run_command("load db buildings - --skip-bad", mostly_bad)
       == skipping("buildings: 1 shape, 3 bad lines skipped", [
@@ -257,9 +256,13 @@ test "a small wrong file leaves the table and its join, but one good line or non
         "line 2, {no_id}",
         "line 4, column 12: expected a whole number from -10^18 to 10^18",
       ])
-    _ = output("join db --within 500")
-    expect output("report db --within 500") == "status,building,road\nnear,12,1\n"
+    _ = output("join db --within 5")
+    expect output("report db --within 5") == "status,building,road\nnear,12,1\n"
+  })
+}
 
+test "input with only comments and blank lines empties the table" with scenarios {
+  with_loaded_store(() => {
     expect output("load db buildings - --skip-bad", "# none yet\n\n#1 POINT (1 2)\n")
       == "buildings: 0 shapes\n"
   })
@@ -339,27 +342,29 @@ test "a building exactly at the distance is near" with scenarios {
   })
 }
 
-test "no building is lost far from the origin, or after a wrong file is refused" with scenarios {
+test "no building is lost far from the origin" with scenarios {
   with_tool(() => {
-    write_file("roads.txt", "1 LINESTRING (7654000 0, 7655000 0)\n")
-    write_file(
-      "buildings.txt",
+    load_tables(
+      "1 LINESTRING (7654000 0, 7655000 0)\n",
       "10 POINT (7654321 5)\n11 POINT (7654400 6)\n12 POINT (7655003 4)\n",
     )
-    write_file("export.json", `{"type":"FeatureCollection","features":[]}`)
-    expect output("load db roads roads.txt") == "roads: 1 shape\n"
-    expect output("load db buildings buildings.txt") == "buildings: 3 shapes\n"
-
-    expect run_command("load db buildings export.json --memory 1M")
-      == failure(1, "line 1, column 1: expected an id, which is a whole number of at most 64 bits")
-    cr_endings = "19 POINT (2 2)\n20 POINT (0 0)\r21 POINT (1 1)\r"
-    expect run_command("load db buildings - --memory 1M", cr_endings)
-      == failure(1, "line 2, column 16: expected the end")
-
     expect output("join db --within 5 --memory 1400K")
       == "within 5: 2 pairs, 1 unaffected building; 1 tile joined (0 in blocks), 0 split\n"
     expect output("report db --within 5")
       == "status,building,road\nnear,10,1\nunaffected,11,\nnear,12,1\n"
+  })
+}
+
+test "a file of the wrong kind is refused, and the old table is still joined" with scenarios {
+  with_loaded_store(() => {
+    write_file("export.json", `{"type":"FeatureCollection","features":[]}`)
+    expect run_command("load db buildings export.json --memory 1M") == failure(1, "line 1, {no_id}")
+    cr_endings = "19 POINT (2 2)\n20 POINT (0 0)\r21 POINT (1 1)\r"
+    expect run_command("load db buildings - --memory 1M", cr_endings)
+      == failure(1, "line 2, column 16: expected the end")
+
+    _ = output("join db --within 5")
+    expect output("report db --within 5") == report_within_5
   })
 }
 
@@ -521,10 +526,11 @@ test "the report matches the model across the whole range of coordinates" (seed:
   })
 }
 
-test "a join needs both tables" with scenarios {
+test "a join, a report and a schedule each need both tables" with scenarios {
   with_tool(() => {
     _ = output("load db roads roads")
-    expect run_command("join db --within 5") == failure(1, "the buildings haven't been loaded")
+    expect run_command("{each("join", "report", "schedule")} db --within 5")
+      == failure(1, "the buildings haven't been loaded")
   })
 }
 
@@ -1119,6 +1125,31 @@ test "a paused join shows in the status, carries on with other memory, and can t
   })
 }
 
+test "buildings exactly at the distance from a slanting road of many pieces are scheduled"
+    with scenarios {
+  points = List.filled_by(41, i => "{30 * i} {40 * i}")
+  with_tool(() => {
+    load_tables(
+      "1 LINESTRING ({points.join(", ")})\n",
+      """
+        10 POINT (200 1100)
+        11 POINT (199 1100)
+        12 POLYGON ((715 120, 725 120, 725 110, 715 110, 715 120))
+        13 POINT (1500 2000)
+        """,
+    )
+    expect output("join db --within 500 --memory 1G")
+      == "within 500: 3 pairs, 1 unaffected building; 1 tile joined (0 in blocks), 0 split\n"
+    expect output("schedule db --within 500") == """
+      road,chainage,side,distance,building
+      1,525,right,500,12
+      1,1000,left,500,10
+      1,2000,both,500,13
+
+      """
+  })
+}
+
 test "a gap takes the same values as a distance" with scenarios {
   with_winding_roads(() => {
     for gap in [0, max_coordinate] { _ = output("schedule db --within 20 --gap {gap}") }
@@ -1143,9 +1174,7 @@ test "there's no schedule until these tables have been joined at this distance" 
 
 test "a schedule with no pairs is just its heading" with scenarios {
   with_tool(() => {
-    _ = output("load db roads -", street)
-    expect run_command("schedule db --within 5") == failure(1, "the buildings haven't been loaded")
-    _ = output("load db buildings -", each("", "1 POINT (0 6)"))
+    load_tables(street, each("", "1 POINT (0 6)"))
     _ = output("join db --within 5")
     expect output("schedule db --within 5") == "road,chainage,side,distance,building\n"
     expect output("schedule db --within 5 --gap 1") == "road,side,from,to,buildings,nearest\n"
