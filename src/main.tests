@@ -1,13 +1,14 @@
-// These tests run the real main on a simulated machine.
+// The helpers for running the real main on a simulated machine, and the tests of its command line.
+// The other tests that run it are in end_to_end/, which has a file for each subject.
 import random
+import server/scenarios {
+  CommandResult, check_all_or_nothing, check_concurrent, power_loss, read_file_bytes, remove_file,
+  run_command, write_file,
+}
 import ./model { input_text }
 import ./plane { Distance, max_coordinate }
 import ./schedule_model
 import ./shapes { Row }
-import server/scenarios {
-  CommandResult, check_all_or_nothing, check_concurrent, power_loss, read_file, read_file_bytes,
-  remove_file, run_command, write_file,
-}
 
 const roads = """
   1 LINESTRING (0 0, 100 0)
@@ -23,18 +24,18 @@ const buildings = """
   14 POINT (103 4)
   """
 
-fn with_tool(scene: fn()) {
+pub fn with_tool(scene: fn()) {
   scenarios.run(main, autostart: false, files: [("roads", roads), ("buildings", buildings)], scene)
 }
 
 // Runs a command that has to succeed, and returns what it prints.
-fn output(arguments: Str, input: [u8] = []) -> Text {
+pub fn output(arguments: Str, input: [u8] = []) -> Text {
   result = run_command(arguments, input)
   expect (result.exit_code, result.stderr) == (0, "")
   result.stdout
 }
 
-fn failure(exit_code: Int, message: Str) -> CommandResult {
+pub fn failure(exit_code: Int, message: Str) -> CommandResult {
   CommandResult { exit_code, stderr: "shapejoin: {message}\n" }
 }
 
@@ -44,7 +45,7 @@ fn not_joined(distance: Int) -> CommandResult {
   failure(1, "there's no finished join of these tables within {distance}")
 }
 
-const no_id = "column 1: expected an id, which is a whole number of at most 64 bits"
+pub const no_id = "column 1: expected an id, which is a whole number of at most 64 bits"
 
 fn contents_of(path: Str) -> List<u8> { read_file_bytes(path) else panic("the file was made") }
 
@@ -53,51 +54,7 @@ fn load_tables(road_rows: Str, building_rows: Str, folder: Str = "db") {
   _ = output("load {folder} buildings -", building_rows)
 }
 
-test "tables are loaded from a file or standard input, and replaced" with scenarios {
-  with_tool(() => {
-    expect output("load db roads roads") == "roads: 2 shapes\n"
-    expect output("status db") == "roads: 2 shapes\nbuildings: not loaded\n"
-    expect output("load db buildings -", "") == "buildings: 0 shapes\n"
-    expect output("load db roads -", "\u{feff}1 POINT (0 0)\r\n") == "roads: 1 shape\n"
-    expect output("status db") == "roads: 1 shape\nbuildings: 0 shapes\n"
-  })
-}
-
-test "a bad line is reported, and leaves the old table" with scenarios {
-  with_tool(() => {
-    _ = output("load db roads roads")
-    expect run_command("load db roads -", "# Survey\n1 POINT (0.5 0)")
-      == failure(1, "line 2, column 10: expected a whole number from -10^18 to 10^18")
-    expect run_command("load db roads -", "1 POINT (0 0)\n1 POINT (5 5)")
-      == failure(1, "line 2: id 1 is already used on line 1")
-    expect run_command("load db roads -", [0xff]) == failure(1, "line 1: this isn't UTF-8")
-    expect run_command("load db roads x") == failure(3, "\"x\": no such file or folder")
-    expect output("status db") == "roads: 2 shapes\nbuildings: not loaded\n"
-  })
-}
-
-test "rows that a bare CR hides in a comment don't empty the table" with scenarios {
-  with_tool(() => {
-    _ = output("load db roads roads")
-    expect run_command("load db roads -", "# Survey\r1 POINT (0 0)\r2 POINT (5 5)\r")
-      == failure(1, "line 1: a line has to end with LF or CR LF, and not CR alone")
-    expect output("status db") == "roads: 2 shapes\nbuildings: not loaded\n"
-  })
-}
-
-// What a load prints when it succeeds, having skipped these lines.
-fn skipping(summary: Str, skipped: [Text]) -> CommandResult {
-  stderr = skipped.map(line => "shapejoin: skipped {line}\n").join("")
-  CommandResult { exit_code: 0, stdout: "{summary}\n", stderr }
-}
-
-// What it prints when it has skipped these lines, and found no good one.
-fn wrong_kind(skipped: [Text]) -> CommandResult {
-  refusal = failure(1, "no line is good, so this looks like the wrong kind of file")
-  CommandResult { ..refusal, stderr: "{skipping("", skipped).stderr}{refusal.stderr}" }
-}
-
-const flawed_buildings = """
+pub const flawed_buildings = """
   10 POLYGON ((10 5, 20 5, 20 15, 10 15, 10 5))
   11 POLYGON EMPTY
   # surveyed twice
@@ -109,187 +66,11 @@ const flawed_buildings = """
   15 POINT (60 1
   """
 
-test "bad lines are skipped, named and counted, but only with the option" with scenarios {
-  with_tool(() => {
-    write_file("buildings.txt", flawed_buildings)
-    expect run_command("load db buildings buildings.txt")
-      == failure(1, "line 2, column 12: expected `(`")
-    expect run_command("load db buildings buildings.txt --skip-bad")
-      == skipping("buildings: 3 shapes, 4 bad lines skipped", [
-        "line 2, column 12: expected `(`",
-        "line 5, column 13: a ring needs at least 4 points, and has to end where it starts",
-        "line 7, column 11: expected a whole number from -10^18 to 10^18",
-        "line 9, column 15: expected `)`",
-      ])
-  })
-}
-
-test "comments and blank lines aren't counted as skipped" with scenarios {
-  with_tool(() => {
-    write_file("roads.txt", "# the scheme\n\n1 LINESTRING (0 0, 100 0)\n")
-    expect output("load db roads roads.txt --skip-bad") == "roads: 1 shape\n"
-  })
-}
-
-// Joins the good lines of the flawed buildings, and expects the scene to leave that join as it is.
-fn expect_join_is_kept(scene: fn()) {
-  with_tool(() => {
-    _ = output("load db roads -", "1 LINESTRING (0 0, 100 0)")
-    expect run_command("load db buildings - --skip-bad", flawed_buildings).exit_code == 0
-    expect output("join db --within 5")
-      == "within 5: 2 pairs, 1 unaffected building; 1 tile joined (0 in blocks), 0 split\n"
-    scene()
-    expect output("report db --within 5")
-      == "status,building,road\nnear,10,1\nunaffected,12,\nnear,14,1\n"
-  })
-}
-
-test "a join stays finished if the same good lines are loaded among other bad ones" with scenarios {
-  headed = """
-    id geometry
-    10 POLYGON ((10 5, 20 5, 20 15, 10 15, 10 5))
-    12 POINT (30 6)
-    14 POINT (103 4)
-
-    """
-  expect_join_is_kept(() => {
-    expect run_command("load db buildings - --skip-bad --memory 1K", headed)
-      == skipping("buildings: 3 shapes, 1 bad line skipped", ["line 1, {no_id}"])
-  })
-}
-
-test "a repeated id refuses a load that skips, and leaves the table and its join" with scenarios {
-  repeated = "2 LINESTRING (0 7, 100 7)\n3 LINESTRING (5 5)\n2 LINESTRING (0 9, 100 9)\n"
-  expect_join_is_kept(() => {
-    expect run_command("load db roads - --skip-bad", repeated) == CommandResult {
-      exit_code: 1,
-      stderr: """
-        shapejoin: skipped line 2, column 14: a line needs at least 2 points
-        shapejoin: line 3: id 2 is already used on line 1
-
-        """,
-    }
-  })
-}
-
-// A fault is what follows the line's number in its message. Each ID becomes one digit.
-table Sample | text: Str                       | fault: Str? {
-  point      | "ID POINT (1 2)"                | none
-  pieces     | "ID MULTIPOINT (9 9, 0 0)"      | none
-  blank      | " "                             | none
-  comment    | "# 1 POINT (1 2)"               | none
-  empty      | "ID POLYGON EMPTY"              | ", column 11: expected `(`"
-  cut_short  | "ID POINT (1 2"                 | ", column 13: expected `)`"
-  two_rows   | "ID POINT (1 2)\r7 POINT (0 0)" | ", column 15: expected the end"
-  hidden_row | "# Note\rID POINT (1 2)"        | ": a line has to end with LF or CR LF, and not CR alone"
-}
-
-test "skipping names just the bad lines, and does what loading any others would" (
-  lines: List<(Sample, u8)>,
-  has_cr: Bool,
-) with scenarios {
-  var all = List<Text>(), good = List<Text>(), named = ""
-  for index, (sample, id) in lines {
-    text = sample.text.replace("ID", "{id % 10}")
-    all.push(text)
-    good.push(if sample.fault is none { text } else { "" })
-    if sample.fault is some(fault) { named.add("shapejoin: skipped line {index + 1}{fault}\n") }
-  }
-
-  count = match lines.count(line => line.0.fault is not none) {
-    0 => ""
-    1 => ", 1 bad line skipped"
-    many => ", {many} bad lines skipped"
-  }
-
-  with_tool(() => {
-    for folder in ["db", "plain"] { _ = output("load {folder} roads roads") }
-    has_row = lines.any(line => line.0 is :point | :pieces)
-    plain = if has_row or named.is_empty() {
-      run_command("load plain roads -", good.join("\n"))
-    } else {
-      wrong_kind([])
-    }
-
-    input = all.join(if has_cr { "\r\n" } else { "\n" })
-    expect run_command("load db roads - --skip-bad --memory 1K", input) == CommandResult {
-      exit_code: plain.exit_code,
-      stdout: plain.stdout.replace("\n", "{count}\n"),
-      stderr: "{named}{plain.stderr}",
-    }
-
-    expect read_file_bytes("db/roads.table") == read_file_bytes("plain/roads.table")
-  })
-}
-
-test "skipping every line is refused, whether the file is large or small" with scenarios {
-  with_tool(() => {
-    _ = output("load db roads roads")
-    expect run_command("load db roads - --skip-bad", "1 POINT (0 0)\r".repeat(5000))
-      == wrong_kind(["line 1, column 15: expected the end"])
-    expect run_command("load db roads - --skip-bad", [0xff])
-      == wrong_kind(["line 1: this isn't UTF-8"])
-    expect output("status db") == "roads: 2 shapes\nbuildings: not loaded\n"
-  })
-}
-
-test "a small file with no good line leaves the table and its join" with scenarios {
-  expect_join_is_kept(() => {
-    expect run_command("load db roads - --skip-bad", "1 LINESTRING (0.5 0, 100.5 0)\n")
-      == wrong_kind(["line 1, column 15: expected a whole number from -10^18 to 10^18"])
-
-    write_file("export.csv", "# an export\n\nid,geometry\n10,\"POINT (200 1100)\"")
-    expect run_command("load db buildings export.csv --skip-bad") == wrong_kind([
-      "line 3, {no_id}",
-      "line 4, column 3: expected POINT, LINESTRING, POLYGON or a MULTI form of one",
-    ])
-  })
-}
-
-test "one good line is enough to replace a table, and its id loses its leading zeros"
-    with scenarios {
-  with_loaded_store(() => {
-    mostly_bad = "id,geometry\n9223372036854775808 POINT (1 1)\n0012 POINT (2 2)\n13 POINT (3"
-    expect run_command("load db buildings - --skip-bad", mostly_bad)
-      == skipping("buildings: 1 shape, 3 bad lines skipped", [
-        "line 1, {no_id}",
-        "line 2, {no_id}",
-        "line 4, column 12: expected a whole number from -10^18 to 10^18",
-      ])
-    _ = output("join db --within 5")
-    expect output("report db --within 5") == "status,building,road\nnear,12,1\n"
-  })
-}
-
-test "input with only comments and blank lines empties the table" with scenarios {
-  with_loaded_store(() => {
-    expect output("load db buildings - --skip-bad", "# none yet\n\n#1 POINT (1 2)\n")
-      == "buildings: 0 shapes\n"
-  })
-}
-
 test "whatever fails, a load that skips leaves the old table or the new one" with scenarios {
   with_tool(() => {
     write_file("flawed", flawed_buildings)
     _ = output("load db roads roads")
     check_all_or_nothing("load db roads flawed --skip-bad --memory 1K", reads: ["status db"])
-  })
-}
-
-test "somebody else's folder is left alone" with scenarios {
-  with_tool(() => {
-    write_file("mine/roads.table", "keep")
-    expect run_command(each("load mine roads roads", "status mine", "status missing"))
-      == failure(1, "that folder isn't a store, and only load makes one, in a new or empty folder")
-    expect read_file("mine/roads.table") == "keep"
-  })
-}
-
-test "a store in another format is refused" with scenarios {
-  with_loaded_store(() => {
-    write_file("db/format", "shapejoin store, format 2")
-    expect run_command(each("status db", "join db --within 5", "load db roads roads"))
-      == failure(1, "that folder isn't a store, and only load makes one, in a new or empty folder")
   })
 }
 
@@ -314,7 +95,7 @@ test "whatever fails, a load leaves the old table or the new one" with scenarios
   })
 }
 
-fn with_loaded_store(scene: fn()) {
+pub fn with_loaded_store(scene: fn()) {
   with_tool(() => {
     _ = output("load db roads roads")
     _ = output("load db buildings buildings")
@@ -322,7 +103,7 @@ fn with_loaded_store(scene: fn()) {
   })
 }
 
-const report_within_5 = """
+pub const report_within_5 = """
   status,building,road
   near,10,1
   unaffected,11,
@@ -352,19 +133,6 @@ test "no building is lost far from the origin" with scenarios {
       == "within 5: 2 pairs, 1 unaffected building; 1 tile joined (0 in blocks), 0 split\n"
     expect output("report db --within 5")
       == "status,building,road\nnear,10,1\nunaffected,11,\nnear,12,1\n"
-  })
-}
-
-test "a file of the wrong kind is refused, and the old table is still joined" with scenarios {
-  with_loaded_store(() => {
-    write_file("export.json", `{"type":"FeatureCollection","features":[]}`)
-    expect run_command("load db buildings export.json --memory 1M") == failure(1, "line 1, {no_id}")
-    cr_endings = "19 POINT (2 2)\n20 POINT (0 0)\r21 POINT (1 1)\r"
-    expect run_command("load db buildings - --memory 1M", cr_endings)
-      == failure(1, "line 2, column 16: expected the end")
-
-    _ = output("join db --within 5")
-    expect output("report db --within 5") == report_within_5
   })
 }
 
