@@ -6,17 +6,17 @@ import server/scenarios {
   run_command, write_file,
 }
 import ./model { input_text }
-import ./plane { Distance, max_coordinate }
+import ./plane { max_coordinate }
 import ./schedule_model
 import ./shapes { Row }
 
-const roads = """
+pub const roads = """
   1 LINESTRING (0 0, 100 0)
   2 LINESTRING (50 -50, 50 50)
   """
 
 // Building 10 is exactly 5 from road 1, and 11 is one further. Building 12 is near both roads.
-const buildings = """
+pub const buildings = """
   13 POLYGON ((200 200, 210 200, 210 210, 200 210, 200 200))
   10 POLYGON ((10 5, 20 5, 20 15, 10 15, 10 5))
   11 POLYGON ((30 6, 40 6, 40 16, 30 16, 30 6))
@@ -41,7 +41,7 @@ pub fn failure(exit_code: Int, message: Str) -> CommandResult {
 
 fn damaged(path: Str) -> CommandResult { failure(3, "\"{path}\" is damaged") }
 
-fn not_joined(distance: Int) -> CommandResult {
+pub fn not_joined(distance: Int) -> CommandResult {
   failure(1, "there's no finished join of these tables within {distance}")
 }
 
@@ -49,7 +49,7 @@ pub const no_id = "column 1: expected an id, which is a whole number of at most 
 
 fn contents_of(path: Str) -> List<u8> { read_file_bytes(path) else panic("the file was made") }
 
-fn load_tables(road_rows: Str, building_rows: Str, folder: Str = "db") {
+pub fn load_tables(road_rows: Str, building_rows: Str, folder: Str = "db") {
   _ = output("load {folder} roads -", road_rows)
   _ = output("load {folder} buildings -", building_rows)
 }
@@ -114,125 +114,13 @@ pub const report_within_5 = """
 
   """
 
-test "a building exactly at the distance is near" with scenarios {
-  with_loaded_store(() => {
-    expect output("join db --within 5")
-      == "within 5: 4 pairs, 2 unaffected buildings; 1 tile joined (0 in blocks), 0 split\n"
-    expect output("join db --within 4").starts_with("within 4: 2 pairs, 4 unaffected buildings;")
-    expect output("report db --within 5") == report_within_5
-  })
-}
-
-test "no building is lost far from the origin" with scenarios {
-  with_tool(() => {
-    load_tables(
-      "1 LINESTRING (7654000 0, 7655000 0)\n",
-      "10 POINT (7654321 5)\n11 POINT (7654400 6)\n12 POINT (7655003 4)\n",
-    )
-    expect output("join db --within 5 --memory 1400K")
-      == "within 5: 2 pairs, 1 unaffected building; 1 tile joined (0 in blocks), 0 split\n"
-    expect output("report db --within 5")
-      == "status,building,road\nnear,10,1\nunaffected,11,\nnear,12,1\n"
-  })
-}
-
-test "the report matches the model, whatever the memory and wherever it pauses" (seed: u32)
-    with scenarios {
-  var rng = random.new(seed)
-  spread = [4, 20, 60][rng.below(3)]
-  (road_count, building_count, distance) = (rng.below(8), rng.below(25), rng.below(7))
-  road_rows = model.random_rows(edit rng, road_count, spread)
-  building_rows = model.random_rows(edit rng, building_count, spread)
-  with_tool(() => {
-    _ = output("load db roads -", input_text(road_rows))
-    _ = output("load db buildings - --memory 2K", input_text(building_rows))
-    for pause in ["--max-tiles {rng.below(3)}", ""] {
-      _ = output("join db --within {distance} --memory {1 << rng.below(4)}K {pause}")
-    }
-
-    expect output("report db --within {distance}")
-      == model.report(road_rows, building_rows, distance)
-  })
-}
-
-const street = "1 LINESTRING (0 0, 100000 0)"
+pub const street = "1 LINESTRING (0 0, 100000 0)"
 
 // A small building at each of these positions beside the street.
-fn buildings_at(positions: [Int]) -> Text {
+pub fn buildings_at(positions: [Int]) -> Text {
   var rows = ""
   for id, x in positions { rows.add("{id} LINESTRING ({x} 3, {x + 2} 3)\n") }
   rows
-}
-
-// With 1K of memory, a tile holds 4 boxes and the first layout has at most 4 tiles.
-test "crowded tiles are split until they fit" with scenarios {
-  with_tool(() => {
-    load_tables(street, buildings_at(List.filled_by(32, i => 10 * i)))
-    expect output("join db --within 3 --memory 1K")
-      == "within 3: 32 pairs, 0 unaffected buildings; 16 tiles joined (0 in blocks), 12 split\n"
-  })
-}
-
-test "a tile that no split would help is joined in blocks" with scenarios {
-  with_tool(() => {
-    load_tables(street, buildings_at(List.filled(32, 10)))
-    expect output("join db --within 3 --memory 1K")
-      == "within 3: 32 pairs, 0 unaffected buildings; 1 tile joined (1 in blocks), 0 split\n"
-  })
-}
-
-test "splitting goes on only while it helps" with scenarios {
-  with_tool(() => {
-    load_tables(street, buildings_at(List.filled_by(80, i => 1000 * (i % 8))))
-    expect output("join db --within 3 --memory 1K")
-      == "within 3: 80 pairs, 0 unaffected buildings; 8 tiles joined (8 in blocks), 4 split\n"
-  })
-}
-
-test "a pair that shares every tile is reported once" with scenarios {
-  with_tool(() => {
-    others = List.filled_by(32, i => "{i + 1} POINT ({10 * i} 900)")
-    load_tables(
-      "0 LINESTRING (0 0, 310 900)\n{others.join("\n")}",
-      "7 LINESTRING (0 0, 310 0, 310 800)",
-    )
-    expect not output("join db --within 3 --memory 2K").contains("1 tile joined")
-    expect output("report db --within 3") == "status,building,road\nnear,7,0\n"
-  })
-}
-
-test "there's no report until these tables have been joined at this distance" with scenarios {
-  with_loaded_store(() => {
-    refusal = not_joined(5)
-    _ = output("join db --within 6")
-    expect run_command("report db --within 5") == refusal
-    _ = output("join db --within 5 --max-tiles 0")
-    expect run_command("report db --within 5") == refusal
-    _ = output("join db --within 5")
-    _ = output("load db {each("roads", "buildings")} -", "1 POINT (0 0)")
-    expect run_command("report db --within 5") == refusal
-  })
-}
-
-// The far building was placed so that the two tables' rows have the same CRC-64.
-test "a change can't be hidden by moving another building to suit" with scenarios {
-  with_tool(() => {
-    load_tables(street, "1 POINT (5 60)\n2 POINT (1099511627776 1099511627776)")
-    _ = output("join db --within 5")
-    _ = output("load db buildings -", "1 POINT (5 1)\n2 POINT (1841952433573 1099517046385)")
-    expect run_command("report db --within 5") == not_joined(5)
-  })
-}
-
-test "a paused join starts over once either table has changed" with scenarios {
-  with_tool(() => {
-    load_tables(each(roads, street), each(buildings, "10 POINT (0 0)"))
-    _ = output("join db --within 5 --memory 1K --max-tiles 0")
-    _ = output("load db roads roads")
-    _ = output("load db buildings buildings")
-    _ = output("join db --within 5")
-    expect output("report db --within 5") == report_within_5
-  })
 }
 
 test "a damaged result prints no line of a report, and isn't called finished" with scenarios {
@@ -251,61 +139,10 @@ test "a damaged result prints no line of a report, and isn't called finished" wi
   })
 }
 
-test "status follows each join, until it's dropped" with scenarios {
-  with_loaded_store(() => {
-    tables_text = output("status db")
-    finished = output("join db --within 10")
-    paused = output("join db --within 5 --max-tiles 0")
-    expect paused == "within 5: unfinished, 1 waiting; 0 tiles joined (0 in blocks), 0 split\n"
-    expect output("status db") == "{tables_text}{paused}{finished}"
-
-    expect output("drop db --within 5") == ""
-    expect output("status db") == "{tables_text}{finished}"
-
-    _ = output("load db roads buildings")
-    expect output("status db").ends_with("\nwithin 10: nothing is joined for these tables\n")
-    _ = output("load db roads roads")
-    expect output("status db") == "{tables_text}{finished}"
-  })
-}
-
-test "each distance keeps a join of its own" (one: Distance, other: Distance) with scenarios {
-  if one == other { return }
-  with_loaded_store(() => {
-    tables_text = output("status db")
-    lines = [one, other].sorted().map(distance => output("join db --within {distance}"))
-    expect output("status db") == "{tables_text}{lines.join("")}"
-  })
-}
-
-test "the report matches the model across the whole range of coordinates" (seed: u32)
-    with scenarios {
-  var rng = random.new(seed)
-  (road_rows, building_rows) =
-    (model.random_rows(edit rng, 6, 10), model.random_rows(edit rng, 15, 10))
-
-  // The shapes reach 20 from the origin, so roads' boxes grow past the edge of the world.
-  (distance, scale) = (rng.below(8), max_coordinate / 20)
-  with_tool(() => {
-    load_tables(input_text(road_rows, scale), input_text(building_rows, scale))
-    _ = output("join db --within {distance * scale} --memory 2K")
-    expect output("report db --within {distance * scale}")
-      == model.report(road_rows, building_rows, distance)
-  })
-}
-
-test "a join, a report and a schedule each need both tables" with scenarios {
-  with_tool(() => {
-    _ = output("load db roads roads")
-    expect run_command("{each("join", "report", "schedule")} db --within 5")
-      == failure(1, "the buildings haven't been loaded")
-  })
-}
-
-const small_join = "join db --within 3 --memory 1K"
+pub const small_join = "join db --within 3 --memory 1K"
 
 // Joining these takes both splits and blocks.
-fn with_busy_street(scene: fn()) {
+pub fn with_busy_street(scene: fn()) {
   with_tool(() => {
     load_tables(street, buildings_at([0, 0, 0, 0, 0] + List.filled_by(12, i => 10 * i + 10)))
     scene()
@@ -321,20 +158,9 @@ fn undisturbed_join() -> (Text, Text) {
 }
 
 // This is of the join with the greatest distance.
-fn tiles_joined() -> Int {
+pub fn tiles_joined() -> Int {
   (_, tally) = output("status db").cut_last(';')
   (tally?.words().first()?.to_int()) else panic("status shows a join")
-}
-
-test "each run of a paused join does as many more tiles as it's asked to" with scenarios {
-  with_busy_street(() => {
-    var total = 0
-    for tiles in [1, 1, 0, 2] {
-      _ = output("{small_join} --max-tiles {tiles}")
-      total += tiles
-      expect tiles_joined() == total
-    }
-  })
 }
 
 test "whatever fails, a join has no report or the whole one, and can be finished" with scenarios {
@@ -834,7 +660,7 @@ const enclosed_buildings = """
 
 // Loads those, and 16 highways that cross the world through the same 16 dots, which are 1,000
 // apart.
-fn with_highways(scene: fn()) {
+pub fn with_highways(scene: fn()) {
   highway = "LINESTRING (-{max_coordinate} 0, {max_coordinate} 0)"
   highways = List.filled_by(16, i => "\n{max_coordinate + i} {highway}").join("")
   dots = List.filled_by(16, i => "\n{i + 1} POINT ({1000 * i} 0)").join("")
@@ -867,29 +693,6 @@ test "stretches are all printed, though they take more than one piece of output"
   with_highways(() => {
     _ = output("join db --within 5")
     expect output("schedule db --within 5 --gap 999") == expected
-  })
-}
-
-test "a road in a courtyard or inside a building is near it, but a ring road around one isn't"
-    with scenarios {
-  with_highways(() => {
-    _ = output("join db --within 5")
-    expect output("report db --within 5").ends_with("\nnear,101,1\nunaffected,102,\nnear,103,3\n")
-  })
-}
-
-test "a paused join shows in the status, carries on with other memory, and can then be dropped"
-    with scenarios {
-  with_highways(() => {
-    tables_text = "roads: 19 shapes\nbuildings: 19 shapes\n"
-    paused = "within 5: unfinished, 1 waiting; 0 tiles joined (0 in blocks), 0 split\n"
-    expect output("join db --within 5 --max-tiles 0") == paused
-    expect output("status db") == "{tables_text}{paused}"
-    expect output("join db --within 5 --memory 1M")
-      == "within 5: 258 pairs, 1 unaffected building; 1 tile joined (0 in blocks), 0 split\n"
-
-    expect output("drop db --within 5") == ""
-    expect output("status db") == tables_text
   })
 }
 
