@@ -1,13 +1,10 @@
 // The helpers for running the real main on a simulated machine, and the tests of its command line.
 // The other tests that run it are in end_to_end/, which has a file for each subject.
-import random
 import server/scenarios {
-  CommandResult, check_all_or_nothing, check_concurrent, power_loss, read_file_bytes, remove_file,
-  run_command, write_file,
+  CommandResult, check_all_or_nothing, check_concurrent, power_loss, read_file_bytes, run_command,
+  write_file,
 }
-import ./model { input_text }
 import ./plane { max_coordinate }
-import ./shapes { Row }
 
 pub const roads = """
   1 LINESTRING (0 0, 100 0)
@@ -38,7 +35,7 @@ pub fn failure(exit_code: Int, message: Str) -> CommandResult {
   CommandResult { exit_code, stderr: "shapejoin: {message}\n" }
 }
 
-fn damaged(path: Str) -> CommandResult { failure(3, "\"{path}\" is damaged") }
+pub fn damaged(path: Str) -> CommandResult { failure(3, "\"{path}\" is damaged") }
 
 pub fn not_joined(distance: Int) -> CommandResult {
   failure(1, "there's no finished join of these tables within {distance}")
@@ -46,7 +43,7 @@ pub fn not_joined(distance: Int) -> CommandResult {
 
 pub const no_id = "column 1: expected an id, which is a whole number of at most 64 bits"
 
-fn contents_of(path: Str) -> List<u8> { read_file_bytes(path) else panic("the file was made") }
+pub fn contents_of(path: Str) -> List<u8> { read_file_bytes(path) else panic("the file was made") }
 
 pub fn load_tables(road_rows: Str, building_rows: Str, folder: Str = "db") {
   _ = output("load {folder} roads -", road_rows)
@@ -122,22 +119,6 @@ pub fn buildings_at(positions: [Int]) -> Text {
   rows
 }
 
-test "a damaged result prints no line of a report, and isn't called finished" with scenarios {
-  with_loaded_store(() => {
-    _ = output("join db --within 5")
-    path = "db/within-5.result"
-    good = contents_of(path)
-    for at in 0..good.size {
-      var changed = copy good
-      changed[at] ^= 1
-      write_file(path, changed)
-      for command in ["report", "join"] {
-        expect run_command("{command} db --within 5") == damaged(path)
-      }
-    }
-  })
-}
-
 pub const small_join = "join db --within 3 --memory 1K"
 
 // Joining these takes both splits and blocks.
@@ -149,7 +130,7 @@ pub fn with_busy_street(scene: fn()) {
 }
 
 // Returns what an undisturbed join prints, and its report, and then forgets it.
-fn undisturbed_join() -> (Text, Text) {
+pub fn undisturbed_join() -> (Text, Text) {
   printed = (output(small_join), output("report db --within 3"))
   expect not printed.0.contains("(0 in blocks)") and not printed.0.contains(" 0 split")
   _ = output("drop db --within 3")
@@ -210,300 +191,14 @@ test "whatever fails, a paused join is dropped or can still be finished" with sc
   })
 }
 
-table StoreFile   | path: Str {
-  roads_table     | "db/roads.table"
-  buildings_table | "db/buildings.table"
-  checkpoint      | "db/within-3.checkpoint"
-  work            | "db/within-3.work"
-}
-
-test "damage anywhere in a paused join's files or its tables is reported" (
-  file: StoreFile,
-  position: u16,
-  is_cut: Bool,
-) with scenarios {
-  with_busy_street(() => {
-    _ = output("{small_join} --max-tiles 2")
-    var contents = contents_of(file.path)
-    at = Int(position) * 37 % contents.size
-    if is_cut { contents.truncate(at) } else { contents[at] ^= 0x10 }
-    write_file(file.path, contents)
-
-    expect run_command(small_join) == damaged(file.path)
-  })
-}
-
-test "a join that has lost its work file can be dropped and run again" with scenarios {
-  with_busy_street(() => {
-    expected = undisturbed_join()
-    _ = output("{small_join} --max-tiles 2")
-    remove_file("db/within-3.work")
-    expect run_command(small_join) == damaged("db/within-3.work")
-    _ = output("drop db --within 3")
-    expect undisturbed_join() == expected
-  })
-}
-
-test "a join refuses the work file of a join of other tables" with scenarios {
-  with_tool(() => {
-    for (folder, first, second) in [("other", 1, 60), ("db", 60, 1)] {
-      load_tables(street, "1 POINT (5 {first})\n2 POINT (5 {second})", folder)
-      _ = output("join {folder} --within 5 --max-tiles 0")
-    }
-
-    path = "db/within-5.work"
-    write_file(path, contents_of("other/within-5.work"))
-    expect run_command("join db --within 5") == damaged(path)
-  })
-}
-
-// The two stores' tables may be the same or not. Their rows are all of one size, so that the
-// records of one store often begin just where the other's do.
-test "whichever file comes from another store, a report is right or refused" (seed: u32)
-    with scenarios {
-  var rng = random.new(seed)
-  road_rows = model.random_dots(edit rng, 3)
-  ours = model.random_dots(edit rng, 4)
-  theirs = if rng.chance(0.3) { ours } else { model.random_dots(edit rng, 4) }
-  with_tool(() => {
-    for (folder, rows) in [("db", ours), ("other", theirs)] {
-      load_tables(input_text(road_rows), input_text(rows), folder)
-      _ = output(
-        "join {folder} --within 3 --memory {1 << rng.below(3)}K --max-tiles {rng.below(3) / 2}"
-      )
-    }
-
-    name = each("buildings.table", "within-3.checkpoint", "within-3.work", "within-3.result")
-    write_file("db/{name}", read_file_bytes("other/{name}") else return)
-
-    result = run_command("join db --within 3")
-    if result.exit_code == 0 {
-      building_rows = if name == "buildings.table" { theirs } else { ours }
-      expect output("report db --within 3") == model.report(road_rows, building_rows, 3)
-    } else {
-      expect result == damaged("db/within-3.work")
-    }
-  })
-}
-
-const avenue = "LINESTRING (0 0, 1000000 0)"
-
-// 10,000 buildings along the avenue, each either 5 or 9 from it.
-fn avenue_buildings(is_near: fn(Int) -> Bool) -> Text {
-  var rows = ""
-  for id in 1..=10_000 {
-    rows.add("{id} POINT ({100 * id} {if is_near(id) { 5 } else { 9 }})\n")
-  }
-
-  rows
-}
-
 // Puts the start of the other store's file over ours, as a resumed copy might.
-fn overwrite_start(name: Str, size: Size) {
+pub fn overwrite_start(name: Str, size: Size) {
   (ours, theirs) = (contents_of("db/{name}"), contents_of("other/{name}"))
   write_file("db/{name}", theirs[..size] + ours[size..])
 }
 
-test "a table that's part old and part new is damaged, until it's loaded again" with scenarios {
-  with_tool(() => {
-    load_tables("1 {avenue}", avenue_buildings(_ => false), "other")
-    load_tables("1 {avenue}", avenue_buildings(id => id == 1))
-    overwrite_start("buildings.table", 65_536)
-    expect run_command("join db --within 5") == damaged("db/buildings.table")
-
-    load_tables("1 {avenue}", avenue_buildings(id => id == 1))
-    _ = output("join db --within 5")
-    expect output("report db --within 5").starts_with("status,building,road\nnear,1,1\n")
-  })
-}
-
-test "a result that's part old and part new is damaged" with scenarios {
-  with_tool(() => {
-    for (folder, near) in [("other", 1), ("db", 2)] {
-      load_tables("1 {avenue}", avenue_buildings(id => id == near), folder)
-      _ = output("join {folder} --within 5")
-    }
-
-    overwrite_start("within-5.result", 16_384)
-    for command in ["report", "schedule", "join"] {
-      expect run_command("{command} db --within 5") == damaged("db/within-5.result")
-    }
-  })
-}
-
 // A record has a header of 16 bytes, which begins with the size of the rest.
-fn record_size(contents: [u8], at: Size) -> Size { 16 + Int(contents.load_le64(at)) }
-
-// The buildings are the same and all near, so both results have the same counts, and only the
-// roads' stamp tells their pages apart.
-test "a result with a page from a join of other roads is damaged" with scenarios {
-  with_tool(() => {
-    for (folder, road) in [("other", 1), ("db", 2)] {
-      load_tables("{road} {avenue}", avenue_buildings(_ => true), folder)
-      _ = output("join {folder} --within 5")
-    }
-
-    size = record_size(contents_of("other/within-5.result"), 0)
-    expect size == record_size(contents_of("db/within-5.result"), 0)
-    overwrite_start("within-5.result", size)
-    expect run_command("report db --within 5") == damaged("db/within-5.result")
-  })
-}
-
-// Takes each record but the last from either version of a file.
-fn mix_of(ours: [u8], theirs: [u8], edit rng: random.Rng) -> List<u8> {
-  var mixed = List<u8>(), is_theirs = rng.chance(0.5)
-  loop {
-    at = mixed.size
-    end = at + record_size(ours, at)
-    if ours.size - end < 16 { return mixed + ours[at..] }
-    mixed.extend(if is_theirs and end <= theirs.size { theirs[at..end] } else { ours[at..end] })
-    if rng.chance(0.3) { is_theirs = not is_theirs }
-  }
-}
-
-// Mixes the other store's file into ours, and returns whether that changed it.
-fn mix_in(name: Str, edit rng: random.Rng) -> Bool {
-  ours = contents_of("db/{name}")
-  mixed = mix_of(ours, contents_of("other/{name}"), edit rng)
-  write_file("db/{name}", mixed)
-  mixed != ours
-}
-
-// Swaps the places of two rows. The records of the two versions are then of much the same sizes, so
-// each record of a mix has a good checksum.
-fn other_version(take rows: List<Row>) -> List<Row> {
-  (rows[0].shape, rows[2].shape) = (rows[2].shape, rows[0].shape)
-  rows
-}
-
-table Stage | max_tiles: Int? {
-  loaded    | none
-  paused    | 0
-  finished  | 99
-}
-
-test "a mixed table is refused at any stage of a join, and leaves no trace in it" (seed: u32)
-    with scenarios {
-  var rng = random.new(seed)
-  (road_rows, building_rows) = (model.random_dots(edit rng, 3), model.random_dots(edit rng, 6))
-  (name, stage) = (each("roads.table", "buildings.table"), each(Stage.all))
-  expected = model.report(road_rows, building_rows, 3)
-  with_tool(() => {
-    load_tables(input_text(road_rows), input_text(building_rows))
-    load_tables(
-      input_text(other_version(road_rows)),
-      input_text(other_version(building_rows)),
-      "other",
-    )
-    if stage.max_tiles is some(tiles) { _ = output("{small_join} --max-tiles {tiles}") }
-    if not mix_in(name, edit rng) { return }
-
-    expect run_command(small_join) == damaged("db/{name}")
-    if stage is :finished {
-      expect run_command("schedule db --within 3") == damaged("db/{name}")
-      expect output("report db --within 3") == expected
-    }
-
-    load_tables(input_text(road_rows), input_text(building_rows))
-    _ = output(small_join)
-    expect output("report db --within 3") == expected
-  })
-}
-
-test "a mixed result is refused, until it's dropped" (seed: u32) with scenarios {
-  var rng = random.new(seed)
-  (road_rows, building_rows) = (model.random_dots(edit rng, 3), model.random_dots(edit rng, 6))
-  with_tool(() => {
-    load_tables(input_text(road_rows), input_text(building_rows))
-    load_tables(input_text(road_rows), input_text(other_version(building_rows)), "other")
-    for folder in ["db", "other"] { _ = output("join {folder} --within 3") }
-    if not mix_in("within-3.result", edit rng) { return }
-
-    for command in ["report", "schedule", "join"] {
-      expect run_command("{command} db --within 3") == damaged("db/within-3.result")
-    }
-
-    for command in ["drop", "join"] { _ = output("{command} db --within 3") }
-    expect output("report db --within 3") == model.report(road_rows, building_rows, 3)
-  })
-}
-
-test "a paused join's work is refused if it's mixed with another's, or with a copy's that went on" (
-  seed: u32,
-) with scenarios {
-  var rng = random.new(seed)
-  (road_rows, building_rows) = (model.random_dots(edit rng, 3), model.random_dots(edit rng, 9))
-  is_copy = each(false, true)
-  with_tool(() => {
-    load_tables(input_text(road_rows), input_text(building_rows))
-    _ = output("{small_join} --max-tiles 0")
-    if is_copy {
-      load_tables(input_text(road_rows), input_text(building_rows), "other")
-      for name in ["within-3.checkpoint", "within-3.work"] {
-        write_file("other/{name}", contents_of("db/{name}"))
-      }
-    } else {
-      load_tables(input_text(road_rows), input_text(other_version(building_rows)), "other")
-    }
-
-    lines = [("db", "1K"), ("other", if is_copy { "4K" } else { "1K" })].map(((folder, memory)) => {
-      output("join {folder} --within 3 --memory {memory} --max-tiles 1")
-    })
-
-    if not lines.all(line => line.contains("unfinished")) { return }
-    if not mix_in("within-3.work", edit rng) { return }
-    expect run_command(small_join) == damaged("db/within-3.work")
-  })
-}
-
-// Earlier releases wrote these for the busy street, with a finished join within 3, and one within 4
-// that's paused after 2 tiles. Neither could notice a mix, and the older one's stamps were CRCs.
-const unmarked_store = embed "old_stores/unmarked/"
-const crc_store = embed "old_stores/crc_stamps/"
-
-fn restore_old_store() {
-  for (name, contents) in each(unmarked_store, crc_store) { write_file("db/{name}", contents) }
-}
-
-test "an earlier release's finished join is finished, and its paused one carries on"
-    with scenarios {
-  with_busy_street(() => {
-    _ = output(small_join)
-    expected = (output("report db --within 3"), output("schedule db --within 3"))
-    restore_old_store()
-    expect output("{small_join} --max-tiles 0").starts_with("within 3: 17 pairs,")
-    expect (output("report db --within 3"), output("schedule db --within 3")) == expected
-
-    _ = output("join db --within 4 --memory 1K --max-tiles 1")
-    expect tiles_joined() == 3
-    _ = output("join db --within 4")
-    expect (output("report db --within 4"), output("schedule db --within 4")) == expected
-  })
-}
-
-test "an earlier release's work is checked as a whole once it's been resumed" with scenarios {
-  with_tool(() => {
-    restore_old_store()
-    command = "join db --within 4 --memory 1K --max-tiles"
-    _ = output("{command} 1")
-
-    // A run that joins no tile has no other reason to read this byte.
-    var work = contents_of("db/within-4.work")
-    work[50] ^= 1
-    write_file("db/within-4.work", work)
-    expect run_command("{command} 0") == damaged("db/within-4.work")
-  })
-}
-
-test "an earlier release's join gives no report while a table is mixed" with scenarios {
-  with_tool(() => {
-    restore_old_store()
-    _ = output("load other roads -", "1 LINESTRING (0 1, 100000 1)")
-    overwrite_start("roads.table", record_size(contents_of("db/roads.table"), 0))
-    expect run_command("report db --within 3") == damaged("db/roads.table")
-  })
-}
+pub fn record_size(contents: [u8], at: Size) -> Size { 16 + Int(contents.load_le64(at)) }
 
 table Concurrent | arguments: Str {
   load_roads     | "load db roads buildings"
@@ -582,21 +277,6 @@ pub fn with_highways(scene: fn()) {
     expect output("load db roads -", "{enclosed_roads}{highways}") == "roads: 19 shapes\n"
     expect output("load db buildings -", "{enclosed_buildings}{dots}") == "buildings: 19 shapes\n"
     scene()
-  })
-}
-
-test "a damaged table or result prints no line of a schedule" with scenarios {
-  path = "db/{each("roads.table", "buildings.table", "within-5.result")}"
-  with_loaded_store(() => {
-    _ = output("join db --within 5")
-    good = contents_of(path)
-    for at in 0..good.size by 3 {
-      var changed = copy good
-      if at % 5 == 0 { changed.truncate(at) } else { changed[at] ^= 1 }
-      write_file(path, changed)
-      expect run_command("schedule db --within 5 {if at % 2 == 0 { "--gap 9" } else { "" }}")
-        == damaged(path)
-    }
   })
 }
 
