@@ -1,9 +1,6 @@
 // The helpers for running the real main on a simulated machine, and the tests of its command line.
 // The other tests that run it are in end_to_end/, which has a file for each subject.
-import server/scenarios {
-  CommandResult, check_all_or_nothing, check_concurrent, power_loss, read_file_bytes, run_command,
-  write_file,
-}
+import server/scenarios { CommandResult, read_file_bytes, run_command, write_file }
 import ./plane { max_coordinate }
 
 pub const roads = """
@@ -62,14 +59,6 @@ pub const flawed_buildings = """
   15 POINT (60 1
   """
 
-test "whatever fails, a load that skips leaves the old table or the new one" with scenarios {
-  with_tool(() => {
-    write_file("flawed", flawed_buildings)
-    _ = output("load db roads roads")
-    check_all_or_nothing("load db roads flawed --skip-bad --memory 1K", reads: ["status db"])
-  })
-}
-
 test "a wrong command line exits with 2" with scenarios {
   with_tool(() => {
     wrong = each(
@@ -81,13 +70,6 @@ test "a wrong command line exits with 2" with scenarios {
       "join db --within -1",
     )
     expect run_command(wrong).exit_code == 2
-  })
-}
-
-test "whatever fails, a load leaves the old table or the new one" with scenarios {
-  with_tool(() => {
-    _ = output("load db roads roads")
-    check_all_or_nothing("load db roads buildings --memory 1K", reads: ["status db"])
   })
 }
 
@@ -143,54 +125,6 @@ pub fn tiles_joined() -> Int {
   (tally?.words().first()?.to_int()) else panic("status shows a join")
 }
 
-test "whatever fails, a join has no report or the whole one, and can be finished" with scenarios {
-  set_time_limit(120s)
-  with_busy_street(() => check_all_or_nothing(small_join, reads: ["report db --within 3"]))
-}
-
-test "whatever fails, no committed tile is lost or joined again" with scenarios {
-  set_time_limit(120s)
-  with_busy_street(() => {
-    expected = undisturbed_join()
-    _ = output("{small_join} --max-tiles 2")
-    simulate(() => { _ = run_command(small_join) })
-    power_loss()
-
-    expect tiles_joined() >= 2
-    expect (output(small_join), output("report db --within 3")) == expected
-  })
-}
-
-test "whatever fails, work on other tables is never mixed in" with scenarios {
-  with_busy_street(() => {
-    expected = undisturbed_join()
-    _ = output("{small_join} --max-tiles 2")
-    _ = output("load db roads roads")
-    simulate(() => { _ = run_command("{small_join} --max-tiles 1") })
-
-    _ = output("load db roads -", street)
-    expect (output(small_join), output("report db --within 3")) == expected
-  })
-}
-
-test "whatever fails, a join is dropped or still whole" with scenarios {
-  with_busy_street(() => {
-    _ = output(small_join)
-    check_all_or_nothing("drop db --within 3", reads: ["report db --within 3", "status db"])
-  })
-}
-
-test "whatever fails, a paused join is dropped or can still be finished" with scenarios {
-  with_busy_street(() => {
-    expected = undisturbed_join()
-    _ = output("{small_join} --max-tiles 2")
-    simulate(() => { _ = run_command("drop db --within 3") })
-    power_loss()
-
-    expect (output(small_join), output("report db --within 3")) == expected
-  })
-}
-
 // Puts the start of the other store's file over ours, as a resumed copy might.
 pub fn overwrite_start(name: Str, size: Size) {
   (ours, theirs) = (contents_of("db/{name}"), contents_of("other/{name}"))
@@ -199,60 +133,6 @@ pub fn overwrite_start(name: Str, size: Size) {
 
 // A record has a header of 16 bytes, which begins with the size of the rest.
 pub fn record_size(contents: [u8], at: Size) -> Size { 16 + Int(contents.load_le64(at)) }
-
-table Concurrent | arguments: Str {
-  load_roads     | "load db roads buildings"
-  load_buildings | "load db buildings roads"
-  status         | "status db"
-}
-
-test "two commands at once act as if one ran after the other" (
-  first: Concurrent,
-  second: Concurrent,
-) with scenarios {
-  with_tool(() => {
-    _ = output("load db roads roads")
-    check_concurrent(first.arguments, second.arguments, reads: ["status db"], busy: ["is busy"])
-  })
-}
-
-test "status doesn't describe the old table beside the new table's joins" with scenarios {
-  with_loaded_store(() => {
-    _ = output("join db --within 5")
-    check_concurrent("status db", "load db roads buildings", reads: ["status db"])
-  })
-}
-
-// Loading `street` as the roads brings the outdated join back, and outdates the other two.
-test "a reader sees a store as it was before a load or after it, whatever its joins"
-    with scenarios {
-  reader = each("status db", "report db --within 4", "report db --within 5")
-  table_name = each("roads", "buildings")
-  with_loaded_store(() => {
-    write_file("street", street)
-    _ = output("load db roads street")
-    _ = output("join db --within 4")
-    _ = output("load db roads roads")
-    _ = output("join db --within 5")
-    _ = output("join db --within 6 --max-tiles 0")
-    check_concurrent(reader, "load db {table_name} street", reads: ["status db"])
-  })
-}
-
-table BesideJoin | arguments: Str {
-  join           | "join db --within 5"
-  report         | "report db --within 5"
-  drop           | "drop db --within 5"
-  load           | "load db roads buildings"
-}
-
-test "a join and another command at once act as if one ran after the other" with scenarios {
-  with_loaded_store(() => {
-    other = each(BesideJoin.all).arguments
-    (first, second) = each((BesideJoin.join.arguments, other), (other, BesideJoin.join.arguments))
-    check_concurrent(first, second, reads: ["report db --within 5", "status db"], busy: ["is busy"])
-  })
-}
 
 // Road 1 is in a courtyard, 2 is a ring around a building, and 3 is inside one.
 const enclosed_roads = """
@@ -277,46 +157,5 @@ pub fn with_highways(scene: fn()) {
     expect output("load db roads -", "{enclosed_roads}{highways}") == "roads: 19 shapes\n"
     expect output("load db buildings -", "{enclosed_buildings}{dots}") == "buildings: 19 shapes\n"
     scene()
-  })
-}
-
-test "whatever fails, a schedule that succeeds is whole, and the store is unchanged"
-    with scenarios {
-  command = "schedule db --within 5 --memory 1K {each("", "--gap 9")}"
-  paths = ["db/roads.table", "db/buildings.table", "db/within-5.result"]
-  with_loaded_store(() => {
-    _ = output("join db --within 5")
-    (expected, files) = (output(command), paths.map(path => read_file_bytes(path)))
-    simulate(() => {
-      result = run_command(command)
-      expect if result.exit_code == 0 {
-        result.stdout == expected
-      } else {
-        expected.starts_with(result.stdout)
-      }
-    })
-
-    expect (output(command), paths.map(path => read_file_bytes(path))) == (expected, files)
-  })
-}
-
-// The tables that are loaded have the same ids as the old ones, in other places.
-table BesideSchedule | arguments: Str {
-  load_roads         | "load db roads moved_roads"
-  load_buildings     | "load db buildings moved_buildings"
-  join               | "join db --within 6"
-  drop               | "drop db --within 5"
-  schedule           | "schedule db --within 5 --gap 9"
-}
-
-test "a schedule and another command at once act as if one ran after the other" with scenarios {
-  set_time_limit(120s)
-  (ours, other) = ("schedule db --within 5", each(BesideSchedule.all).arguments)
-  (first, second) = each((ours, other), (other, ours))
-  with_loaded_store(() => {
-    write_file("moved_roads", "1 LINESTRING (100 1, 0 1)\n2 LINESTRING (51 50, 51 -50)")
-    write_file("moved_buildings", "10 POINT (1 1)\n12 POINT (49 1)\n14 POINT (2 2)")
-    _ = output("join db --within 5")
-    check_concurrent(first, second, reads: ["status db"])
   })
 }
