@@ -3,20 +3,6 @@
 import server/scenarios { CommandResult, read_file_bytes, run_command, write_file }
 import ./plane { max_coordinate }
 
-pub const roads = """
-  1 LINESTRING (0 0, 100 0)
-  2 LINESTRING (50 -50, 50 50)
-  """
-
-// Building 10 is exactly 5 from road 1, and 11 is one further. Building 12 is near both roads.
-pub const buildings = """
-  13 POLYGON ((200 200, 210 200, 210 210, 200 210, 200 200))
-  10 POLYGON ((10 5, 20 5, 20 15, 10 15, 10 5))
-  11 POLYGON ((30 6, 40 6, 40 16, 30 16, 30 6))
-  12 POLYGON ((52 2, 60 2, 60 10, 52 10, 52 2))
-  14 POINT (103 4)
-  """
-
 pub fn with_tool(scene: fn()) {
   scenarios.run(main, autostart: false, files: [("roads", roads), ("buildings", buildings)], scene)
 }
@@ -26,6 +12,11 @@ pub fn output(arguments: Str, input: [u8] = []) -> Text {
   result = run_command(arguments, input)
   expect (result.exit_code, result.stderr) == (0, "")
   result.stdout
+}
+
+pub fn load_tables(road_rows: Str, building_rows: Str, folder: Str = "db") {
+  _ = output("load {folder} roads -", road_rows)
+  _ = output("load {folder} buildings -", building_rows)
 }
 
 pub fn failure(exit_code: Int, message: Str) -> CommandResult {
@@ -42,9 +33,46 @@ pub const no_id = "column 1: expected an id, which is a whole number of at most 
 
 pub fn contents_of(path: Str) -> List<u8> { read_file_bytes(path) else panic("the file was made") }
 
-pub fn load_tables(road_rows: Str, building_rows: Str, folder: Str = "db") {
-  _ = output("load {folder} roads -", road_rows)
-  _ = output("load {folder} buildings -", building_rows)
+// A record has a header of 16 bytes, which begins with the size of the rest.
+pub fn record_size(contents: [u8], at: Size) -> Size { 16 + Int(contents.load_le64(at)) }
+
+// Puts the start of the other store's file over ours, as a resumed copy might.
+pub fn overwrite_start(name: Str, size: Size) {
+  (ours, theirs) = (contents_of("db/{name}"), contents_of("other/{name}"))
+  write_file("db/{name}", theirs[..size] + ours[size..])
+}
+
+pub const roads = """
+  1 LINESTRING (0 0, 100 0)
+  2 LINESTRING (50 -50, 50 50)
+  """
+
+// Building 10 is exactly 5 from road 1, and 11 is one further. Building 12 is near both roads.
+pub const buildings = """
+  13 POLYGON ((200 200, 210 200, 210 210, 200 210, 200 200))
+  10 POLYGON ((10 5, 20 5, 20 15, 10 15, 10 5))
+  11 POLYGON ((30 6, 40 6, 40 16, 30 16, 30 6))
+  12 POLYGON ((52 2, 60 2, 60 10, 52 10, 52 2))
+  14 POINT (103 4)
+  """
+
+pub const report_within_5 = """
+  status,building,road
+  near,10,1
+  unaffected,11,
+  near,12,1
+  near,12,2
+  unaffected,13,
+  near,14,1
+
+  """
+
+pub fn with_loaded_store(scene: fn()) {
+  with_tool(() => {
+    _ = output("load db roads roads")
+    _ = output("load db buildings buildings")
+    scene()
+  })
 }
 
 pub const flawed_buildings = """
@@ -59,39 +87,6 @@ pub const flawed_buildings = """
   15 POINT (60 1
   """
 
-test "a wrong command line exits with 2" with scenarios {
-  with_tool(() => {
-    wrong = each(
-      "",
-      "load db rivers roads",
-      "load db roads roads --memory 12",
-      "join db",
-      "join db --within 5 --skip-bad",
-      "join db --within -1",
-    )
-    expect run_command(wrong).exit_code == 2
-  })
-}
-
-pub fn with_loaded_store(scene: fn()) {
-  with_tool(() => {
-    _ = output("load db roads roads")
-    _ = output("load db buildings buildings")
-    scene()
-  })
-}
-
-pub const report_within_5 = """
-  status,building,road
-  near,10,1
-  unaffected,11,
-  near,12,1
-  near,12,2
-  unaffected,13,
-  near,14,1
-
-  """
-
 pub const street = "1 LINESTRING (0 0, 100000 0)"
 
 // A small building at each of these positions beside the street.
@@ -101,8 +96,6 @@ pub fn buildings_at(positions: [Int]) -> Text {
   rows
 }
 
-pub const small_join = "join db --within 3 --memory 1K"
-
 // Joining these takes both splits and blocks.
 pub fn with_busy_street(scene: fn()) {
   with_tool(() => {
@@ -110,6 +103,8 @@ pub fn with_busy_street(scene: fn()) {
     scene()
   })
 }
+
+pub const small_join = "join db --within 3 --memory 1K"
 
 // Returns what an undisturbed join prints, and its report, and then forgets it.
 pub fn undisturbed_join() -> (Text, Text) {
@@ -124,15 +119,6 @@ pub fn tiles_joined() -> Int {
   (_, tally) = output("status db").cut_last(';')
   (tally?.words().first()?.to_int()) else panic("status shows a join")
 }
-
-// Puts the start of the other store's file over ours, as a resumed copy might.
-pub fn overwrite_start(name: Str, size: Size) {
-  (ours, theirs) = (contents_of("db/{name}"), contents_of("other/{name}"))
-  write_file("db/{name}", theirs[..size] + ours[size..])
-}
-
-// A record has a header of 16 bytes, which begins with the size of the rest.
-pub fn record_size(contents: [u8], at: Size) -> Size { 16 + Int(contents.load_le64(at)) }
 
 // Road 1 is in a courtyard, 2 is a ring around a building, and 3 is inside one.
 const enclosed_roads = """
@@ -157,5 +143,19 @@ pub fn with_highways(scene: fn()) {
     expect output("load db roads -", "{enclosed_roads}{highways}") == "roads: 19 shapes\n"
     expect output("load db buildings -", "{enclosed_buildings}{dots}") == "buildings: 19 shapes\n"
     scene()
+  })
+}
+
+test "a wrong command line exits with 2" with scenarios {
+  with_tool(() => {
+    wrong = each(
+      "",
+      "load db rivers roads",
+      "load db roads roads --memory 12",
+      "join db",
+      "join db --within 5 --skip-bad",
+      "join db --within -1",
+    )
+    expect run_command(wrong).exit_code == 2
   })
 }
