@@ -1,8 +1,5 @@
 import ./plane { Distance, max_coordinate }
-
-fn segment(from: (Int, Int), to: (Int, Int)) -> Segment {
-  Segment { from: Point { x: from.0, y: from.1 }, to: Point { x: to.0, y: to.1 } }
-}
+import ./small_shapes { segment }
 
 // The distance, how far along the spot is and the side, for a piece that runs east for 100. It
 // doesn't matter which way the edge runs.

@@ -1,4 +1,4 @@
-type Small = Int where -9 <= it <= 9
+import ./small_shapes { Small }
 
 fn sample_of(boxes: [Bounds], size: Int) -> Sample {
   var sample = Sample.new(size)

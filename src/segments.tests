@@ -1,15 +1,8 @@
-import ./model { Spot }
+import ./model
 import ./plane { max_coordinate }
+import ./small_shapes { Small, segment }
 
-type Small = Int where -9 <= it <= 9
 type Reach = Int where 0 <= it <= 9
-
-fn segment(from: Spot, to: Spot, scale: Int = 1) -> Segment {
-  Segment {
-    from: Point { x: from.0 * scale, y: from.1 * scale },
-    to: Point { x: to.0 * scale, y: to.1 * scale },
-  }
-}
 
 test "a point exactly at the distance is near" {
   slope = segment((0, 0), (8, 6))

@@ -1,8 +1,7 @@
 import random
+import ./small_shapes { SmallBox }
 
-type Small = Int where 0 <= it <= 6
-
-fn entries(sizes: [(Small, Small, Small, Small)]) -> List<Entry> {
+fn entries(sizes: [SmallBox]) -> List<Entry> {
   List.filled_by(sizes.size, offset => {
     (left, bottom, width, height) = sizes[offset]
     Entry { bounds: Bounds { left, bottom, right: left + width, top: bottom + height }, offset }
@@ -21,8 +20,8 @@ fn meeting_pairs(roads: [Entry], buildings: [Entry]) -> List<(Int, Int)> {
 }
 
 test "a sweep finds what two nested loops find" (
-  road_sizes: List<(Small, Small, Small, Small)>,
-  building_sizes: List<(Small, Small, Small, Small)>,
+  road_sizes: List<SmallBox>,
+  building_sizes: List<SmallBox>,
 ) {
   var roads = entries(road_sizes), buildings = entries(building_sizes)
   expected = meeting_pairs(roads, buildings)

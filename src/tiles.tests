@@ -1,4 +1,4 @@
-type Small = Int where 0 <= it <= 5
+import ./small_shapes { SmallBox }
 
 fn box(left: Int, bottom: Int, width: Int, height: Int) -> Bounds {
   Bounds { left, bottom, right: left + width, top: bottom + height }
@@ -25,7 +25,7 @@ test "long, thin boxes are split along their length" {
   expect best_cut(world, List.filled_by(8, i => box(0, i, 100, 0))) == Cut { axis: :y, at: 4 }
 }
 
-test "the best cut is as good as any" (sizes: List<(Small, Small, Small, Small)>) {
+test "the best cut is as good as any" (sizes: List<SmallBox>) {
   region = box(2, 1, 6, 6)
   boxes = sizes
     .map(((x, y, width, height)) => box(x, y, width / 2, height))
