@@ -9,7 +9,7 @@ import ./approaches { Approach, Gap }
 import ./bands { Band }
 import ./fractions { Square }
 import ./nearness
-import ./outlines { Edge, Outline, Run }
+import ./outlines { Edge, Outline, EdgeRun }
 import ./plane { Bounds, Distance }
 import ./segments { Segment }
 import ./shapes { Shape }

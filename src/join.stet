@@ -233,11 +233,11 @@ pub fn current_result(db: Store, question: Question) -> results.Result? {
 pub fn question_at(db: Store, distance: Distance) -> Question {
   claim if succeeds {
     result.distance == distance
-      and (any store.Store.loaded_stamp(_, side) returned stamp {
-        side is :roads and stamp == result.roads
+      and (any store.Store.loaded_stamp(_, which) returned stamp {
+        which is :roads and stamp == result.roads
       })
-      and any store.Store.loaded_stamp(_, side) returned stamp {
-        side is :buildings and stamp == result.buildings
+      and any store.Store.loaded_stamp(_, which) returned stamp {
+        which is :buildings and stamp == result.buildings
       }
   }
 

@@ -7,7 +7,7 @@ with Fs, Disk, FileInfo, FileControl = FakeDisk.new()
 test "nothing changes a store while another command holds it" {
   io.save("rows", "1 POINT (0 0)")
   db = store.open_or_create("db")
-  for side in store.Side.all { _ = db.load(side, io.reader("rows"), default_budget) }
+  for which in store.TableName.all { _ = db.load(which, io.reader("rows"), default_budget) }
 
   _lock = db.lock()
   expect db.load(:roads, io.reader("rows"), default_budget) fails Refusal.busy
@@ -18,7 +18,7 @@ test "nothing changes a store while another command holds it" {
 test "a join that was paused by a release with no work tags carries on" {
   io.save("rows", "1 POINT (0 0)")
   db = store.open_or_create("db")
-  for side in store.Side.all { _ = db.load(side, io.reader("rows"), default_budget) }
+  for which in store.TableName.all { _ = db.load(which, io.reader("rows"), default_budget) }
 
   :unfinished(paused) = run(db, 5, default_budget, 0) else panic("a tile is waiting")
   save_checkpoint(db, Checkpoint { ..paused, work_tag: none, work_checksum: none })

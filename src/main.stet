@@ -12,19 +12,20 @@ import ./records
 import ./results
 import ./schedule
 import ./sorter
-import ./store { Side, Store }
+import ./store { TableName, Store }
 import ./survey
 import ./tables { Stamp }
 import ./tile_join
 
 // Finds every building within a given distance of a road, in tables too large for memory.
 type Command =
-  | load(store: cli.File, side: Side, file: cli.FileOrDash, Load)  // replace the roads or buildings
-  | join(store: cli.File, Join)  // find the near pairs, or carry on finding them
-  | report(store: cli.File, Within)  // print a finished join as CSV
+  // replace the roads or buildings
+  | load(store: cli.File, side: TableName, file: cli.FileOrDash, Load)
+  | join(store: cli.File, Join)          // find the near pairs, or carry on finding them
+  | report(store: cli.File, Within)      // print a finished join as CSV
   | schedule(store: cli.File, Schedule)  // list the near buildings along each road, as CSV
-  | status(store: cli.File)  // describe the tables and joins
-  | drop(store: cli.File, Within)  // remove a join
+  | status(store: cli.File)              // describe the tables and joins
+  | drop(store: cli.File, Within)        // remove a join
 
 data Load {
   memory: Budget = default_budget,  // keep within about this much memory
@@ -57,13 +58,13 @@ Schedule is cli.Cli {
 
 Within is cli.Cli { within as "--within DISTANCE" }
 
-fn table_line(side: Side, stamp: Stamp?) -> Text {
-  rows = stamp?.rows else return "{side.name}: not loaded"
-  "{side.name}: {rows.with_noun("shape", "shapes")}"
+fn table_line(which: TableName, stamp: Stamp?) -> Text {
+  rows = stamp?.rows else return "{which.name}: not loaded"
+  "{which.name}: {rows.with_noun("shape", "shapes")}"
 }
 
-fn load_line(side: Side, loaded: tables.Loaded) -> Text {
-  shapes = table_line(side, loaded.stamp)
+fn load_line(which: TableName, loaded: tables.Loaded) -> Text {
+  shapes = table_line(which, loaded.stamp)
   if loaded.skipped == 0 { return shapes }
   "{shapes}, {loaded.skipped.with_noun("bad line", "bad lines")} skipped"
 }
@@ -97,7 +98,7 @@ fn name_skipped(bad: tables.BadLine) {
   }
 }
 
-fn load(folder: Path, side: Side, file: Path?, options: Load) {
+fn load(folder: Path, which: TableName, file: Path?, options: Load) {
   // The ids are sorted within the memory that was asked for.
   claim before sorter.Sorter.new(_, limit) { limit == options.memory }
 
@@ -114,11 +115,11 @@ fn load(folder: Path, side: Side, file: Path?, options: Load) {
   }
 
   input = io.reader_or_stdin(file)
-  loaded = store.open_or_create(folder).load(side, input, options.memory, bad => {
+  loaded = store.open_or_create(folder).load(which, input, options.memory, bad => {
     if options.skip_bad { name_skipped(bad) } else { fail bad }
   })
 
-  print_line(load_line(side, loaded))
+  print_line(load_line(which, loaded))
 }
 
 spec fn Join.are_in(self, inputs: tile_join.Inputs) -> Bool {
@@ -148,7 +149,7 @@ fn report(folder: Path, distance: Distance) {
 
   // An older release may have joined a mixed table, which can be noticed while that's still here.
   if not done.summary.has_marked_pages {
-    for side in Side.all { _ = db.loaded_table(side) }
+    for which in TableName.all { _ = db.loaded_table(which) }
   }
 
   io.with_stdout(add => done.write_csv(add))
@@ -195,7 +196,7 @@ fn status(folder: Path) {
 
 fn run(command: Command) {
   match command {
-    :load(folder, side, file, options) => load(folder.path(), side, file.path(), options)
+    :load(folder, which, file, options) => load(folder.path(), which, file.path(), options)
     :join(folder, options) => run_join(folder.path(), options)
     :report(folder, options) => report(folder.path(), options.within)
     :schedule(folder, options) => print_schedule(folder.path(), options)

@@ -119,18 +119,18 @@ fn group_boxes(boxes: [Bounds]) -> List<Bounds> {
 
 // Some edges that come together, and their box. At height 0 it's one edge, then it's one of a
 // level's boxes, and above the levels it's the whole outline.
-pub data Run { height: Size, at: Size, bounds: Bounds }
+pub data EdgeRun { height: Size, at: Size, bounds: Bounds }
 
 // Where its edges begin.
-pub fn Run.first(self) -> Size { @at * Int(fanout).pow(@height) }
+pub fn EdgeRun.first(self) -> Size { @at * Int(fanout).pow(@height) }
 
-pub spec fn Run.has(self, edge_at: Int) -> Bool { run_above(edge_at, @height) == @at }
+pub spec fn EdgeRun.has(self, edge_at: Int) -> Bool { run_above(edge_at, @height) == @at }
 
 spec fn run_above(edge_at: Int, height: Int) -> Int {
   if height <= 0 { edge_at } else { run_above(edge_at, height - 1) / fanout }
 }
 
-pub spec fn Outline.has_run(self, run: Run) -> Bool {
+pub spec fn Outline.has_run(self, run: EdgeRun) -> Bool {
   run.height <= @levels.size + 1
     and (run.height > 0 or run.at < @edges.size)
     and every at, edge in @edges {
@@ -138,16 +138,16 @@ pub spec fn Outline.has_run(self, run: Run) -> Bool {
     }
 }
 
-pub fn Outline.whole(self) -> Run {
+pub fn Outline.whole(self) -> EdgeRun {
   claim @has_run(result) and result.height > 0
   claim every at in 0..@edges.size { result.has(at) }
 
   proof runs_hold_edges(self, @levels.size)
-  Run { height: @levels.size + 1, at: 0, bounds: @bounds }
+  EdgeRun { height: @levels.size + 1, at: 0, bounds: @bounds }
 }
 
 // The runs that a longer one is made of.
-pub fn Outline.parts_of(self, run: Run) -> List<Run> {
+pub fn Outline.parts_of(self, run: EdgeRun) -> List<EdgeRun> {
   proved require @has_run(run), run.height > 0
   claim every part in result { @has_run(part) }
   claim every at in 0..@edges.size {
@@ -157,10 +157,10 @@ pub fn Outline.parts_of(self, run: Run) -> List<Run> {
   height = run.height - 1
   proof runs_hold_edges(self, height)
   count = if height == 0 { @edges.size } else { @levels[height - 1].size }
-  var parts = List<Run>()
+  var parts = List<EdgeRun>()
   for at in fanout * run.at..min(fanout * (run.at + 1), count) {
     bounds = if height == 0 { @edges[at].segment.bounds() } else { @levels[height - 1][at] }
-    parts.push(Run { height, at, bounds })
+    parts.push(EdgeRun { height, at, bounds })
   }
 
   parts

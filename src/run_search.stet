@@ -6,24 +6,24 @@ part of closest
 // band is too loose to tell the run's parts apart.
 const radii_per_run = 32
 
-spec fn Roles.come_within(self, members: Members, run: Run, distance: Int) -> Bool {
+spec fn Roles.come_within(self, members: Members, run: EdgeRun, distance: Int) -> Bool {
   any at, edge in @probing.edges {
     run.has(at) and members.come_within(@searched, edge.segment, distance)
   }
 }
 
-spec fn Roles.can_try(self, group: Group, run: Run) -> Bool {
+spec fn Roles.can_try(self, group: Group, run: EdgeRun) -> Bool {
   group.members.are_sound(@searched) and group.holds_members(@searched) and @probing.has_run(run)
 }
 
-spec fn Roles.is_beyond(self, gap: Gap, group: Group, run: Run) -> Bool {
+spec fn Roles.is_beyond(self, gap: Gap, group: Group, run: EdgeRun) -> Bool {
   every distance: Distance {
     if @come_within(group.members, run, distance) { gap.ceiling <= distance * distance }
   }
 }
 
 // None of the group's edges is closer to one of the run's than this.
-fn Roles.least_gap_to_run(self, group: Group, run: Run) -> Gap {
+fn Roles.least_gap_to_run(self, group: Group, run: EdgeRun) -> Gap {
   proved require @can_try(group, run)
   claim @is_beyond(result, group, run)
 
@@ -48,7 +48,7 @@ fn Roles.least_gap_to_run(self, group: Group, run: Run) -> Gap {
 }
 
 // Tries the nearer half first.
-fn Search.try_run_on_halves(edit self, roles: Roles, low: Group, high: Group, run: Run) {
+fn Search.try_run_on_halves(edit self, roles: Roles, low: Group, high: Group, run: EdgeRun) {
   proved require roles.can_try(low, run), roles.can_try(high, run)
   claim @has_added(old self, distance => {
     roles.come_within(low.members, run, distance) or roles.come_within(high.members, run, distance)
@@ -65,7 +65,7 @@ fn Search.try_run_on_halves(edit self, roles: Roles, low: Group, high: Group, ru
 }
 
 // Unless the gap rules them out, this divides the group or the run, until the run is one edge.
-fn Search.try_run_on_group(edit self, roles: Roles, group: Group, run: Run, gap: Gap) {
+fn Search.try_run_on_group(edit self, roles: Roles, group: Group, run: EdgeRun, gap: Gap) {
   proved require roles.can_try(group, run), roles.is_beyond(gap, group, run)
   claim @has_added(old self, distance => roles.come_within(group.members, run, distance))
 

@@ -10,16 +10,16 @@ import ./tables { BadLine, Loaded, Stamp, Table }
 
 const marker_text = "shapejoin store, format 1"
 
-pub type Side = roads | buildings
+pub type TableName = roads | buildings
 
-pub type Refusal = not_a_store | busy | not_loaded(Side) | not_joined(Distance)
+pub type Refusal = not_a_store | busy | not_loaded(TableName) | not_joined(Distance)
 
 pub Refusal is Shown {
   fn text(self) -> LogLine {
     match self {
       :not_a_store => "that folder isn't a store, and only load makes one, in a new or empty folder"
       :busy => "the store is busy with another load or join"
-      :not_loaded(side) => "the {side.name} haven't been loaded"
+      :not_loaded(which) => "the {which.name} haven't been loaded"
       :not_joined(distance) => "there's no finished join of these tables within {distance}"
     }
   }
@@ -61,27 +61,27 @@ pub fn Store.lock(self) -> io.Lock {
   lock
 }
 
-fn Store.table_path(self, side: Side) -> Path { "{@folder}/{side.name}.table" }
+fn Store.table_path(self, which: TableName) -> Path { "{@folder}/{which.name}.table" }
 
 pub fn Store.load(
   self,
-  side: Side,
+  which: TableName,
   take input: io.Reader,
   budget: Budget,
   on_bad: fn(BadLine) fails BadLine | io.Error = tables.refuse,
 ) -> Loaded {
   _lock = @lock()
-  tables.save(@table_path(side), input, @folder, budget, on_bad)
+  tables.save(@table_path(which), input, @folder, budget, on_bad)
 }
 
-pub fn Store.stamp(self, side: Side) -> Stamp? { tables.read_stamp(@table_path(side)) }
+pub fn Store.stamp(self, which: TableName) -> Stamp? { tables.read_stamp(@table_path(which)) }
 
-pub fn Store.loaded_stamp(self, side: Side) -> Stamp {
-  @stamp(side) else fail Refusal.not_loaded(side)
+pub fn Store.loaded_stamp(self, which: TableName) -> Stamp {
+  @stamp(which) else fail Refusal.not_loaded(which)
 }
 
-pub fn Store.loaded_table(self, side: Side) -> Table {
-  tables.open(@table_path(side)) else fail Refusal.not_loaded(side)
+pub fn Store.loaded_table(self, which: TableName) -> Table {
+  tables.open(@table_path(which)) else fail Refusal.not_loaded(which)
 }
 
 // Each distance has a join of its own.

@@ -6,9 +6,9 @@ import ./store { Store }
 
 with Fs, Disk, FileInfo, FileControl = FakeDisk.new()
 
-fn load(db: Store, side: store.Side, rows: Str) {
+fn load(db: Store, which: store.TableName, rows: Str) {
   io.save("input", rows)
-  _ = db.load(side, io.reader("input"), budget.default_budget)
+  _ = db.load(which, io.reader("input"), budget.default_budget)
 }
 
 fn joined_store(folder: Path, roads: Str, buildings: Str, distance: Distance) -> Store {
