@@ -1,25 +1,25 @@
 import system { FakeDisk }
 import ./budget { default_budget }
-import ./store { Refusal }
+import ./store { Refusal, load_text }
 
 with Fs, Disk, FileInfo, FileControl = FakeDisk.new()
 
-test "nothing changes a store while another command holds it" {
-  io.save("rows", "1 POINT (0 0)")
+fn loaded_store() -> Store {
   db = store.open_or_create("db")
-  for which in store.TableName.all { _ = db.load(which, io.reader("rows"), default_budget) }
+  for which in store.TableName.all { load_text(db, which, "1 POINT (0 0)") }
+  db
+}
 
+test "nothing changes a store while another command holds it" {
+  db = loaded_store()
   _lock = db.lock()
-  expect db.load(:roads, io.reader("rows"), default_budget) fails Refusal.busy
+  expect load_text(db, :roads, "1 POINT (0 0)") fails Refusal.busy
   expect run(db, 5, default_budget, none) fails Refusal.busy
   expect drop(db, 5) fails Refusal.busy
 }
 
 test "a join that was paused by a release with no work tags carries on" {
-  io.save("rows", "1 POINT (0 0)")
-  db = store.open_or_create("db")
-  for which in store.TableName.all { _ = db.load(which, io.reader("rows"), default_budget) }
-
+  db = loaded_store()
   :unfinished(paused) = run(db, 5, default_budget, 0) else panic("a tile is waiting")
   save_checkpoint(db, Checkpoint { ..paused, work_tag: none, work_checksum: none })
   expect run(db, 5, default_budget, none) is :finished(summary) and summary.tally.pairs == 1

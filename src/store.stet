@@ -68,7 +68,7 @@ pub fn Store.load(
   which: TableName,
   take input: io.Reader,
   budget: Budget,
-  on_bad: fn(BadLine) fails BadLine | io.Error = tables.refuse,
+  on_bad: fn(BadLine) fails BadLine | io.Error,
 ) -> Loaded {
   _lock = @lock()
   tables.save(@table_path(which), input, @folder, budget, on_bad)

@@ -2,19 +2,14 @@ import random
 import system { FakeDisk }
 import ./model
 import ./plane { Distance }
-import ./store { Store }
+import ./store { Store, load_text }
 
 with Fs, Disk, FileInfo, FileControl = FakeDisk.new()
 
-fn load(db: Store, which: store.TableName, rows: Str) {
-  io.save("input", rows)
-  _ = db.load(which, io.reader("input"), budget.default_budget)
-}
-
 fn joined_store(folder: Path, roads: Str, buildings: Str, distance: Distance) -> Store {
   db = store.open_or_create(folder)
-  load(db, :roads, roads)
-  load(db, :buildings, buildings)
+  load_text(db, :roads, roads)
+  load_text(db, :buildings, buildings)
   _ = join.run(db, distance, budget.default_budget, none)
   db
 }
@@ -40,8 +35,8 @@ test "the lines within each smaller distance are just the pairs of a join within
 test "a join that's been opened is measured as it was, whatever is loaded or dropped" {
   db = joined_store("db", "1 LINESTRING (0 0, 9 0)", "2 POINT (4 3)", 5)
   joined = join.open_finished(db, 5)
-  load(db, :roads, "3 LINESTRING (9 1, 0 1)")
-  load(db, :buildings, "4 POINT (1 1)")
+  load_text(db, :roads, "3 LINESTRING (9 1, 0 1)")
+  load_text(db, :buildings, "4 POINT (1 1)")
   join.drop(db, 5)
   measure = Measure { distance: 3, place: routes.Place { chainage: 4, side: :left } }
   expect lines_of(joined, 1024) == [Line { road: 1, building: 2, measure }]

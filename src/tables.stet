@@ -46,7 +46,7 @@ pub fn save(
   take input: io.Reader,
   scratch_folder: Path,
   budget: Budget,
-  on_bad: fn(BadLine) fails BadLine | io.Error = refuse,
+  on_bad: fn(BadLine) fails BadLine | io.Error,
 ) -> Loaded {
   // The table is only finished once the input has ended.
   claim before records.seal(_, _) { last read_line returned none }
@@ -102,8 +102,6 @@ spec fn good_lines_read() -> Int {
 pub spec fn bad_lines_read() -> Int {
   read_line.calls.count(call => call.result is some(some(:bad(_, _))))
 }
-
-pub fn refuse(bad: BadLine) { fail bad }
 
 // A long line that's bad from its start is left unread, since a refusal has no need of the rest.
 type Line = row(Row) | blank_or_comment | bad(BadLine, is_unread: Bool)

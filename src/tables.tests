@@ -3,9 +3,14 @@ import tasks
 
 with Fs, Disk, FileInfo, FileControl = FakeDisk.new()
 
+// Saves the rows in the file "input" as a table, and refuses a bad line.
+pub fn save_input(path: Path, budget: Budget) -> Stamp {
+  save(path, io.reader("input"), ".", budget, bad => { fail bad }).stamp
+}
+
 fn load(lines: [Str]) -> Stamp {
   io.save("input", lines.join("\n"))
-  save("table", io.reader("input"), ".", Budget { memory: 1024 }).stamp
+  save_input("table", Budget { memory: 1024 })
 }
 
 test "a table gives back its rows, in the order that they were loaded" {
@@ -105,7 +110,7 @@ const small_memory = 2 << 20
 fn load_huge(start: [u8], filler: Str) -> Stamp {
   io.save("input", concat([start, filler.repeat(2 * small_memory / filler.size)]))
   tasks.isolated(limits: tasks.Limits { memory: small_memory }, () => {
-    save("table", io.reader("input"), ".", Budget { memory: 1024 }).stamp
+    save_input("table", Budget { memory: 1024 })
   })
 }
 

@@ -10,7 +10,7 @@ with Fs, Disk, FileInfo, FileControl = FakeDisk.new()
 
 fn table_of(path: Path, rows: [Row]) -> Table {
   io.save("input", model.input_text(rows))
-  _ = tables.save(path, io.reader("input"), ".", budget.default_budget)
+  _ = tables.save_input(path, budget.default_budget)
   tables.open(path) else panic("it was just saved")
 }
 
