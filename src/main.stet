@@ -5,6 +5,7 @@ import io
 import system
 import unix { Stderr }
 import ./budget { Budget, default_budget }
+import ./input_lines { BadLine, bad_lines_read, read_line }
 import ./join { Progress }
 import ./partition
 import ./plane { Distance }
@@ -12,7 +13,7 @@ import ./records
 import ./results
 import ./schedule
 import ./sorter
-import ./store { TableName, Store }
+import ./store { Store, TableName }
 import ./survey
 import ./tables { Stamp }
 import ./tile_join
@@ -92,7 +93,7 @@ fn join_line(distance: Distance, progress: Progress) -> Text {
 fn print_line(line: Str) { io.with_stdout(add => add("{line}\n")) }
 
 // Unlike `Log.line`, this fails if it can't write, so that no line is skipped without being named.
-fn name_skipped(bad: tables.BadLine) {
+fn name_skipped(bad: BadLine) {
   if Stderr.write("shapejoin: skipped {describe_line(bad)}\n") is :failed(reason) {
     fail io.Error { path: "standard error", reason }
   }
@@ -104,14 +105,14 @@ fn load(folder: Path, which: TableName, file: Path?, options: Load) {
 
   // Each bad line is named before the next line is read, and no other is. That takes the option.
   claim before name_skipped(bad) {
-    options.skip_bad and last tables.read_line returned some(:bad(found, _)) and bad == found
+    options.skip_bad and last read_line returned some(:bad(found, _)) and bad == found
   }
 
-  claim before tables.read_line(_, _) { name_skipped.calls.size == tables.bad_lines_read() }
+  claim before read_line(_, _) { name_skipped.calls.size == bad_lines_read() }
 
   // No table is finished with a bad line that the user wasn't told about.
   claim before records.seal(_, _) {
-    Stderr.write.calls.size == tables.bad_lines_read() and not Stderr.write returned :failed(_)
+    Stderr.write.calls.size == bad_lines_read() and not Stderr.write returned :failed(_)
   }
 
   input = io.reader_or_stdin(file)
@@ -205,7 +206,7 @@ fn run(command: Command) {
   }
 }
 
-fn describe_line(bad: tables.BadLine) -> Text {
+fn describe_line(bad: BadLine) -> Text {
   column = bad.column else return "line {bad.line}: {bad.problem}"
   "line {bad.line}, column {column}: {bad.problem}"
 }
@@ -214,7 +215,7 @@ fn main() -> u8 {
   command = cli.read<Command>("shapejoin") catch e { return cli.report(e) }
   run(command) catch e {
     return match e {
-      tables.BadLine(bad) => io.report(1, "shapejoin: {system.unquoted_line(describe_line(bad))}")
+      BadLine(bad) => io.report(1, "shapejoin: {system.unquoted_line(describe_line(bad))}")
       tables.WrongKind(wrong) => io.report(1, "shapejoin: {wrong}")
       store.Refusal(refusal) => io.report(1, "shapejoin: {refusal}")
       records.Damaged(damage) => io.report(3, "shapejoin: {damage}")

@@ -5,8 +5,9 @@
 import file_changes
 import io
 import ./budget { Budget }
+import ./input_lines { BadLine }
 import ./plane { Distance }
-import ./tables { BadLine, Loaded, Stamp, Table }
+import ./tables { Loaded, Stamp, Table }
 
 const marker_text = "shapejoin store, format 1"
 

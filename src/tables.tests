@@ -1,5 +1,6 @@
 import system { FakeDisk }
 import tasks
+import ./wkt
 
 with Fs, Disk, FileInfo, FileControl = FakeDisk.new()
 
