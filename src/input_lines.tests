@@ -97,7 +97,7 @@ test "a line that's bad by byte 65,536 is refused in small memory, whatever foll
   expected = refusal(() => load(["{start}{filler.repeat(40)}"]))
   stamp = load(["1 POINT (0 0)"])
   expect expected?.line == 2 and refusal(() => load_huge(start, filler)) == expected
-  expect tables.open("table")?.stamp == stamp
+  expect tables.open_checked("table")?.stamp == stamp
 }
 
 const good_lines: List<Str> = [

@@ -40,7 +40,7 @@ pub fn run(db: Store, distance: Distance, memory: Budget, max_tiles: Int?) -> Pr
   claim before remove_work(_, _) { results.save returned _ or current_result returned some(_) }
 
   _lock = db.lock()
-  (roads, buildings) = (db.loaded_table(:roads), db.loaded_table(:buildings))
+  (roads, buildings) = (db.open_table(:roads).checked(), db.open_table(:buildings).checked())
   question = Question { distance, roads: roads.stamp, buildings: buildings.stamp }
   inputs = Inputs { roads, buildings, distance, budget: memory }
 
@@ -229,19 +229,19 @@ pub fn current_result(db: Store, question: Question) -> results.Result? {
   results.open(db.join_path(question.distance, :result), question)
 }
 
-// The question that a join at this distance would answer now.
-pub fn question_at(db: Store, distance: Distance) -> Question {
-  claim if succeeds {
-    result.distance == distance
-      and (any store.Store.loaded_stamp(_, which) returned stamp {
-        which is :roads and stamp == result.roads
-      })
-      and any store.Store.loaded_stamp(_, which) returned stamp {
-        which is :buildings and stamp == result.buildings
-      }
+// Opens the present tables' finished join at this distance, for a caller that needs no rows.
+pub fn open_result(db: Store, distance: Distance) -> results.Result {
+  (roads, buildings) = (db.open_table(:roads), db.open_table(:buildings))
+  question = Question { distance, roads: roads.stamp, buildings: buildings.stamp }
+  done = current_result(db, question) else fail store.Refusal.not_joined(distance)
+
+  // A join that didn't check may have used a mixed table, which shows while that's still here.
+  if not done.summary.had_checked_tables() {
+    roads.check_rows()
+    buildings.check_rows()
   }
 
-  Question { distance, roads: db.loaded_stamp(:roads), buildings: db.loaded_stamp(:buildings) }
+  done
 }
 
 // A result, with the tables that it's a join of. Their files are open, so a load or a drop that
@@ -260,7 +260,7 @@ pub fn Finished.distance(self) -> Distance { @pairs.summary.question.distance }
 pub fn open_finished(db: Store, distance: Distance) -> Finished {
   claim if succeeds { result.distance() == distance }
 
-  (roads, buildings) = (db.loaded_table(:roads), db.loaded_table(:buildings))
+  (roads, buildings) = (db.open_table(:roads).checked(), db.open_table(:buildings).checked())
   question = Question { distance, roads: roads.stamp, buildings: buildings.stamp }
   pairs = current_result(db, question) else fail store.Refusal.not_joined(distance)
   Finished { roads, buildings, pairs }

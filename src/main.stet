@@ -141,18 +141,17 @@ fn run_join(folder: Path, options: Join) {
 fn report(folder: Path, distance: Distance) {
   // What's printed is a result for this distance, and for the tables as they were just read.
   claim before results.Result.write_csv(done, _) {
-    last join.question_at(_, distance) returned question and done.summary.question == question
+    question = done.summary.question
+    question.distance == distance
+      and (any store.Store.open_table(_, which) returned opened {
+        which is :roads and opened.stamp == question.roads
+      })
+      and any store.Store.open_table(_, which) returned opened {
+        which is :buildings and opened.stamp == question.buildings
+      }
   }
 
-  db = store.open(folder)
-  done = join.current_result(db, join.question_at(db, distance))
-    else fail store.Refusal.not_joined(distance)
-
-  // An older release may have joined a mixed table, which can be noticed while that's still here.
-  if not done.summary.has_marked_pages {
-    for which in TableName.all { _ = db.loaded_table(which) }
-  }
-
+  done = join.open_result(store.open(folder), distance)
   io.with_stdout(add => done.write_csv(add))
 }
 

@@ -82,7 +82,7 @@ test "a loaded shape's tree rules out most of its pieces, in whatever order they
   rng.shuffle(edit corners)
   io.save("input", model.input_text([Row { id: 1, shape: shape_of(each(Pieces.all), corners) }]))
   _ = tables.save_input("table", default_budget)
-  loaded = tables.open("table") else panic("it was just saved")
+  loaded = tables.open_checked("table") else panic("it was just saved")
   tree = Outline.new(loaded.row_at(0).shape).levels
   boxes_met = corners.sum(at => tree.sum(level => level.count(box => box.has(at))))
   expect boxes_met <= 4 * tree.size * corners.size

@@ -22,9 +22,13 @@ pub data Summary is Bytes {
   tally: Tally,
   unaffected: Size,
 
-  // Older releases saved each page as a bare list of links, and didn't check the tables first.
+  // Older releases saved each page as a bare list of links.
   has_marked_pages: Bool = false,
 }
+
+// Whether the join checked its tables' rows. No field says so, but the release that began to do
+// that also began to mark pages.
+pub fn Summary.had_checked_tables(self) -> Bool { @has_marked_pages }
 
 // A question has only one answer, so pages that are marked with the same one belong together.
 data Page is Bytes { question: Question, links: List<Link> }

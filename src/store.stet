@@ -7,7 +7,7 @@ import io
 import ./budget { Budget }
 import ./input_lines { BadLine }
 import ./plane { Distance }
-import ./tables { Loaded, Stamp, Table }
+import ./tables { Loaded, Stamp, UncheckedTable }
 
 const marker_text = "shapejoin store, format 1"
 
@@ -75,13 +75,9 @@ pub fn Store.load(
   tables.save(@table_path(which), input, @folder, budget, on_bad)
 }
 
-pub fn Store.stamp(self, which: TableName) -> Stamp? { tables.read_stamp(@table_path(which)) }
+pub fn Store.stamp(self, which: TableName) -> Stamp? { tables.open(@table_path(which))?.stamp }
 
-pub fn Store.loaded_stamp(self, which: TableName) -> Stamp {
-  @stamp(which) else fail Refusal.not_loaded(which)
-}
-
-pub fn Store.loaded_table(self, which: TableName) -> Table {
+pub fn Store.open_table(self, which: TableName) -> UncheckedTable {
   tables.open(@table_path(which)) else fail Refusal.not_loaded(which)
 }
 

@@ -19,7 +19,10 @@ pub data Stamp is Bytes { rows: Size, checksum: u64 }
 // A row's record begins with this, so that a scan doesn't have to decode its shape.
 pub data Heading is Bytes { id: Int, bounds: Bounds }
 
-// Only `open` makes one, so its rows have been checked against its stamp.
+// A table whose stamp has been read, but not its rows.
+pub type UncheckedTable { file: io.File, end: Size, pub readonly stamp: Stamp }
+
+// Only `checked` makes one, so its rows have been checked against its stamp.
 pub type Table { file: io.File, end: Size, pub readonly stamp: Stamp }
 
 pub data WrongKind {}
@@ -106,24 +109,30 @@ fn check_unique(edit ids: Sorter<Link>) {
   })
 }
 
-// Returns none if there's no such table. It reads every row, since each record's checksum would be
-// good even in a file that's part one table and part another.
-pub fn open(path: Path) -> Table? {
+// Returns none if there's no such table.
+pub fn open(path: Path) -> UncheckedTable? {
   (file, stamp, end) = try records.open_sealed<Stamp>(path)
+  UncheckedTable { file, end, stamp }
+}
 
+// This reads every row, since each record's checksum would be good even in a file that's part one
+// table and part another.
+pub fn UncheckedTable.check_rows(self) {
   // The first releases made their stamps from a CRC.
   var hash = Sha256.new(), old_checksum: u64 = 0
-  records.each_before(file, end, (_, contents) => {
+  records.each_before(@file, @end, (_, contents) => {
     hash.add(contents)
     old_checksum = crc.crc64(old_checksum, contents)
   })
 
-  if not [checksum_of(hash), old_checksum].has(stamp.checksum) { fail records.damaged(file) }
-  Table { file, end, stamp }
+  if not [checksum_of(hash), old_checksum].has(@stamp.checksum) { fail records.damaged(@file) }
 }
 
-// The stamp that a table ends with. This doesn't read its rows.
-pub fn read_stamp(path: Path) -> Stamp? { records.open_sealed<Stamp>(path)?.1 }
+pub fn UncheckedTable.checked(take self) -> Table {
+  @check_rows()
+  UncheckedTable { file, end, stamp } = take self
+  Table { file, end, stamp }
+}
 
 fn checksum_of(hash: Sha256) -> u64 { hash.digest().load_le64(0) }
 

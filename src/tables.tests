@@ -9,6 +9,8 @@ pub fn save_input(path: Path, budget: Budget) -> Stamp {
   save(path, io.reader("input"), ".", budget, bad => { fail bad }).stamp
 }
 
+pub fn open_checked(path: Path) -> Table? { (try open(path)).checked() }
+
 pub fn load(lines: [Str]) -> Stamp {
   io.save("input", lines.join("\n"))
   save_input("table", Budget { memory: 1024 })
@@ -17,7 +19,7 @@ pub fn load(lines: [Str]) -> Stamp {
 test "a table gives back its rows, in the order that they were loaded" {
   lines: List<Str> = ["7 POINT (1 2)", "-3 POLYGON ((0 0, 9 0, 0 -1000000000000000000, 0 0))"]
   stamp = load(lines)
-  stored = open("table") else panic("it was just saved")
+  stored = open_checked("table") else panic("it was just saved")
   expect stored.stamp == stamp and stamp.rows == 2
 
   var rows = List<Row>()
@@ -57,9 +59,9 @@ test "a table that's cut over to another version at any byte is damaged, or is o
     mixed = versions[0][..at] + versions[1][at..]
     io.save("table", mixed)
     if versions.has(mixed) {
-      expect open("table") is not none
+      expect open_checked("table") is not none
     } else {
-      expect open("table") fails records.Damaged { file: "table" }
+      expect open_checked("table") fails records.Damaged { file: "table" }
     }
   }
 }
@@ -92,7 +94,7 @@ test "a large file of the wrong kind is refused in small memory, even if bad lin
   piece = each(`{"type":"Feature"},`, "1 POINT (0 0)\r", "{"1,".repeat(9000)}\n")
   wrong = "{each("", "# Export\n")}{piece.repeat(2 * small_memory / piece.size)}"
   expect load_skipping(wrong) fails WrongKind {}
-  expect open("table")?.stamp == stamp
+  expect open_checked("table")?.stamp == stamp
 }
 
 test "a file of any size is the wrong kind just if it has a bad line and no good one" {

@@ -11,7 +11,7 @@ with Fs, Disk, FileInfo, FileControl = FakeDisk.new()
 fn table_of(path: Path, rows: [Row]) -> Table {
   io.save("input", model.input_text(rows))
   _ = tables.save_input(path, budget.default_budget)
-  tables.open(path) else panic("it was just saved")
+  tables.open_checked(path) else panic("it was just saved")
 }
 
 fn chain_of(edit writer: Writer, rows: Table, margin: Distance) -> Chain {

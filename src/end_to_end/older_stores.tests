@@ -1,7 +1,7 @@
 // Stores that older releases wrote still open and carry on.
 import server/scenarios { run_command, write_file }
 import ../main {
-  contents_of, damaged, output, overwrite_start, record_size, small_join, tiles_joined,
+  contents_of, damaged, load_tables, output, overwrite_start, record_size, small_join, tiles_joined,
   with_busy_street, with_tool,
 }
 
@@ -47,8 +47,9 @@ test "an earlier release's work is checked as a whole once it's been resumed" wi
 test "an earlier release's join gives no report while a table is mixed" with scenarios {
   with_tool(() => {
     restore_old_store()
-    _ = output("load other roads -", "1 LINESTRING (0 1, 100000 1)")
-    overwrite_start("roads.table", record_size(contents_of("db/roads.table"), 0))
-    expect run_command("report db --within 3") == damaged("db/roads.table")
+    load_tables("1 LINESTRING (0 1, 100000 1)", "0 LINESTRING (0 4, 2 4)", "other")
+    name = each("roads.table", "buildings.table")
+    overwrite_start(name, record_size(contents_of("db/{name}"), 0))
+    expect run_command("report db --within 3") == damaged("db/{name}")
   })
 }
