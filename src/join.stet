@@ -15,7 +15,6 @@ import ./records
 import ./results { Question, Summary, Tally }
 import ./sorter { Link, Sorter }
 import ./store { Store }
-import ./tables { Table }
 import ./tile_join { Inputs, Pair, Tile }
 
 pub data Checkpoint is Bytes {
@@ -37,14 +36,21 @@ pub type Progress = unfinished(Checkpoint) | finished(Summary)
 // Carries on from the last commit, if that was for the same tables, and pauses after `max_tiles`.
 pub fn run(db: Store, distance: Distance, memory: Budget, max_tiles: Int?) -> Progress {
   // Finished tiles are only thrown away once their result is on disk.
-  claim before remove_work(_, _) { results.save returned _ or current_result returned some(_) }
+  claim before remove_work(_, _) {
+    results.save returned _ or Store.current_result returned some(_)
+  }
 
   _lock = db.lock()
-  (roads, buildings) = (db.open_table(:roads).checked(), db.open_table(:buildings).checked())
-  question = Question { distance, roads: roads.stamp, buildings: buildings.stamp }
-  inputs = Inputs { roads, buildings, distance, budget: memory }
+  both = db.checked_tables()
+  question = both.question_at(distance)
+  inputs = Inputs {
+    roads: take both.roads,
+    buildings: take both.buildings,
+    distance,
+    budget: memory,
+  }
 
-  progress = match current_result(db, question) {
+  progress = match db.current_result(question) {
     some(done) => Progress.finished(done.summary)
     none => work_through(db, inputs, question, max_tiles)
   }
@@ -220,48 +226,4 @@ fn current_checkpoint(db: Store, question: Question) -> Checkpoint? {
   path = db.join_path(question.distance, :checkpoint)
   (_, checkpoint, _) = try records.open_sealed<Checkpoint>(path)
   if checkpoint.question == question { checkpoint } else { none }
-}
-
-// Returns the finished join, unless it was of other tables.
-pub fn current_result(db: Store, question: Question) -> results.Result? {
-  claim if succeeds and result is some(done) { done.summary.question == question }
-
-  results.open(db.join_path(question.distance, :result), question)
-}
-
-// Opens the present tables' finished join at this distance, for a caller that needs no rows.
-pub fn open_result(db: Store, distance: Distance) -> results.Result {
-  (roads, buildings) = (db.open_table(:roads), db.open_table(:buildings))
-  question = Question { distance, roads: roads.stamp, buildings: buildings.stamp }
-  done = current_result(db, question) else fail store.Refusal.not_joined(distance)
-
-  // A join that didn't check may have used a mixed table, which shows while that's still here.
-  if not done.summary.had_checked_tables() {
-    roads.check_rows()
-    buildings.check_rows()
-  }
-
-  done
-}
-
-// A result, with the tables that it's a join of. Their files are open, so a load or a drop that
-// comes later doesn't change what's read from them.
-pub type Finished {
-  pub readonly roads: Table,
-  pub readonly buildings: Table,
-  pub readonly pairs: results.Result,
-}
-  claim @pairs.summary.question.roads == @roads.stamp
-  claim @pairs.summary.question.buildings == @buildings.stamp
-
-pub fn Finished.distance(self) -> Distance { @pairs.summary.question.distance }
-
-// Fails unless the present tables have a finished join at this distance.
-pub fn open_finished(db: Store, distance: Distance) -> Finished {
-  claim if succeeds { result.distance() == distance }
-
-  (roads, buildings) = (db.open_table(:roads).checked(), db.open_table(:buildings).checked())
-  question = Question { distance, roads: roads.stamp, buildings: buildings.stamp }
-  pairs = current_result(db, question) else fail store.Refusal.not_joined(distance)
-  Finished { roads, buildings, pairs }
 }

@@ -5,6 +5,7 @@ import io
 import system
 import unix { Stderr }
 import ./budget { Budget, default_budget }
+import ./finished
 import ./input_lines { BadLine, bad_lines_read, read_line }
 import ./join { Progress }
 import ./partition
@@ -151,7 +152,7 @@ fn report(folder: Path, distance: Distance) {
       }
   }
 
-  done = join.open_result(store.open(folder), distance)
+  done = finished.open_result(store.open(folder), distance)
   io.with_stdout(add => done.write_csv(add))
 }
 
@@ -168,7 +169,7 @@ fn print_schedule(folder: Path, options: Schedule) {
     file_changes.Writer.add,
   ]
 
-  joined = join.open_finished(store.open(folder), options.within)
+  joined = finished.open_with_tables(store.open(folder), options.within)
   io.with_stdout(add => match options.gap {
     some(gap) => schedule.write_stretches(joined, gap, folder, options.memory, add)
     none => schedule.write_lines(joined, folder, options.memory, add)
@@ -176,7 +177,7 @@ fn print_schedule(folder: Path, options: Schedule) {
 }
 
 fn progress_at(db: Store, distance: Distance, roads: Stamp?, buildings: Stamp?) -> Progress? {
-  join.progress_of(db, results.Question { distance, roads: try roads, buildings: try buildings })
+  join.progress_of(db, results.Question.new(distance, try roads, try buildings))
 }
 
 fn status(folder: Path) {

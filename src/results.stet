@@ -14,6 +14,10 @@ const page_items = 1024
 // All that a join's answer depends on.
 pub data Question { distance: Distance, roads: Stamp, buildings: Stamp }
 
+pub fn Question.new(distance: Distance, roads: Stamp, buildings: Stamp) -> Question {
+  Question { distance, roads, buildings }
+}
+
 // The work that has been committed. `in_blocks` counts some of the `joined` tiles.
 pub data Tally { joined: Size = 0, in_blocks: Size = 0, split: Size = 0, pairs: Size = 0 }
 

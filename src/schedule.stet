@@ -2,7 +2,7 @@
 // can't leave part of a schedule that would pass for all of it.
 import io
 import ./budget { Budget }
-import ./join { Finished }
+import ./finished { Finished }
 import ./plane { Distance }
 import ./sorter { Sorter }
 import ./stretches { Grouper, Mark, Stretch, Verge }

@@ -7,7 +7,8 @@ import io
 import ./budget { Budget }
 import ./input_lines { BadLine }
 import ./plane { Distance }
-import ./tables { Loaded, Stamp, UncheckedTable }
+import ./results { Question }
+import ./tables { Loaded, Stamp, Table, UncheckedTable }
 
 const marker_text = "shapejoin store, format 1"
 
@@ -81,11 +82,30 @@ pub fn Store.open_table(self, which: TableName) -> UncheckedTable {
   tables.open(@table_path(which)) else fail Refusal.not_loaded(which)
 }
 
+pub data Tables { roads: Table, buildings: Table }
+
+// Reads both tables in full.
+pub fn Store.checked_tables(self) -> Tables {
+  Tables { roads: @open_table(:roads).checked(), buildings: @open_table(:buildings).checked() }
+}
+
+// The question that a join of these tables at this distance answers.
+pub fn Tables.question_at(self, distance: Distance) -> Question {
+  Question.new(distance, @roads.stamp, @buildings.stamp)
+}
+
 // Each distance has a join of its own.
 pub type JoinFile = checkpoint | work | result
 
 pub fn Store.join_path(self, distance: Distance, file: JoinFile) -> Path {
   "{@folder}/within-{distance}.{file.name}"
+}
+
+// Returns the finished join, unless it was of other tables.
+pub fn Store.current_result(self, question: Question) -> results.Result? {
+  claim if succeeds and result is some(done) { done.summary.question == question }
+
+  results.open(@join_path(question.distance, :result), question)
 }
 
 // The distances that have any files, in order.

@@ -4,7 +4,7 @@ import bytes { Anywhere, Bytes }
 import io
 import ./budget { Budget }
 import ./closest { Role, Tree }
-import ./join { Finished }
+import ./finished { Finished }
 import ./records
 import ./routes { Measure, Route }
 import ./shapes { Shape }

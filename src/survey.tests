@@ -1,5 +1,6 @@
 import random
 import system { FakeDisk }
+import ./join
 import ./model
 import ./plane { Distance }
 import ./store { Store, load_text }
@@ -24,7 +25,7 @@ test "the lines within each smaller distance are just the pairs of a join within
   var rng = random.new(seed)
   (roads, buildings) = (model.random_rows(edit rng, 4, 12), model.random_rows(edit rng, 9, 12))
   db = joined_store("db", model.input_text(roads), model.input_text(buildings), 6)
-  lines = lines_of(join.open_finished(db, 6), 1024 << rng.below(8))
+  lines = lines_of(finished.open_with_tables(db, 6), 1024 << rng.below(8))
   for distance in 0..=6 {
     within = lines.filter(line => line.measure.distance <= distance)
     expect within.map(line => (line.building, line.road)).sorted()
@@ -34,7 +35,7 @@ test "the lines within each smaller distance are just the pairs of a join within
 
 test "a join that's been opened is measured as it was, whatever is loaded or dropped" {
   db = joined_store("db", "1 LINESTRING (0 0, 9 0)", "2 POINT (4 3)", 5)
-  joined = join.open_finished(db, 5)
+  joined = finished.open_with_tables(db, 5)
   load_text(db, :roads, "3 LINESTRING (9 1, 0 1)")
   load_text(db, :buildings, "4 POINT (1 1)")
   join.drop(db, 5)
@@ -46,7 +47,7 @@ test "a join that's been opened is measured as it was, whatever is loaded or dro
 test "a row from another table is damage, if its pair is then unknown or not near" {
   db = joined_store("db", "1 POINT (0 0)", "2 POINT (1 3)", 5)
   _ = joined_store("other", "1 POINT (0 0)", each("3 POINT (1 3)", "2 POINT (1 9)"), 5)
-  joined = join.open_finished(db, 5)
+  joined = finished.open_with_tables(db, 5)
   theirs = io.read("other/buildings.table")
   seal = Int(theirs.load_le64(theirs.size - 8))
   io.open_to_write("db/buildings.table").write_at(0, theirs[..seal])
