@@ -24,10 +24,12 @@ pub data Checkpoint is Bytes {
   pairs: Chain = Chain {},
   tally: Tally = Tally {},
 
-  // A random number, which the work file begins with too. Older releases saved none.
+  // A random number, which the work file begins with too. It makes each join's work unlike any
+  // other's, whatever their rows, and it's the only check on a checkpoint that has no checksum.
   work_tag: Int? = none,
 
-  // The CRC-64 of the work, up to its end. Older releases saved none.
+  // The CRC-64 of the work, up to its end. Unlike the tag, it shows a file that begins as this
+  // join's work and goes on as another's. Only an older release leaves out either field.
   work_checksum: u64? = none,
 }
 
@@ -118,13 +120,13 @@ fn resume(saved: Checkpoint, work: io.File) -> Checkpoint {
     fail records.damaged(work)
   }
 
-  found = checksum_to(saved.work_end, work, 0, 0)
+  found = extend_checksum(0, work, 0, saved.work_end)
   if saved.work_checksum is some(expected) and expected != found { fail records.damaged(work) }
   Checkpoint { ..saved, work_checksum: found }
 }
 
-// The checksum of the work up to `end`, given the one up to `start`.
-fn checksum_to(end: Size, work: io.File, start: Size, earlier: u64) -> u64 {
+// Given the checksum of the work up to `start`, returns the one up to `end`.
+fn extend_checksum(earlier: u64, work: io.File, start: Size, end: Size) -> u64 {
   var checksum = earlier
   work.read_with(start, end - start, chunk => checksum = crc.crc64(checksum, chunk))
   checksum
@@ -145,7 +147,7 @@ fn commit(
   })
 
   earlier = checkpoint.work_checksum else panic("starting and resuming both give it a checksum")
-  checkpoint.work_checksum = checksum_to(checkpoint.work_end, work, step_start, earlier)
+  checkpoint.work_checksum = extend_checksum(earlier, work, step_start, checkpoint.work_end)
   save_checkpoint(db, checkpoint)
 }
 

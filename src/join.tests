@@ -25,6 +25,14 @@ test "a join that was paused by a release with no work tags carries on" {
   expect run(db, 5, default_budget, none) is :finished(summary) and summary.tally.pairs == 1
 }
 
+test "a checkpoint with no checksum still refuses work that has another tag" {
+  db = loaded_store()
+  :unfinished(paused) = run(db, 5, default_budget, 0) else panic("a tile is waiting")
+  tag = paused.work_tag else panic("a new join has a tag")
+  save_checkpoint(db, Checkpoint { ..paused, work_tag: tag ^ 1, work_checksum: none })
+  expect run(db, 5, default_budget, 0) fails records.Damaged { file: "db/within-5.work" }
+}
+
 test "the next writer removes a temporary file that a killed one left" {
   db = store.open_or_create("db")
   _ = file_changes.create_temp("db")

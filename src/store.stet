@@ -2,6 +2,18 @@
 //
 // One load or join runs at a time. Readers take no lock, since each file that they read is only
 // ever replaced whole.
+//
+// Older releases' stores have the same marker, and still open. These are all the ways in which
+// their files differ, and what deals with each:
+// - A table's stamp may be a CRC of its rows, and not a SHA-256. `UncheckedTable.check_rows` takes
+//   either.
+// - A result's pages may be bare lists of links, with no question. `Result.each_page` reads both
+//   forms, and `results.open` can only check such pages by their counts.
+// - The join that made such a result didn't check its tables, so `finished.open_result` does.
+// - A checkpoint may lack its work's checksum, or both that and its tag. `join.resume` checks what
+//   there is, and gives it a checksum from then on.
+//
+// old_stores/ has two such stores, which end_to_end/older_stores.tests opens.
 import file_changes
 import io
 import ./budget { Budget }
