@@ -4,6 +4,7 @@ import io
 import ./budget { Budget }
 import ./finished { Finished }
 import ./plane { Distance }
+import ./records
 import ./sorter { Sorter }
 import ./stretches { Grouper, Mark, Stretch, Verge }
 import ./survey { Line }
@@ -16,13 +17,10 @@ pub fn write_lines(joined: Finished, folder: Path, budget: Budget, add: fn([u8])
   var lines = Sorter.new<Line>(folder, budget)
   survey.each_line(joined, folder, budget, line => lines.add(line))
 
-  var text = "road,chainage,side,distance,building\n"
-  lines.each_in_order(line => {
-    text.add(line_text(line))
-    if text.size >= piece_size { add(replace(edit text, "")) }
+  write_in_pieces(add, print => {
+    print("road,chainage,side,distance,building\n")
+    lines.each_in_order(line => print(line_text(line)))
   })
-
-  add(text)
 }
 
 fn line_text(line: Line) -> Text {
@@ -48,18 +46,34 @@ pub fn write_stretches(
     },
   )
 
-  var text = "road,side,from,to,buildings,nearest\n", grouper = Grouper.new(gap)
-  marks.each_in_order(mark => {
-    if grouper.add(mark) is some(stretch) { text.add(stretch_text(stretch)) }
-    if text.size >= piece_size { add(replace(edit text, "")) }
-  })
+  var grouper = Grouper.new(gap)
+  write_in_pieces(add, print => {
+    print("road,side,from,to,buildings,nearest\n")
+    marks.each_in_order(mark => if grouper.add(mark) is some(stretch) {
+      print(stretch_text(stretch))
+    })
 
-  if grouper.open is some(stretch) { text.add(stretch_text(stretch)) }
-  add(text)
+    if grouper.open is some(stretch) { print(stretch_text(stretch)) }
+  })
 }
 
 fn stretch_text(stretch: Stretch) -> Text {
   Stretch { road, verge, from, to, buildings, nearest } = stretch
   span = if verge is :whole { ",," } else { "{verge.name},{from},{to}" }
   "{road},{span},{buildings},{nearest}\n"
+}
+
+// Gathers what `fill` prints, and passes it to `add` a piece at a time. If `fill` fails, the piece
+// that it had begun isn't written.
+fn write_in_pieces(
+  add: fn([u8]) fails io.Error,
+  fill: fn(fn(Str) fails io.Error) fails io.Error | records.Damaged,
+) {
+  var piece = ""
+  fill(text => {
+    piece.add(text)
+    if piece.size >= piece_size { add(replace(edit piece, "")) }
+  })
+
+  add(piece)
 }

@@ -1,7 +1,7 @@
 // What `schedule` prints, with and without `--gap`.
 import random
 import server/scenarios { run_command }
-import ../main { load_tables, not_joined, output, street, with_highways, with_tool }
+import ../main { buildings_at, load_tables, not_joined, output, street, with_highways, with_tool }
 import ../model { input_text }
 import ../plane { max_coordinate }
 import ../schedule
@@ -90,6 +90,17 @@ test "buildings exactly at the distance from a slanting road of many pieces are 
       1,2000,both,500,13
 
       """
+  })
+}
+
+test "a schedule is all printed, though it takes more than one piece of output" with scenarios {
+  positions = List.filled_by(2000, i => 10 * i)
+  lines = positions.map(x => "1,{x},left,3,{x / 10}\n").join("")
+  expect lines.size > schedule.piece_size
+  with_tool(() => {
+    load_tables(street, buildings_at(positions))
+    _ = output("join db --within 3")
+    expect output("schedule db --within 3") == "road,chainage,side,distance,building\n{lines}"
   })
 }
 
