@@ -1,5 +1,6 @@
 // Decides which lines a result has. It's given every pair, and a link with no road for every
 // building. That link sorts just before the building's pairs, and is left out if there are any.
+import ./optionals { as_list }
 import ./sorter { Link }
 
 // `listed` is all that `add` has returned.
@@ -22,10 +23,6 @@ spec fn belongs(link: Link, given: [Link]) -> Bool {
 
 spec fn is_in_a_pair(building: Int, links: [Link]) -> Bool {
   any link in links { link.key == building and link.value is not none }
-}
-
-spec fn as_list(link: Link?) -> [Link] {
-  if link is some(only) { [only] } else { [] }
 }
 
 pub fn Listing.new() -> Listing {

@@ -1,5 +1,6 @@
 // Groups the near buildings on each side of a road into stretches that might share a barrier.
 import bytes { Bytes }
+import ./optionals { as_list }
 import ./plane { Distance }
 import ./sorter { Sortable }
 import ./survey { Line }
@@ -71,10 +72,6 @@ pub type Grouper {
 
 spec fn Stretch.buildings_on(self, road: Int, verge: Verge) -> Int {
   if @road == road and @verge == verge { @buildings } else { 0 }
-}
-
-spec fn as_list(stretch: Stretch?) -> [Stretch] {
-  if stretch is some(only) { [only] } else { [] }
 }
 
 pub fn Grouper.new(gap: Distance) -> Grouper {
