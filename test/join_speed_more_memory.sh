@@ -1,7 +1,24 @@
 #!/bin/sh
-# More memory mustn't change a join's report, or make it much slower. This draws layouts in which
-# shapes line up both ways, and joins each in small tiles and then in one. Each takes a second or so.
+# More --memory mustn't change a join's report, or make it much slower. This tries the input that
+# once was slow, and then others of its kind.
 set -eu
+
+# A million short stretches, half running east and half north, are joined in one tile. That takes a
+# few seconds, but minutes if the whole tile is swept along either axis.
+echo 'A bent route'
+awk 'BEGIN { for (i = 0; i < 500000; i++) {
+  printf "%d LINESTRING (%d 0, %d 0)\n", 2 * i, 10 * i, 10 * i + 10
+  printf "%d LINESTRING (0 %d, 0 %d)\n", 2 * i + 1, 10 * i, 10 * i + 10
+} }' | "$PROGRAM" load db roads -
+awk 'BEGIN { for (i = 0; i < 500000; i++) {
+  printf "%d POINT (%d 5)\n%d POINT (5 %d)\n", 2 * i, 10 * i + 5, 2 * i + 1, 10 * i + 5
+} }' | "$PROGRAM" load db buildings -
+
+timeout 40 "$PROGRAM" join db --within 5 --memory 1G | grep ' 1,000,002 pairs, 0 unaffected'
+rm -r db
+
+# Each layout is joined in small tiles and then in one, which takes a second or so.
+echo 'Drawn layouts in which shapes line up both ways'
 
 # Prints 400,000 shapes, in $2 legs that are drawn from seed $1. Each leg runs east or north, and its
 # shapes may be long ones that lie across it. They're moved $3 along it, and come in no order.
