@@ -2,6 +2,7 @@
 # Joins a long row of roads and buildings, in which each box meets just one other. A million of each
 # in one tile take a few seconds, but many minutes if the sweep looks on once it's past a box.
 set -eu
+. "$(dirname "$0")/time_limit.sh"
 
 load_row() {
   awk -v count=$1 -v y=$3 'BEGIN {
@@ -15,4 +16,5 @@ load_row 100000 buildings 5
 
 load_row 1000000 roads 0
 load_row 1000000 buildings 5
-timeout 60 "$PROGRAM" join db --within 5 --memory 1G | grep '1,000,000 pairs, 0 unaff.*; 1 tile'
+within_seconds 30 "$PROGRAM" join db --within 5 --memory 1G |
+  grep '1,000,000 pairs, 0 unaff.*; 1 tile'

@@ -2,6 +2,7 @@
 # More --memory mustn't change a join's report, or make it much slower. This tries the input that
 # once was slow, and then others of its kind.
 set -eu
+. "$(dirname "$0")/time_limit.sh"
 
 # A million short stretches, half running east and half north, are joined in one tile. That takes a
 # few seconds, but minutes if the whole tile is swept along either axis.
@@ -14,14 +15,14 @@ awk 'BEGIN { for (i = 0; i < 500000; i++) {
   printf "%d POINT (%d 5)\n%d POINT (5 %d)\n", 2 * i, 10 * i + 5, 2 * i + 1, 10 * i + 5
 } }' | "$PROGRAM" load db buildings -
 
-timeout 40 "$PROGRAM" join db --within 5 --memory 1G | grep ' 1,000,002 pairs, 0 unaffected'
+within_seconds 20 "$PROGRAM" join db --within 5 --memory 1G | grep ' 1,000,002 pairs, 0 unaffected'
 rm -r db
 
 # Each layout is joined in small tiles and then in one, which takes a second or so.
 echo 'Drawn layouts in which shapes line up both ways'
 
-# Prints 400,000 shapes, in $2 legs that are drawn from seed $1. Each leg runs east or north, and its
-# shapes may be long ones that lie across it. They're moved $3 along it, and come in no order.
+# Prints 400,000 shapes, in $2 legs that are drawn from seed $1. Each leg runs east or north, and
+# its shapes may be long ones that lie across it. They're moved $3 along it, and come in no order.
 layout() {
   awk -v seed=$1 -v legs=$2 -v shift=$3 'BEGIN {
     srand(seed)
@@ -45,7 +46,8 @@ for seed in 1 2 3; do
   layout $seed $legs 4 | "$PROGRAM" load db buildings -
   for memory in 2M 1G; do
     "$PROGRAM" drop db --within 5
-    timeout 20 "$PROGRAM" join db --within 5 --memory $memory | grep ' 400,000 pairs, 0 unaffected'
+    within_seconds 10 "$PROGRAM" join db --within 5 --memory $memory |
+      grep ' 400,000 pairs, 0 unaffected'
     "$PROGRAM" report db --within 5 > $memory.csv
   done
   cmp 2M.csv 1G.csv

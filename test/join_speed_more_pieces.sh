@@ -2,6 +2,7 @@
 # Drawing a line in more pieces mustn't change a join's report, or make it much slower. This tries
 # the input that once was slow, and then others of its kind.
 set -eu
+. "$(dirname "$0")/time_limit.sh"
 
 # Each join takes a few seconds, but minutes if a house is compared with every piece in a square
 # around it.
@@ -26,7 +27,7 @@ join_road() {
     }
     print ")"
   } }' | "$PROGRAM" load db roads -
-  timeout 40 "$PROGRAM" join db --within 2000000
+  within_seconds 20 "$PROGRAM" join db --within 2000000
   "$PROGRAM" report db --within 2000000 > report.csv
 }
 
@@ -76,7 +77,7 @@ for form in line pieces ring; do
     "$PROGRAM" load db $2 dots.txt
     for pieces in 2 400000; do
       line $seed $pieces $form | "$PROGRAM" load db $1 -
-      timeout 20 "$PROGRAM" join db --within $within
+      within_seconds 10 "$PROGRAM" join db --within $within
       "$PROGRAM" report db --within $within > $pieces.csv
     done
     cmp 2.csv 400000.csv

@@ -2,6 +2,7 @@
 # Joins a town with a road network that's one row, whose pieces are in no order. That takes about a
 # second, but minutes if each building is compared with most of the pieces.
 set -eu
+. "$(dirname "$0")/time_limit.sh"
 side=500
 
 # Each piece passes 5 from one building. 7919 is a prime, so every building has its turn.
@@ -21,4 +22,4 @@ awk -v side=$side 'BEGIN {
   }
 }' | "$PROGRAM" load db buildings -
 
-timeout 30 "$PROGRAM" join db --within 5 | grep '125,000 pairs, 125,000 unaffected'
+within_seconds 15 "$PROGRAM" join db --within 5 | grep '125,000 pairs, 125,000 unaffected'

@@ -2,6 +2,7 @@
 # A schedule of two detailed shapes shouldn't cost much more than reading them for each pair. This
 # tries the input that once was slow, and then others of its kind.
 set -eu
+. "$(dirname "$0")/time_limit.sh"
 
 # This takes about 20 seconds, but minutes if each corner is measured from each route.
 echo '96,000 buildings of 100 corners along 30 routes of 1,500 pieces'
@@ -22,9 +23,7 @@ schedule_routes() {
     print ")"
   } }' | "$PROGRAM" load db roads -
   "$PROGRAM" join db --within 3000000
-
-  # The limit is on processor time, since other scripts run beside this one.
-  (ulimit -t 90; "$PROGRAM" schedule db --within 3000000 > schedule.csv)
+  within_seconds 90 "$PROGRAM" schedule db --within 3000000 > schedule.csv
   [ $(wc -l < schedule.csv) = $((1 + 96000 * $1)) ]
   grep '^1,' schedule.csv | cut -d, -f3- | sort > $2.csv
 }
@@ -35,8 +34,8 @@ schedule_routes 1 1
 cmp 1.csv 1500.csv
 rm -r db
 
-# The lines are straight or curved, and either they or the sites are the roads. Each schedule takes a
-# few seconds, but a minute if every corner is measured from every line.
+# The lines are straight or curved, and either they or the sites are the roads. Each schedule takes
+# a few seconds, but a minute if every corner is measured from every line.
 echo 'Drawn lines in any direction that pass sites of many corners'
 lines=20
 
@@ -76,9 +75,7 @@ check() {
   draw_lines $1 $3 | "$PROGRAM" load db $2 -
   draw_sites $1 $5 | "$PROGRAM" load db $4 -
   "$PROGRAM" join db --within 20000000
-
-  # The limit is on processor time, since other scripts run beside this one.
-  (ulimit -t 20; "$PROGRAM" schedule db --within 20000000 > schedule.csv)
+  within_seconds 20 "$PROGRAM" schedule db --within 20000000 > schedule.csv
   [ $(wc -l < schedule.csv) = $((1 + lines * 2000000 / $5)) ]
 }
 

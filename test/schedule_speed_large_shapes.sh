@@ -2,6 +2,7 @@
 # Schedules long roads and a huge building, and compares the output with what their plans give. Each
 # takes a second or two, but minutes if a large shape is read, or searched in full, for every pair.
 set -eu
+. "$(dirname "$0")/time_limit.sh"
 count=100000
 
 # Loads a table from what this awk program prints.
@@ -11,7 +12,7 @@ load() { awk -v n=$count "BEGIN { $2 }" | "$PROGRAM" load db $1 -; }
 check() {
   "$PROGRAM" join db --within $1
   awk -v n=$count "BEGIN { print \"road,chainage,side,distance,building\"; $2 }" > expected.csv
-  timeout 60 "$PROGRAM" schedule db --within $1 --memory 1M > schedule.csv
+  within_seconds 30 "$PROGRAM" schedule db --within $1 --memory 1M > schedule.csv
   cmp schedule.csv expected.csv
 }
 
