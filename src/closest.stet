@@ -165,15 +165,18 @@ fn Tree.search_as(edit self, role: Role, probing: Outline, limit: Distance) -> C
   roles = Roles { searched: @outline.edges, searched_role: role, probing }
   var search = Search { squared_limit: i128(limit) * limit }
   spec fresh = search
-  if root is :halves(low, high) and probing.edges.size > 1 {
-    search.try_run_on_halves(roles, low, high, probing.whole())
-  } else {
-    for at in 0..probing.edges.size {
+  match root {
+    :edges(positions) => for at in 0..probing.edges.size {
       invariant search.has_added(fresh, distance => any done in probing.edges[..at] {
         root.come_within(roles.searched, done.segment, distance)
       })
 
-      search.try_edge_on_members(roles, root, roles.probe(at))
+      search.try_edge_on_leaf(roles, positions, roles.probe(at))
+    }
+    :halves(low, high) => if probing.edges.size == 1 {
+      search.try_edge_on_members(roles, root, roles.probe(0))
+    } else {
+      search.try_run_on_halves(roles, low, high, probing.whole())
     }
   }
 
@@ -240,13 +243,7 @@ fn Search.try_edge_on_members(edit self, roles: Roles, members: Members, probe: 
   )
 
   match members {
-    :edges(positions) => for done, at in positions {
-      invariant @has_added(old self, distance => any tried in positions[..done] {
-        roles.searched[tried].segment.comes_within(probe.segment, distance)
-      })
-
-      @try_edge_on_edge(roles, roles.searched[at].segment, at, probe)
-    }
+    :edges(positions) => @try_edge_on_leaf(roles, positions, probe)
     :halves(low, high) => {
       (to_low, to_high) =
         (@least_gap_to_edge(roles, low, probe), @least_gap_to_edge(roles, high, probe))
@@ -262,6 +259,21 @@ fn Search.try_edge_on_members(edit self, roles: Roles, members: Members, probe: 
         @try_edge_on_group(roles, low, to_low, probe)
       }
     }
+  }
+}
+
+inline fn Search.try_edge_on_leaf(edit self, roles: Roles, positions: [Size], probe: Probe) {
+  proved require every at in positions { at < roles.searched.size }
+  claim @has_added(old self, distance => any at in positions {
+    roles.searched[at].segment.comes_within(probe.segment, distance)
+  })
+
+  for done, at in positions {
+    invariant @has_added(old self, distance => any tried in positions[..done] {
+      roles.searched[tried].segment.comes_within(probe.segment, distance)
+    })
+
+    @try_edge_on_edge(roles, roles.searched[at].segment, at, probe)
   }
 }
 
@@ -328,7 +340,13 @@ fn Search.rules_out(self, gap: Gap, first: Size) -> Bool {
   by_gap > 0 or (by_gap == 0 and first > best.edge)
 }
 
-fn Search.try_edge_on_edge(edit self, roles: Roles, segment: Segment, at: Size, probe: Probe) {
+inline fn Search.try_edge_on_edge(
+  edit self,
+  roles: Roles,
+  segment: Segment,
+  at: Size,
+  probe: Probe,
+) {
   claim @has_added(old self, distance => segment.comes_within(probe.segment, distance))
 
   box_gap = Gap { ceiling: segment.bounds().squared_gap(probe.segment.bounds()) }
