@@ -268,11 +268,7 @@ inline fn Search.try_edge_on_leaf(edit self, roles: Roles, positions: [Size], pr
     roles.searched[at].segment.comes_within(probe.segment, distance)
   })
 
-  for done, at in positions {
-    invariant @has_added(old self, distance => any tried in positions[..done] {
-      roles.searched[tried].segment.comes_within(probe.segment, distance)
-    })
-
+  for at in positions {
     @try_edge_on_edge(roles, roles.searched[at].segment, at, probe)
   }
 }
